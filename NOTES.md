@@ -1,0 +1,42 @@
+# Notes
+
+## Open questions about the spec
+- **Does every tour ride the whole route?** The brief gives a number of nights and no destination. We
+  take it that every party rides from the start to the finish, so 5 nights make 6 days of riding, and
+  the ride from the last inn to the finish counts as a day.
+- **May a party stay two nights at one inn, or split over two?** We take it that it may not. Each day
+  moves forward, and the whole party sleeps under one roof.
+- **What if the organizer corrects a distance after a tour was booked?** That could put a day over the
+  party's limit, so it's refused until the tours that it affects have finished or are canceled.
+
+## Rules that always hold
+Who may see and do what:
+- The **organizer** describes the route, lists its inns, names each inn's keeper and gives out roles.
+  Nobody else can. The organizer can also do all that an agent or an innkeeper can, for any tour or inn.
+- An **agent** sees the route and its free beds, plans and books tours, and sees, edits and cancels
+  their own. Of another agent's tour they see nothing but that its beds aren't free.
+- An **innkeeper** enters the beds of their own inns. Innkeepers see only their own guests, and not
+  where else those guests sleep.
+- A **newcomer** has joined and has no role yet. They see nothing until the organizer gives them one.
+
+Tours and beds:
+- When a tour is booked, no other chain of inns with enough free beds has a shorter longest day.
+- If there's a chain within the party's limit, the planner finds one.
+- No day of a tour is longer than the party's limit.
+- All of a tour's nights are booked together or none are, and they're canceled together too.
+- No inn has more guests on a night than the beds that it offers, even when agents compete for them.
+  So an innkeeper can't take back a bed that's booked.
+- An agent books exactly the chain that they were shown, or nothing. Nothing is booked twice.
+- A booked tour's inns, dates and size never change, and a canceled tour stays canceled.
+- No tour is booked to start in the past, and the beds of a past night can't be changed.
+- Every inn lies between the start and the finish.
+- An inn isn't moved or removed, and nor is the finish, while an unfinished tour depends on it.
+
+## Other rules that a user would notice
+- Of the chains with the same longest day, the one with the most even days is chosen.
+- A night's date is that of its evening. The first night is on the start date.
+- "Today" is the date in the Netherlands, wherever the reader is.
+- An inn offers no beds on a date until some are entered. The number entered includes the booked ones.
+- Beds can be offered, and a tour can start, up to two years ahead.
+- A tour can be canceled up to and including its start date.
+- A party has 1 to 60 people, and stays 1 to 21 nights. Distances are in kilometers, to one decimal.
