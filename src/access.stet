@@ -37,3 +37,8 @@ pub fn all_inns(db: State, user: User) -> List<(Text, Inn)> {
   permit(user, :plan)
   db.inns_in_order()
 }
+
+pub fn inn_to_change(db: State, user: User, id: Str) -> Inn {
+  permit(user, :manage)
+  db.inns.get(id) else fail calls.not_found("That inn has been removed.")
+}

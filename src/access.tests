@@ -2,6 +2,8 @@ import server/access_test { Customer }
 import server/scenarios { anonymous }
 import server/two_worlds
 import ./account { joined, signed_in }
+import ./inns { add_inn }
+import ./route { set_length }
 import ./main { play }
 import ./people { invited }
 
@@ -13,6 +15,7 @@ test "each route keeps users apart" with scenarios {
     :shared("/_calls/account/join"),
     :shared("/_calls/reset/*"),
     :shared("/_calls/inns/list"),
+    :shared("/_calls/route/details"),
   ])
 }
 
@@ -43,10 +46,16 @@ fn set_up_users(name: Str) -> Customer {
   (newcomer, signed_out) = (joined("new-{name}"), joined("old-{name}"))
   expect signed_out.post("/_calls/sign_out", "").status() == 204
   (leaver, leaver_id) = invited("left-{name}", :organizer)
+  set_length(organizer, 200)
+  _ = add_inn(organizer, "Swan", 50)
   Customer {
     people: [agent],
     staff: [copy organizer],
-    staff_only: ["/_calls/people/*", "/_calls/inns/add"],
+    staff_only: [
+      "/_calls/people/*",
+      "/_calls/inns/* except /_calls/inns/list",
+      "/_calls/route/describe",
+    ],
     refused: [(signed_out, "/_calls/account/me"), (newcomer, not_for_newcomers)],
     leavers: [(leaver, organizer.new_call(Server.people.set_disabled(leaver_id, true)))],
   }

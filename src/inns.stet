@@ -1,26 +1,81 @@
 // The inns along the route, which the organizer lists.
+import calls { Edit, Seen }
 import server/backend { Tx, User }
-import ../share/distance { Milestone }
+import ../share/distance { in_km, Milestone }
 import ./access
+import ./account
+import ./roles
 import ./state { Inn, Name, Phone, State }
 
-pub data InnDetails { name: Name, town: Name, km: Milestone, phone: Phone = "" }
-
-fn InnDetails.new(inn: Inn) -> InnDetails {
-  InnDetails { name: inn.name, town: inn.town, km: inn.km, phone: inn.phone }
+pub data InnDetails {
+  name: Name,
+  town: Name,
+  km: Milestone,
+  phone: Phone = "",
+  keeper_id: Text? = none,
 }
 
-fn InnDetails.to_row(self) -> Inn { Inn { name: @name, town: @town, km: @km, phone: @phone } }
+pub data ListedInn { key id: Text, details: InnDetails, keeper: Text? }
 
-pub data ListedInn { key id: Text, details: InnDetails }
+fn InnDetails.new(inn: Inn) -> InnDetails {
+  Inn { name, town, km, phone, keeper_id } = inn
+  InnDetails { name, town, km, phone, keeper_id }
+}
+
+fn InnDetails.to_row(self) -> Inn {
+  Inn { name: @name, town: @town, km: @km, phone: @phone, keeper_id: @keeper_id }
+}
+
+fn listed(db: State, id: Str, inn: Inn) -> ListedInn {
+  keeper = inn.keeper_id.map(keeper_id => account.name_of(db, keeper_id))
+  ListedInn { id, details: InnDetails(inn), keeper }
+}
 
 export query list(user: User, db: State) -> List<ListedInn> {
-  access.all_inns(db, user).map(((id, inn)) => ListedInn { id, details: InnDetails(inn) })
+  access.all_inns(db, user).map(((id, inn)) => listed(db, id, inn))
 }
 
 export mutation add(user: User, edit db: State, edit tx: Tx, details: InnDetails) -> Text {
   access.permit(user, :manage)
+  check_on_route(db, details.km)
+  check_keeper(tx, details.keeper_id)
   id = tx.new_id()
   db.inns.insert(id, details.to_row())
   id
+}
+
+export mutation update(
+  user: User,
+  edit db: State,
+  edit tx: Tx,
+  id: Text,
+  change: Edit<InnDetails>,
+) -> InnDetails {
+  saved = access.inn_to_change(db, user, id)
+  details = change.over(InnDetails(saved))
+  check_on_route(db, details.km)
+  if details.keeper_id != saved.keeper_id { check_keeper(tx, details.keeper_id) }
+  db.inns.put(id, details.to_row())
+  details
+}
+
+export mutation remove(user: User, edit db: State, seen: Seen<ListedInn>) {
+  id = seen.value.id
+  saved = access.inn_to_change(db, user, id)
+  seen.check_unchanged(listed(db, id, saved))
+  db.inns.remove(id)
+}
+
+fn check_on_route(db: State, km: Milestone) {
+  route = db.route else fail calls.invalid("Describe the route before you list its inns.")
+  if km >= route.length {
+    message = "An inn has to come before the finish, which is at {in_km(route.length)}."
+    fail calls.invalid(message, field: "km")
+  }
+}
+
+fn check_keeper(tx: Tx, keeper_id: Text?) {
+  id = keeper_id else return
+  if tx.members.get(id) is some(member) and roles.with_rank(member.role) is :innkeeper { return }
+  fail calls.invalid("That person isn't an innkeeper.", field: "keeper_id")
 }

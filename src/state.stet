@@ -12,11 +12,15 @@ pub type Name = Text
 
 pub type Phone = Text where it.char_count() <= 40, "Enter a phone number of up to 40 characters."
 
-pub data Inn { name: Name, town: Name, km: Milestone, phone: Phone = "" }
+// `start` and `finish` are the names of places.
+pub data Route { name: Name, start: Name, finish: Name, length: Milestone }
+
+pub data Inn { name: Name, town: Name, km: Milestone, phone: Phone = "", keeper_id: Text? = none }
 
 pub type State {
   // By user id. Show these to others, and not email addresses.
   pub names: store.Table<Text, Name> = store.Table(),
+  pub route: Route? = none,
   pub inns: store.Table<Text, Inn> = store.Table(),  // by id
 }
 
@@ -46,15 +50,29 @@ pub State is saved_state.Stored {
   // This runs after every change, whichever mutation, job or sign-up made it. If a rule is broken,
   // nothing is saved. state.tests breaks each one on purpose.
   fn rules(before: State, after: State, edit tx: saved_state.Tx) {
-    State { names, inns } = after
+    State { names, route, inns } = after
     is_organizer = tx.role >= Role.organizer.rank()
 
     only_own_name = names.all_changes(before.names, (member_id, _, _) => member_id == tx.user_id)
     tx.guard_rule("only the organizer sets someone else's name", only_own_name or is_organizer)
 
-    inns_are_unchanged = inns.all_changes(before.inns, (_, _, _) => false)
+    is_same_route = route == before.route and inns.all_changes(before.inns, (_, _, _) => false)
     kept_route =
-      tx.keeps_rule("only the organizer changes the route", is_organizer or inns_are_unchanged)
+      tx.keeps_rule("only the organizer changes the route", is_organizer or is_same_route)
     proved require kept_route
+  }
+
+  // These hold of all the rows, so a new release also tests them on the rows that it starts with.
+  fn invariants(before: State, after: State, edit checks: saved_state.Checks) {
+    State { route, inns, .. } = after
+
+    length = route?.length else 0
+    inns_are_on_route = if route == before.route {
+      inns.all_new_values(before.inns, inn => inn.km, km => km < length)
+    } else {
+      inns.all().values().all(inn => inn.km < length)
+    }
+
+    checks.guard_rule("every inn lies between the start and the finish", inns_are_on_route)
   }
 }

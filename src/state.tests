@@ -1,8 +1,12 @@
 // These tests break each rule in `State.rules` on purpose. The mutations never do, so nothing else
 // would notice if a rule were weakened or removed.
 
+fn route_of(length: Milestone) -> Route {
+  Route { name: "Dike Route", start: "Amsterdam", finish: "Harlingen", length }
+}
+
 fn sample_state() -> State {
-  var sample = State {}
+  var sample = State { route: route_of(100) }
   sample.inns.insert("swan", Inn { name: "De Zwaan", town: "Edam", km: 40 })
   sample
 }
@@ -30,4 +34,13 @@ test "only the organizer changes the route" {
   expect broken_by("olga", :organizer, db => db.inns.put("mill", mill)) is none
   expect broken_by("bo", role, db => db.inns.put("mill", mill)) == rule
   expect broken_by("bo", role, db => db.inns.remove("swan")) == rule
+  expect broken_by("bo", role, db => db.route = route_of(120)) == rule
+}
+
+test "every inn lies between the start and the finish" {
+  rule = "every inn lies between the start and the finish"
+  far = Inn { name: "De Molen", town: "Hoorn", km: 100 }
+  expect broken_by("olga", :organizer, db => db.inns.put("mill", far)) == rule
+  expect broken_by("olga", :organizer, db => db.route = route_of(40)) == rule
+  expect broken_by("olga", :organizer, db => db.route = none) == rule
 }

@@ -66,3 +66,12 @@ view NavLink(section: Str, children: view()) {
 // An input and its label. If what's typed is refused, Stet puts the reason after the label, inside
 // the div.
 pub view Field(label: Str, ...input) {<div><label>{label} <input .../></label></div>}
+
+// The foot of a dialog's form. `children` are any further buttons.
+pub view DialogButtons(save: Str = "Save", on.cancel, children: view()) {
+  <footer>
+    children()
+    <button type="button" on.click={on.cancel()}>"Cancel"</button>
+    <button class="primary">{save}</button>
+  </footer>
+}

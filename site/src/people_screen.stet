@@ -7,7 +7,7 @@ import widgets/menus
 import widgets/toasts
 import ../../src/people { Person }
 import ../../src/roles { Role }
-import ./layout { Field, Shell }
+import ./layout { DialogButtons, Field, Shell }
 
 view PeopleScreen() at "/people" in Shell {
   live everyone = await Server.people.list()
@@ -99,10 +99,7 @@ view InviteDialog(on.close) {
         </select>
       </label>
       <p class="muted">"An organizer can demote or disable any other, including you."</p>
-      <footer>
-        <button type="button" on.click={on.close()}>"Cancel"</button>
-        <button class="primary">"Invite"</button>
-      </footer>
+      <DialogButtons save="Invite" on.cancel={on.close()}/>
     </form>
   </dialog.Dialog>
 }

@@ -2,63 +2,92 @@
 import fields
 import icons { Icon }
 import extra/data_table
-import widgets/dialog
 import ../../share/distance { in_km, Km }
 import ../../src/account
 import ../../src/inns { ListedInn }
-import ./layout { Field, Shell }
+import ../../src/route
+import ./layout { Shell }
+import ./route_forms { InnDialog, NewInnDialog, RouteDialog }
+
+type OpenDialog = closed | route | new_inn | inn(Text)
 
 view RouteScreen() at "/route" in Shell {
   live me = await Server.account.me()
+  live described = await Server.route.details()
   live listed = await Server.inns.list()
-  var is_adding = false
+  live may_manage = @me.allowed.has(:manage)
+  var open = OpenDialog.closed
 
   <title>"Route"</title>
-  <header>
-    <h1>"Route"</h1>
-    if @me.allowed.has(:manage) {
-      <button class="primary" on.click={@is_adding = true}>
-        <Icon name={icons.plus}/>"Add an inn"
-      </button>
+  if @described is some(details) {
+    <header>
+      <hgroup>
+        <h1>{details.name}</h1>
+        <p>
+          "{details.start} to {details.finish} · {in_km(details.length)} · {@listed.size.with_noun("inn", "inns")}"
+        </p>
+      </hgroup>
+      if @may_manage {
+        <button on.click={@open = :route}>"Edit the route"</button>
+        <button class="primary" on.click={@open = :new_inn}>
+          <Icon name={icons.plus}/>"Add an inn"
+        </button>
+      }
+    </header>
+    <InnTable listed={@listed} may_edit={@may_manage} on.open={@open = :inn(value)}/>
+  } else {
+    <NoRoute may_manage={@may_manage} on.describe={@open = :route}/>
+  }
+
+  match @open {
+    :closed => {}
+    :route => <RouteDialog saved={@described} on.close={@open = :closed}/>
+    :new_inn => <NewInnDialog on.close={@open = :closed}/>
+    :inn(id) => if @listed.first_where(inn => inn.id == id) is some(inn) {
+      <InnDialog inn={inn} on.close={@open = :closed}/>
     }
-  </header>
-  <InnTable listed={@listed}/>
-  if @is_adding {
-    <dialog.Dialog aria-label="New inn" on.close={@is_adding = false}>
-      <form
-        on.submit={
-          _ = await Server.inns.add(form)
-          @is_adding = false
-        }
-      >
-        <Field label="Name" name="name" required/>
-        <Field label="Town" name="town" required/>
-        <Field label="Kilometers from the start" name="km" inputmode="decimal" required/>
-        <Field label="Phone" name="phone" type="tel"/>
-        <footer><button class="primary">"Save"</button></footer>
-      </form>
-    </dialog.Dialog>
   }
 }
 
-data InnRow { id: Text, name: Text, town: Text, km: Km, phone: Text }
+view NoRoute(may_manage: Bool, on.describe) {
+  <div class="empty">
+    <Icon name={icons.route}/>
+    <h1>"There's no route yet"</h1>
+    if may_manage {
+      <p>"Say where it starts and finishes, and then list the inns along it."</p>
+      <button class="primary" on.click={on.describe()}>"Describe the route"</button>
+    } else {
+      <p>"The organizer hasn't described it."</p>
+    }
+  </div>
+}
+
+data InnRow { id: Text, name: Text, town: Text, km: Km, gap: Km, phone: Text, keeper: Text? }
 
 InnRow is fields.Fields
 
-view InnTable(listed: List<ListedInn>) {
-  live rows = listed.map(inn => InnRow {
-    id: inn.id,
-    name: inn.details.name,
-    town: inn.details.town,
-    km: inn.details.km,
-    phone: inn.details.phone,
-  })
+// `listed` is in the route's order.
+fn inn_rows(listed: [ListedInn]) -> List<InnRow> {
+  var rows = List<InnRow>(), previous: Km = 0
+  for inn in listed {
+    inns.InnDetails { name, town, km, phone, .. } = inn.details
+    rows.push(InnRow { id: inn.id, name, town, km, gap: km - previous, phone, keeper: inn.keeper })
+    previous = km
+  }
 
+  rows
+}
+
+view InnTable(listed: List<ListedInn>, may_edit: Bool, on.open: Text) {
+  live rows = inn_rows(listed)
   live columns = [
     data_table.column("name", "Inn"),
     data_table.column("town", "Town"),
     data_table.column("km", "From the start"),
+    data_table.column("gap", "From the last stop"),
     data_table.column("phone", "Phone", sortable: false),
+    data_table.column("keeper", "Innkeeper"),
+    data_table.actions_column("Edit"),
   ]
   live table = data_table.table(@rows, row => row.id, @columns, default_sort: "km", is_paged: false)
 
@@ -67,6 +96,15 @@ view InnTable(listed: List<ListedInn>) {
       match field {
         "name" => <strong>{row.name}</strong>
         "km" => <span class="distance">{in_km(row.km)}</span>
+        "gap" => <span class="gap muted">{in_km(row.gap)}</span>
+        "keeper" => <span class="keeper" class.muted={row.keeper is none}>
+          {row.keeper else "None"}
+        </span>
+        "actions" => if may_edit {
+          <button class="ghost icon small" aria-label="Edit {row.name}" on.click={on.open(row.id)}>
+            <Icon name={icons.pencil}/>
+          </button>
+        }
         else => "{@table.cell_text(row, field)}"
       }
     }
