@@ -42,3 +42,20 @@ pub fn inn_to_change(db: State, user: User, id: Str) -> Inn {
   permit(user, :manage)
   db.inns.get(id) else fail calls.not_found("That inn has been removed.")
 }
+
+// An inn whose beds and guests the user may see.
+pub fn hosted_inn(db: State, user: User, id: Str) -> Inn {
+  permit(user, :host)
+  if db.inns.get(id) is some(inn) and hosts(user, inn) { return inn }
+  fail calls.not_found("That isn't one of your inns.")
+}
+
+pub fn hosted_inns(db: State, user: User) -> List<(Text, Inn)> {
+  permit(user, :host)
+  db.inns_in_order().filter(((_, inn)) => hosts(user, inn))
+}
+
+fn hosts(user: User, inn: Inn) -> Bool {
+  role = roles.with_rank(user.role)
+  role is :organizer or (role is :innkeeper and inn.keeper_id == user.id)
+}

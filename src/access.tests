@@ -2,6 +2,7 @@ import server/access_test { Customer }
 import server/scenarios { anonymous }
 import server/two_worlds
 import ./account { joined, signed_in }
+import ./beds { march, offer_beds }
 import ./inns { add_inn }
 import ./route { set_length }
 import ./main { play }
@@ -39,6 +40,9 @@ const not_for_newcomers = """
   /_calls/* except /_calls/account/* /_calls/reset/* /_calls/session /_calls/sign_out
   """
 
+const not_for_agents = "{not_for_newcomers} /_calls/inns/list /_calls/route/details"
+const not_for_innkeepers = "{not_for_newcomers} /_calls/beds/*"
+
 // This is called for each of two users, on one server. If the test can't make an export work, it
 // prints a line to add here, and a release waits for that.
 fn set_up_users(name: Str) -> Customer {
@@ -47,16 +51,24 @@ fn set_up_users(name: Str) -> Customer {
   expect signed_out.post("/_calls/sign_out", "").status() == 204
   (leaver, leaver_id) = invited("left-{name}", :organizer)
   set_length(organizer, 200)
-  _ = add_inn(organizer, "Swan", 50)
+  (keeper, keeper_id) = invited("keeper-{name}", :innkeeper)
+  inn_id = add_inn(organizer, "Swan", 50, keeper_id: keeper_id)
+  offer_beds(keeper, inn_id, march(1), march(9), 20)
+  _ = keeper.send(Server.beds.set_night(inn_id, march(9), calls.Edit.of(20, 21)))
   Customer {
-    people: [agent],
+    people: [copy agent, copy keeper],
     staff: [copy organizer],
     staff_only: [
       "/_calls/people/*",
       "/_calls/inns/* except /_calls/inns/list",
       "/_calls/route/describe",
     ],
-    refused: [(signed_out, "/_calls/account/me"), (newcomer, not_for_newcomers)],
+    refused: [
+      (signed_out, "/_calls/account/me"),
+      (newcomer, not_for_newcomers),
+      (agent, not_for_agents),
+      (keeper, not_for_innkeepers),
+    ],
     leavers: [(leaver, organizer.new_call(Server.people.set_disabled(leaver_id, true)))],
   }
 }

@@ -64,6 +64,7 @@ export mutation remove(user: User, edit db: State, seen: Seen<ListedInn>) {
   saved = access.inn_to_change(db, user, id)
   seen.check_unchanged(listed(db, id, saved))
   db.inns.remove(id)
+  for key in db.offers.all().under(id).keys() { db.offers.remove(key) }
 }
 
 fn check_on_route(db: State, km: Milestone) {

@@ -1,9 +1,11 @@
 // What the server saves, and the rules that it follows. Rows are held in memory, and each change is
 // synced to a log on disk before the reply is sent.
+import time { Date }
 import server/members
 import server/saved_state
 import server/store
 import ../share/distance { Milestone }
+import ./calendar
 import ./roles { Role }
 
 // A form shows the message that follows each `where`.
@@ -11,6 +13,8 @@ pub type Name = Text
   where not it.is_blank() and it.char_count() <= 100, "Enter a name of up to 100 characters."
 
 pub type Phone = Text where it.char_count() <= 40, "Enter a phone number of up to 40 characters."
+
+pub type BedCount = Int where 0 <= it <= 999, "Enter a number of beds from 0 to 999."
 
 // `start` and `finish` are the names of places.
 pub data Route { name: Name, start: Name, finish: Name, length: Milestone }
@@ -22,6 +26,9 @@ pub type State {
   pub names: store.Table<Text, Name> = store.Table(),
   pub route: Route? = none,
   pub inns: store.Table<Text, Inn> = store.Table(),  // by id
+
+  // By inn and date. This counts the booked beds too.
+  pub offers: store.Table<(Text, Date), BedCount> = store.Table(),
 }
 
 pub State is store.Tables
@@ -42,6 +49,10 @@ pub fn State.inns_in_order(self) -> List<(Text, Inn)> {
   @inns.all().to_list().sorted_by(((_, inn)) => inn.km)
 }
 
+pub fn State.beds_offered(self, inn_id: Str, date: Date) -> BedCount {
+  @offers.get((inn_id, date)) else 0
+}
+
 pub State is saved_state.Stored {
   keeps_members = true
   keeps_jobs = true
@@ -50,7 +61,7 @@ pub State is saved_state.Stored {
   // This runs after every change, whichever mutation, job or sign-up made it. If a rule is broken,
   // nothing is saved. state.tests breaks each one on purpose.
   fn rules(before: State, after: State, edit tx: saved_state.Tx) {
-    State { names, route, inns } = after
+    State { names, route, inns, offers } = after
     is_organizer = tx.role >= Role.organizer.rank()
 
     only_own_name = names.all_changes(before.names, (member_id, _, _) => member_id == tx.user_id)
@@ -60,6 +71,23 @@ pub State is saved_state.Stored {
     kept_route =
       tx.keeps_rule("only the organizer changes the route", is_organizer or is_same_route)
     proved require kept_route
+
+    only_own_beds = offers.all_changes(before.offers, ((inn_id, _), _, _) => {
+      inns.get(inn_id)?.keeper_id == tx.user_id
+    })
+
+    kept_beds = tx.keeps_rule(
+      "only its keeper or the organizer sets an inn's beds",
+      is_organizer or only_own_beds,
+    )
+    proved require kept_beds
+
+    today = calendar.today(tx.now)
+    past_is_fixed = offers.all_changes(before.offers, ((inn_id, date), _, _) => {
+      date >= today or not inns.has(inn_id)
+    })
+
+    tx.guard_rule("the beds of a past night can't be changed", past_is_fixed)
   }
 
   // These hold of all the rows, so a new release also tests them on the rows that it starts with.

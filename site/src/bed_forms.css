@@ -1,0 +1,1 @@
+.weekdays { display: grid; grid-template-columns: repeat(4, 1fr); gap: .4rem }

@@ -1,0 +1,29 @@
+.planner { display: grid; grid-template-columns: minmax(0, 1fr) 19rem; gap: 2rem; align-items: start }
+.month { display: grid; grid-template-columns: repeat(7, minmax(0, 1fr)); gap: .35rem }
+.month > small { padding-inline: .55rem; color: var(--muted-foreground) }
+
+.night {
+  display: flex;
+  flex-direction: column;
+  align-items: stretch;
+  gap: .15rem;
+  min-height: 5.4rem;
+  padding: .45rem .55rem;
+  border: 1px dashed var(--border);
+  border-radius: var(--radius);
+  text-align: start;
+}
+.night.offered { border-style: solid; background: var(--card) }
+.night:enabled:hover { border-color: var(--ring) }
+.night:disabled { opacity: .5 }
+.night[aria-current] { border: 2px solid var(--ring) }
+.day { color: var(--muted-foreground); font-size: .85em }
+.count { margin-top: auto; font-weight: 600 }
+
+@media (max-width: 60rem) {
+  .planner { grid-template-columns: minmax(0, 1fr) }
+}
+@media (max-width: 40rem) {
+  .month { gap: .2rem }
+  .night { min-height: 4.2rem; padding: .25rem; font-size: .78rem }
+}

@@ -1,0 +1,75 @@
+// The beds that an inn offers on each date, which its keeper enters.
+import calls { Edit }
+import time { Date, YearMonth }
+import server/backend { Now, Tx, User }
+import ./access
+import ./calendar
+import ./state { BedCount, State }
+
+pub type Weekday = Int where 1 <= it <= 7
+
+// `is_open` says whether the night's beds can still be changed.
+pub data Night { key date: Date, offered: BedCount, is_open: Bool }
+
+pub data InnMonth { inn_name: Text, town: Text, month: YearMonth, today: Date, nights: List<Night> }
+
+fn night_at(db: State, inn_id: Str, date: Date, today: Date) -> Night {
+  Night { date, offered: db.beds_offered(inn_id, date), is_open: calendar.is_open(date, today) }
+}
+
+// Gives this month if none is asked for.
+export query month(user: User, db: State, now: Now, inn_id: Text, wanted: YearMonth?) -> InnMonth {
+  inn = access.hosted_inn(db, user, inn_id)
+  today = calendar.today(now)
+  shown = wanted else today.year_month()
+  dates = shown.first_day().through(shown.last_day())
+  nights = dates.map(date => night_at(db, inn_id, date, today))
+  InnMonth { inn_name: inn.name, town: inn.town, month: shown, today, nights }
+}
+
+export mutation set_night(
+  user: User,
+  edit db: State,
+  edit tx: Tx,
+  inn_id: Text,
+  date: Date,
+  change: Edit<BedCount>,
+) -> BedCount {
+  _ = access.hosted_inn(db, user, inn_id)
+  calendar.check_open(date, calendar.today(tx.now))
+  beds = change.over(db.beds_offered(inn_id, date))
+  offer(edit db, inn_id, date, beds)
+  beds
+}
+
+// The same number of beds, on some days of the week from one date to another.
+pub data Season { first: Date, last: Date, weekdays: List<Weekday>, beds: BedCount }
+
+// Sets every night of the season or none, and returns how many there are.
+export mutation set_season(
+  user: User,
+  edit db: State,
+  edit tx: Tx,
+  inn_id: Text,
+  season: Season,
+) -> Int {
+  _ = access.hosted_inn(db, user, inn_id)
+  today = calendar.today(tx.now)
+  calendar.check_open(season.first, today, field: "first")
+  calendar.check_open(season.last, today, field: "last")
+  if season.last < season.first {
+    fail calls.invalid("The last night can't be before the first.", field: "last")
+  }
+
+  dates = season.first.through(season.last).filter(date => season.weekdays.has(date.weekday()))
+  if dates.is_empty() {
+    fail calls.invalid("None of those dates is on a day that you ticked.")
+  }
+
+  for date in dates { offer(edit db, inn_id, date, season.beds) }
+  dates.size
+}
+
+fn offer(edit db: State, inn_id: Str, date: Date, beds: BedCount) {
+  if beds == 0 { db.offers.remove((inn_id, date)) } else { db.offers.put((inn_id, date), beds) }
+}

@@ -1,0 +1,98 @@
+import test_tabs { css }
+import server/scenarios { TestClient, wait }
+import ./account { signed_in }
+import ./inns { add_inn, find_inn }
+import ./main { play }
+import ./people { invited }
+import ./route { set_length }
+import ./roles
+
+// Every scene starts on Monday, March 1.
+pub fn march(day: Int) -> Date { Date.of(2027, 3, day) else panic("not in March") }
+
+pub fn offer_beds(host: TestClient, inn_id: Str, first: Date, last: Date, beds: BedCount) {
+  season = Season { first, last, weekdays: [1, 2, 3, 4, 5, 6, 7], beds }
+  _ = host.send(Server.beds.set_season(inn_id, season))
+}
+
+pub fn night_in_march(host: TestClient, inn_id: Str, day: Int) -> Night {
+  copy host.send(Server.beds.month(inn_id, march(1).year_month())).nights[day - 1]
+}
+
+// Returns Kees, and the id of the inn that he keeps.
+fn set_up_swan() -> (TestClient, Text) {
+  (organizer, (kees, kees_id)) = (signed_in("admin"), invited("kees", :innkeeper))
+  set_length(organizer, 200)
+  (kees, add_inn(organizer, "Swan", 40, keeper_id: kees_id))
+}
+
+test "an innkeeper offers beds for a season, and then changes one night" with scenarios, test_tabs {
+  play(() => {
+    (kees, swan) = set_up_swan()
+    tab = kees.open_tab("/beds/{swan}")
+    tab.type("First night", "2027-03-27")
+    tab.type("Last night", "2027-04-01")
+    tab.click("Sun")
+    tab.type("Beds each night", "8")
+    tab.click("Set beds")
+    expect tab.is_visible("The beds are set for 5 nights.")
+    expect tab.texts(css(".offered .day")) == ["27", "29", "30", "31"]
+
+    tab.click("Mar 29: 8 beds")
+    tab.type("Beds on offer", "1")
+    tab.click("Save")
+    expect tab.texts(css(".count")) == ["8 beds", "1 bed", "8 beds", "8 beds"]
+    tab.click("Next month")
+    expect tab.is_visible("April 2027") and tab.texts(css(".offered .day")) == ["1"]
+  })
+}
+
+test "beds are only offered from today, for two years, and on some night" with scenarios {
+  play(() => {
+    (kees, swan) = set_up_swan()
+    wait(24h)
+    expect offer_beds(kees, swan, march(1), march(5), 8) fails e
+      and e.message == "That date has passed."
+    expect kees.send(Server.beds.set_night(swan, march(1), Edit.of(0, 8))) fails e
+      and e.message == "That date has passed."
+    expect offer_beds(kees, swan, march(2), Date { year: 9999, month: 12, day: 31 }, 8) fails e
+      and e.message == "Choose a date in the next two years."
+    expect offer_beds(kees, swan, march(5), march(4), 8) fails e and e.field == "last"
+
+    no_sunday = Season { first: march(2), last: march(6), weekdays: [7], beds: 8 }
+    expect kees.send(Server.beds.set_season(swan, no_sunday)) fails e and e.kind is :invalid
+    expect not night_in_march(kees, swan, 1).is_open and night_in_march(kees, swan, 2).is_open
+  })
+}
+
+test "a night isn't overwritten from a screen that's out of date" with scenarios {
+  play(() => {
+    (kees, swan) = set_up_swan()
+    offer_beds(signed_in("admin"), swan, march(5), march(5), 6)
+    expect kees.send(Server.beds.set_night(swan, march(5), Edit.of(0, 8))) fails e
+      and e.code == "changed_elsewhere"
+    expect night_in_march(kees, swan, 5).offered == 6
+  })
+}
+
+test "an agent or another innkeeper can't see or set an inn's beds" with scenarios {
+  play(() => {
+    (_, swan) = set_up_swan()
+    (other, _) = invited("bo", each(roles.Role.innkeeper, roles.Role.agent))
+    expect offer_beds(other, swan, march(5), march(5), 6) fails e
+      and e.kind is :not_found | :forbidden
+    expect other.send(Server.beds.set_night(swan, march(5), Edit.of(0, 8))) fails e
+      and e.kind is :not_found | :forbidden
+    expect night_in_march(other, swan, 5) fails e and e.kind is :not_found | :forbidden
+  })
+}
+
+test "an inn that offers beds can be removed" with scenarios {
+  play(() => {
+    ((kees, swan), organizer) = (set_up_swan(), signed_in("admin"))
+    offer_beds(kees, swan, march(1), march(5), 6)
+    wait(48h)
+    organizer.send(Server.inns.remove(calls.Seen.of(find_inn(organizer, swan))))
+    expect night_in_march(kees, swan, 5) fails e and e.kind is :not_found
+  })
+}

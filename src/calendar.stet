@@ -1,0 +1,41 @@
+// The dates that tours and beds go by.
+import calls
+import time { Date }
+import tzdata
+
+// The route is Dutch, so a night ends at midnight there, wherever the server or the agent is.
+pub fn today(now: Moment) -> Date {
+  netherlands = tzdata.load("Europe/Amsterdam") else panic("tzdata has every zone")
+  netherlands.to_local(now).date
+}
+
+// Use this only on a date that's known to be near today, since the calendar ends in 9999.
+pub fn days_after(date: Date, days: Int) -> Date {
+  date.plus_days(days) else panic("the date is near today")
+}
+
+// Whether beds can be offered for this date, and a tour can start on it.
+pub fn is_open(date: Date, today: Date) -> Bool {
+  today <= date and time.days_between(today, date) <= 731
+}
+
+pub fn check_open(date: Date, today: Date, field: Str? = none) {
+  if date < today { fail calls.invalid("That date has passed.", field: field) }
+  if not is_open(date, today) {
+    fail calls.invalid("Choose a date in the next two years.", field: field)
+  }
+}
+
+// For a refusal, as in "5 March 2027".
+pub fn in_words(date: Date) -> Text { "{date.day} {time.month_names[date.month - 1]} {date.year}" }
+
+test "the day changes at Dutch midnight, in winter and in summer" {
+  for (moment, date) in [
+    ("2027-03-01T22:59:59Z", "2027-03-01"),
+    ("2027-03-01T23:00:00Z", "2027-03-02"),
+    ("2027-07-01T21:59:59Z", "2027-07-01"),
+    ("2027-07-01T22:00:00Z", "2027-07-02"),
+  ] {
+    expect time.parse(moment).map(now => "{today(now)}") == date
+  }
+}
