@@ -21,3 +21,10 @@ footer > .aside { margin-inline-end: auto }
 .sign-in-again > .row { order: -1 }
 .sign-in-again::backdrop { background: var(--background) }
 fieldset[name=code] { display: contents }
+
+/* The planner's answer, in a sentence. */
+.verdict { display: flex; flex-wrap: wrap; align-items: center; gap: .75rem 1rem; padding: 1rem 1.25rem; border-radius: var(--radius); background: var(--selected) }
+.verdict > hgroup { flex: 1 1 14rem }
+.verdict > svg { width: 1.6rem; height: 1.6rem; color: var(--primary-text) }
+.verdict.refused { background: var(--warning-soft) }
+.verdict.refused > svg { color: var(--warning) }

@@ -17,6 +17,7 @@ test "each route keeps users apart" with scenarios {
     :shared("/_calls/reset/*"),
     :shared("/_calls/inns/list"),
     :shared("/_calls/route/details"),
+    :shared("/_calls/planning/plan"),
   ])
 }
 
@@ -40,7 +41,9 @@ const not_for_newcomers = """
   /_calls/* except /_calls/account/* /_calls/reset/* /_calls/session /_calls/sign_out
   """
 
-const not_for_agents = "{not_for_newcomers} /_calls/inns/list /_calls/route/details"
+const not_for_agents =
+  "{not_for_newcomers} /_calls/inns/list /_calls/route/details /_calls/planning/*"
+
 const not_for_innkeepers = "{not_for_newcomers} /_calls/beds/*"
 
 // This is called for each of two users, on one server. If the test can't make an export work, it

@@ -14,6 +14,10 @@ pub fn days_after(date: Date, days: Int) -> Date {
   date.plus_days(days) else panic("the date is near today")
 }
 
+pub fn dates_from(first: Date, count: Int) -> List<Date> {
+  first.through(days_after(first, count - 1))
+}
+
 // Whether beds can be offered for this date, and a tour can start on it.
 pub fn is_open(date: Date, today: Date) -> Bool {
   today <= date and time.days_between(today, date) <= 731

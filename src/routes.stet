@@ -6,6 +6,7 @@ import ./account_mail
 import ./beds
 import ./inns
 import ./people
+import ./planning
 import ./reset
 import ./route
 import ./state { database }
@@ -23,6 +24,7 @@ pub fn add(edit router: backend.Router) {
   beds.add_routes(edit router)
   inns.add_routes(edit router)
   people.add_routes(edit router)
+  planning.add_routes(edit router)
   reset.add_routes(edit router)
   route.add_routes(edit router)
   backend.add_sign_out(edit router, database)

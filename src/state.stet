@@ -6,6 +6,7 @@ import server/saved_state
 import server/store
 import ../share/distance { Milestone }
 import ./calendar
+import ./chains { Lodging, Puzzle }
 import ./roles { Role }
 
 // A form shows the message that follows each `where`.
@@ -51,6 +52,18 @@ pub fn State.inns_in_order(self) -> List<(Text, Inn)> {
 
 pub fn State.beds_offered(self, inn_id: Str, date: Date) -> BedCount {
   @offers.get((inn_id, date)) else 0
+}
+
+pub fn State.beds_free(self, inn_id: Str, date: Date) -> Int { @beds_offered(inn_id, date) }
+
+// Its inns are those of `inns_in_order`.
+pub fn State.puzzle(self, route: Route, start: Date, nights: Size, party_size: Int) -> Puzzle {
+  dates = calendar.dates_from(start, nights)
+  inns = @inns_in_order().map(((id, inn)) => {
+    Lodging { at: inn.km.units, free_beds: dates.map(date => @beds_free(id, date)) }
+  })
+
+  Puzzle { inns, finish: route.length.units, nights, party_size }
 }
 
 pub State is saved_state.Stored {

@@ -6,6 +6,7 @@ import widgets/dialog
 import widgets/toasts
 import ../../src/beds { Night }
 import ./layout { DialogButtons, Field }
+import ./words
 
 pub view NightDialog(inn_id: Text, night: Night, on.close) {
   var draft = Draft.of(night.offered)
@@ -32,7 +33,7 @@ pub view SeasonForm(inn_id: Text, first: Date) {
     class="card"
     on.submit={
       nights = await Server.beds.set_season(inn_id, form)
-      toasts.show("The beds are set for {nights.with_noun("night", "nights")}.", kind: :success)
+      toasts.show("The beds are set for {words.nights(nights)}.", kind: :success)
     }
   >
     <h2>"Set many nights"</h2>

@@ -5,6 +5,7 @@ import time { Date, YearMonth }
 import ../../src/beds { Night }
 import ./bed_forms { NightDialog, SeasonForm }
 import ./layout { Shell }
+import ./words
 
 view InnBeds(id: Text, month: YearMonth? = none) at "/beds/{id}" in Shell {
   live inn = await Server.beds.month(id, month)
@@ -49,7 +50,7 @@ view InnBeds(id: Text, month: YearMonth? = none) at "/beds/{id}" in Shell {
 }
 
 view NightTile(night: Night, today: Date, on.open) {
-  live summary = if night.offered == 0 { "No beds" } else { night.offered.with_noun("bed", "beds") }
+  live summary = if night.offered == 0 { "No beds" } else { words.beds(night.offered) }
 
   <button
     class="plain night"

@@ -10,7 +10,7 @@ view Home() at "/" in Shell {
   task go_to_work {
     restart on @me.role
 
-    if @me.allowed.has(:plan) { router.replace("/route") }
+    if @me.allowed.has(:plan) { router.replace("/plan") }
   }
 
   if @me.allowed.is_empty() {

@@ -38,6 +38,7 @@ pub view Shell(children: view()) in Layout {
       <a class="brand" href="/"><Icon name={icons.bike}/>"Night Chains"</a>
       <nav>
         if @me.allowed.has(:plan) {
+          <NavLink section="plan"><Icon name={icons.map_pinned}/>"Plan"</NavLink>
           <NavLink section="route"><Icon name={icons.route}/>"Route"</NavLink>
         }
         if @me.allowed.has(:manage) {

@@ -1,0 +1,14 @@
+// Wording that several screens share.
+import locale
+import time { Date }
+
+// Returns "Sat, Mar 6".
+pub fn short_date(date: Date) -> Text {
+  "{locale.date(date, :short_weekday)}, {locale.date(date, :month_and_day)}"
+}
+
+pub fn people(count: Int) -> Text { count.with_noun("person", "people") }
+
+pub fn nights(count: Int) -> Text { count.with_noun("night", "nights") }
+
+pub fn beds(count: Int) -> Text { count.with_noun("bed", "beds") }

@@ -1,0 +1,44 @@
+// A tour, day by day, as agents see it.
+import fields
+import time { Date }
+import ../share/distance { Km }
+import ./calendar
+import ./state { Route }
+import ./tour { DailyLimit, NightCount, PartySize, Stop }
+
+pub data Request { party_size: PartySize, start: Date, nights: NightCount, daily_limit: DailyLimit }
+
+// `km` is how far from the start the day ends. The last day ends at the finish, so it has no inn.
+pub data Day {
+  key number: Int,
+  date: Date,
+  from: Text,
+  to: Text,
+  distance: Km,
+  km: Km,
+  inn_id: Text?,
+  inn: Text?,
+}
+
+pub Day is fields.Fields
+
+pub data Itinerary { request: Request, days: List<Day> }
+
+pub fn Itinerary.new(request: Request, route: Route, stops: [Stop]) -> Itinerary {
+  var days = List<Day>()
+  for index, distance in tour.day_lengths(stops, route.length) {
+    stop = stops.get(index)
+    days.push(Day {
+      number: index + 1,
+      date: calendar.days_after(request.start, index),
+      from: days.last()?.to else route.start,
+      to: stop?.town else route.finish,
+      distance,
+      km: stop?.km else route.length,
+      inn_id: stop?.inn_id,
+      inn: stop?.inn,
+    })
+  }
+
+  Itinerary { request, days }
+}

@@ -1,0 +1,70 @@
+// Puts an agent's request to the search in chains.stet, with the beds that are free now.
+import time { Date }
+import server/backend { Now, User }
+import ./access
+import ./calendar
+import ./itinerary { Itinerary, Request }
+import ./state { Route, State }
+import ./tour { DailyLimit, NightCount, PartySize, Stop }
+
+pub type Outcome =
+  | fits(Itinerary)
+  | too_long(Itinerary)  // This is the best chain, and its longest day is over the limit.
+  | no_room(List<Date>)  // No inn has room on these nights. If there are none, they don't link up.
+  | too_few_inns
+  | closed_date
+  | no_route
+
+pub data Plan { request: Request, outcome: Outcome }
+
+// With no start date, the tour starts tomorrow.
+export query plan(
+  user: User,
+  db: State,
+  now: Now,
+  party_size: PartySize,
+  start: Date?,
+  nights: NightCount,
+  daily_limit: DailyLimit,
+) -> Plan {
+  access.permit(user, :plan)
+  today = calendar.today(now)
+  request = Request {
+    party_size,
+    start: start else calendar.days_after(today, 1),
+    nights,
+    daily_limit,
+  }
+
+  Plan { request, outcome: outcome_of(db, request, today) }
+}
+
+fn outcome_of(db: State, request: Request, today: Date) -> Outcome {
+  route = db.route else return :no_route
+  if not calendar.is_open(request.start, today) { return :closed_date }
+  stops = best_stops(db, route, request) else return why_no_chain(db, request)
+  best = Itinerary(request, route, stops)
+  if best.days.all(day => day.distance <= request.daily_limit) {
+    :fits(best)
+  } else {
+    :too_long(best)
+  }
+}
+
+// Returns the chain with the shortest longest day, which may be over the party's limit.
+pub fn best_stops(db: State, route: Route, request: Request) -> List<Stop>? {
+  inns = db.inns_in_order()
+  puzzle = db.puzzle(route, request.start, request.nights, request.party_size)
+  (try puzzle.solve()).chain.map(index => {
+    (inn_id, inn) = inns[index]
+    Stop { inn_id, inn: inn.name, town: inn.town, km: inn.km }
+  })
+}
+
+fn why_no_chain(db: State, request: Request) -> Outcome {
+  inns = db.inns_in_order()
+  if Set.of(inns.map(((_, inn)) => inn.km.units)).size < request.nights { return :too_few_inns }
+  :no_room(calendar.dates_from(request.start, request.nights).filter(date => {
+    inns.all(((id, _)) => db.beds_free(id, date) < request.party_size)
+  }))
+}

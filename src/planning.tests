@@ -1,0 +1,118 @@
+import test_tabs { BrowserTab, css }
+import server/scenarios { TestClient, becomes_true }
+import ./account { signed_in }
+import ./beds { march, offer_beds }
+import ./inns { add_inn }
+import ./main { play }
+import ./people { invited }
+import ./route { set_length }
+
+// A route of 200 km, whose inns each offer 6 beds throughout March. For two nights the best chain
+// is Mill and Ferry, with days of 70, 65.5 and 64.5 km. Without Ferry it's Mill and Tulip.
+pub data Dike { organizer: TestClient, swan: Text, mill: Text, ferry: Text, tulip: Text }
+
+pub fn set_up_dike() -> Dike {
+  organizer = signed_in("admin")
+  set_length(organizer, 200)
+
+  // These are out of order, so that an inn's id says nothing about where it is.
+  (tulip, swan) = (add_inn(organizer, "Tulip", 150), add_inn(organizer, "Swan", 40))
+  (ferry, mill) = (add_inn(organizer, "Ferry", 135.5), add_inn(organizer, "Mill", 70))
+  for id in [tulip, swan, ferry, mill] { offer_beds(organizer, id, march(1), march(31), 6) }
+  Dike { organizer, swan, mill, ferry, tulip }
+}
+
+// Four people, for two nights from March 10.
+pub fn usual_request() -> Request {
+  Request { party_size: 4, start: march(10), nights: 2, daily_limit: 90 }
+}
+
+pub fn plan_for(agent: TestClient, request: Request) -> Plan {
+  Request { party_size, start, nights, daily_limit } = request
+  agent.send(Server.planning.plan(party_size, start, nights, daily_limit))
+}
+
+pub fn search(tab: BrowserTab, request: Request) {
+  tab.type("People", "{request.party_size}")
+  tab.type("Start date", "{request.start}")
+  tab.type("Nights", "{request.nights}")
+  tab.type("Daily limit in km", "{request.daily_limit}")
+  tab.click("Find the chain")
+}
+
+fn open_planner() -> BrowserTab { invited("ann", :agent).0.open_tab("/plan") }
+
+test "the planner shows the best chain's figures, bars and days" with scenarios, test_tabs {
+  play(() => {
+    (_, tab) = (set_up_dike(), open_planner())
+    search(tab, Request { ..usual_request(), daily_limit: 100 })
+    expect tab.texts(css(".stats dd")) == [
+      "70 km",
+      "30 km under the limit",
+      "66.7 km",
+      "200 km in 3 days",
+      "Fri, Mar 12",
+      "in Harlingen",
+    ]
+    expect tab.texts(css(".bar")) == ["70", "65.5", "64.5"]
+    expect tab.texts(css(".bar.longest")) == ["70"]
+    expect tab.texts(css(".chart .place")) == ["Milltown", "Ferrytown", "Harlingen"]
+
+    // With a limit of 100 km, each kilometer is a hundredth of the way up to its line.
+    plot = tab.bounding_boxes(css(".plot"))[0]
+    for i, bar in tab.bounding_boxes(css(".bar")) {
+      expect (bar.height / plot.height * 100.0 - [70.0, 65.5, 64.5][i]).abs() < 1.0
+    }
+
+    expect (tab.bounding_boxes(css(".plot .limit"))[0].y - plot.y).abs() < 3.0
+    expect tab.texts(css(".days tbody .ride"))
+      == ["Amsterdam → Milltown", "Milltown → Ferrytown", "Ferrytown → Harlingen"]
+    expect tab.texts(css(".days tbody .date")) == ["Wed, Mar 10", "Thu, Mar 11", "Fri, Mar 12"]
+    expect tab.texts(css(".days tbody .distance")) == ["70 km", "65.5 km", "64.5 km"]
+    expect tab.texts(css(".days tbody strong")) == ["Mill", "Ferry"]
+  })
+}
+
+test "an open plan follows the beds, until it no longer fits" with scenarios, test_tabs {
+  play(() => {
+    (dike, tab) = (set_up_dike(), open_planner())
+    search(tab, usual_request())
+    offer_beds(dike.organizer, dike.ferry, march(11), march(11), 3)
+    expect becomes_true(15s, () => tab.texts(css(".bar")) == ["70", "80", "50"])
+
+    offer_beds(dike.organizer, dike.mill, march(10), march(10), 3)
+    expect becomes_true(15s, () => tab.is_visible("No chain keeps every day within 90 km"))
+    expect tab.texts(css(".bar.over")) == ["110"] and tab.is_visible("20 km over the limit")
+  })
+}
+
+test "the planner says why there's no chain" with scenarios, test_tabs {
+  play(() => {
+    tab = open_planner()
+    expect tab.is_visible("There's no route yet")
+    _ = set_up_dike()
+    search(tab, Request { ..usual_request(), start: march(31), nights: 3 })
+    expect tab.is_visible("No inn has 4 beds free on Apr 1 and Apr 2.")
+    search(tab, Request { ..usual_request(), nights: 5 })
+    expect tab.is_visible("That's too many nights")
+    for year in [2026, 9999] {
+      search(tab, Request { ..usual_request(), start: Date { year, month: 12, day: 31 } })
+      expect tab.is_visible("A tour can't start on that date")
+    }
+
+    tab.type("People", "0")
+    tab.click("Find the chain")
+    expect tab.is_visible("A party has 1 to 60 people.")
+  })
+}
+
+test "a day may be exactly the limit, and a party may take exactly the beds" with scenarios {
+  play(() => {
+    agent = set_up_dike().organizer
+    exact = Request { ..usual_request(), party_size: 6, daily_limit: 70 }
+    expect plan_for(agent, exact).outcome is :fits(_)
+    expect plan_for(agent, Request { ..exact, daily_limit: 69.9 }).outcome is :too_long(_)
+    expect plan_for(agent, Request { ..exact, party_size: 7 }).outcome
+      == :no_room([march(10), march(11)])
+  })
+}
