@@ -65,6 +65,7 @@ fn set_up_users(name: Str) -> Customer {
       "/_calls/people/*",
       "/_calls/inns/* except /_calls/inns/list",
       "/_calls/route/describe",
+      "/_calls/sample/*",
     ],
     refused: [
       (signed_out, "/_calls/account/me"),

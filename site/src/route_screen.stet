@@ -6,6 +6,7 @@ import ../../share/distance { in_km, Km }
 import ../../src/account
 import ../../src/inns { ListedInn }
 import ../../src/route
+import ../../src/sample
 import ./layout { Shell }
 import ./route_forms { InnDialog, NewInnDialog, RouteDialog }
 
@@ -55,7 +56,10 @@ view NoRoute(may_manage: Bool, on.describe) {
     <h1>"There's no route yet"</h1>
     if may_manage {
       <p>"Say where it starts and finishes, and then list the inns along it."</p>
-      <button class="primary" on.click={on.describe()}>"Describe the route"</button>
+      <div class="row">
+        <button class="primary" on.click={on.describe()}>"Describe the route"</button>
+        <button on.click={await Server.sample.load()}>"Load a sample route"</button>
+      </div>
     } else {
       <p>"The organizer hasn't described it."</p>
     }
