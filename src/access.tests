@@ -42,7 +42,7 @@ const not_for_newcomers = """
   """
 
 const not_for_agents =
-  "{not_for_newcomers} /_calls/inns/list /_calls/route/details /_calls/planning/*"
+  "{not_for_newcomers} /_calls/inns/list /_calls/route/details /_calls/planning/* /_calls/tours/*"
 
 const not_for_innkeepers = "{not_for_newcomers} /_calls/beds/*"
 

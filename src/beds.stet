@@ -9,12 +9,17 @@ import ./state { BedCount, State }
 pub type Weekday = Int where 1 <= it <= 7
 
 // `is_open` says whether the night's beds can still be changed.
-pub data Night { key date: Date, offered: BedCount, is_open: Bool }
+pub data Night { key date: Date, offered: BedCount, booked: Int, is_open: Bool }
 
 pub data InnMonth { inn_name: Text, town: Text, month: YearMonth, today: Date, nights: List<Night> }
 
 fn night_at(db: State, inn_id: Str, date: Date, today: Date) -> Night {
-  Night { date, offered: db.beds_offered(inn_id, date), is_open: calendar.is_open(date, today) }
+  Night {
+    date,
+    offered: db.beds_offered(inn_id, date),
+    booked: db.beds_booked(inn_id, date),
+    is_open: calendar.is_open(date, today),
+  }
 }
 
 // Gives this month if none is asked for.
@@ -71,5 +76,13 @@ export mutation set_season(
 }
 
 fn offer(edit db: State, inn_id: Str, date: Date, beds: BedCount) {
+  booked = db.beds_booked(inn_id, date)
+  if beds < booked {
+    are_booked = booked.with_noun("bed is", "beds are")
+    fail calls.invalid(
+      "{are_booked} booked on {calendar.in_words(date)}, so you can't offer fewer. Nothing was changed."
+    )
+  }
+
   if beds == 0 { db.offers.remove((inn_id, date)) } else { db.offers.put((inn_id, date), beds) }
 }

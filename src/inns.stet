@@ -4,6 +4,7 @@ import server/backend { Tx, User }
 import ../share/distance { in_km, Milestone }
 import ./access
 import ./account
+import ./calendar
 import ./roles
 import ./state { Inn, Name, Phone, State }
 
@@ -54,15 +55,17 @@ export mutation update(
   saved = access.inn_to_change(db, user, id)
   details = change.over(InnDetails(saved))
   check_on_route(db, details.km)
+  if details.km != saved.km { check_no_tour_needs(db, tx, id, "moved") }
   if details.keeper_id != saved.keeper_id { check_keeper(tx, details.keeper_id) }
   db.inns.put(id, details.to_row())
   details
 }
 
-export mutation remove(user: User, edit db: State, seen: Seen<ListedInn>) {
+export mutation remove(user: User, edit db: State, edit tx: Tx, seen: Seen<ListedInn>) {
   id = seen.value.id
   saved = access.inn_to_change(db, user, id)
   seen.check_unchanged(listed(db, id, saved))
+  check_no_tour_needs(db, tx, id, "removed")
   db.inns.remove(id)
   for key in db.offers.all().under(id).keys() { db.offers.remove(key) }
 }
@@ -72,6 +75,14 @@ fn check_on_route(db: State, km: Milestone) {
   if km >= route.length {
     message = "An inn has to come before the finish, which is at {in_km(route.length)}."
     fail calls.invalid(message, field: "km")
+  }
+}
+
+fn check_no_tour_needs(db: State, tx: Tx, id: Str, verb: Str) {
+  count = db.unfinished_tours(calendar.today(tx.now)).count(tour => tour.stops_at(id))
+  if count > 0 {
+    stopping = count.with_noun("unfinished tour stops", "unfinished tours stop")
+    fail calls.invalid("This inn can't be {verb} while {stopping} there.")
   }
 }
 

@@ -42,3 +42,7 @@ pub fn Itinerary.new(request: Request, route: Route, stops: [Stop]) -> Itinerary
 
   Itinerary { request, days }
 }
+
+pub fn Itinerary.is_within_limit(self) -> Bool {
+  @days.all(day => day.distance <= @request.daily_limit)
+}

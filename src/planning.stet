@@ -44,11 +44,7 @@ fn outcome_of(db: State, request: Request, today: Date) -> Outcome {
   if not calendar.is_open(request.start, today) { return :closed_date }
   stops = best_stops(db, route, request) else return why_no_chain(db, request)
   best = Itinerary(request, route, stops)
-  if best.days.all(day => day.distance <= request.daily_limit) {
-    :fits(best)
-  } else {
-    :too_long(best)
-  }
+  if best.is_within_limit() { :fits(best) } else { :too_long(best) }
 }
 
 // Returns the chain with the shortest longest day, which may be over the party's limit.

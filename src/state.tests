@@ -6,10 +6,41 @@ fn route_of(length: Milestone) -> Route {
   Route { name: "Dike Route", start: "Amsterdam", finish: "Harlingen", length }
 }
 
+// One night, on March 20.
+fn tour_of(agent_id: Str, party_size: tour.PartySize, inn_id: Str) -> Tour {
+  km: Milestone = if inn_id == "swan" { 40 } else { 70 }
+  stops: List<tour.Stop> = [tour.Stop { inn_id, inn: "An inn", town: "A town", km }]
+  Tour {
+    agent_id,
+    party_size,
+    start: march(20),
+    nights: 1,
+    daily_limit: 80,
+    route: route_of(100),
+    stops,
+  }
+}
+
+fn add_tour(edit db: State, id: Str, booked: Tour) {
+  db.tours.put(id, booked)
+  db.parties.put(id, Private(booked.agent_id, Party { name: "Visser" }))
+}
+
+// The Swan makes the better chain, and Ann has booked 4 of its 6 beds.
 fn sample_state() -> State {
   var sample = State { route: route_of(100) }
   sample.inns.insert("swan", Inn { name: "De Zwaan", town: "Edam", km: 40, keeper_id: "kees" })
+  sample.inns.insert("ferry", Inn { name: "Het Veer", town: "Hoorn", km: 70 })
+  for inn_id in ["swan", "ferry"] {
+    for day in [9, 20] { sample.offers.put((inn_id, march(day)), 6) }
+  }
+
+  add_tour(edit sample, "first", tour_of("ann", 4, "swan"))
   sample
+}
+
+fn cancel(edit db: State) {
+  _ = db.tours.update("first", booked => { booked.is_canceled = true })
 }
 
 // Returns the name of the rule that this edit of the sample breaks on March 10, if any.
@@ -34,7 +65,7 @@ test "only the organizer changes the route" {
   mill = Inn { name: "De Molen", town: "Hoorn", km: 60 }
   expect broken_by("olga", :organizer, db => db.inns.put("mill", mill)) is none
   expect broken_by("bo", role, db => db.inns.put("mill", mill)) == rule
-  expect broken_by("bo", role, db => db.inns.remove("swan")) == rule
+  expect broken_by("bo", role, db => db.inns.remove("ferry")) == rule
   expect broken_by("bo", role, db => db.route = route_of(120)) == rule
 }
 
@@ -42,8 +73,12 @@ test "every inn lies between the start and the finish" {
   rule = "every inn lies between the start and the finish"
   far = Inn { name: "De Molen", town: "Hoorn", km: 100 }
   expect broken_by("olga", :organizer, db => db.inns.put("mill", far)) == rule
-  expect broken_by("olga", :organizer, db => db.route = route_of(40)) == rule
-  expect broken_by("olga", :organizer, db => db.route = none) == rule
+  for route in [some(route_of(70)), none] {
+    expect broken_by("olga", :organizer, db => {
+      cancel(edit db)
+      db.route = route
+    }) == rule
+  }
 }
 
 test "only its keeper or the organizer sets an inn's beds" {
@@ -58,4 +93,68 @@ test "the beds of a past night can't be changed" {
   expect broken_by("kees", :innkeeper, db => db.offers.put(("swan", march(10)), 9)) is none
   expect broken_by("kees", :innkeeper, db => db.offers.put(("swan", march(9)), 9))
     == "the beds of a past night can't be changed"
+}
+
+test "only agents book tours, each in their own name" {
+  rule = "only agents book tours, each in their own name"
+  bos = tour_of("bo", 2, "swan")
+  expect broken_by("bo", :agent, db => add_tour(edit db, "second", bos)) is none
+  expect broken_by("bo", :innkeeper, db => add_tour(edit db, "second", bos)) == rule
+  expect broken_by("ann", :agent, db => add_tour(edit db, "second", bos)) == rule
+}
+
+test "only its agent or the organizer changes a tour" {
+  rule = "only its agent or the organizer changes a tour"
+  renamed = Private("ann", Party { name: "Bakker" })
+  expect broken_by("ann", :agent, db => cancel(edit db)) is none
+  expect broken_by("olga", :organizer, db => cancel(edit db)) is none
+  expect broken_by("bo", :agent, db => cancel(edit db)) == rule
+  expect broken_by("bo", :agent, db => db.parties.put("first", renamed)) == rule
+}
+
+test "all that can happen to a booked tour is that it's canceled" {
+  rule = "all that can happen to a booked tour is that it's canceled"
+  expect broken_by("ann", :agent, db => db.tours.put("first", tour_of("ann", 5, "swan"))) == rule
+  expect broken_by("ann", :agent, db => db.tours.remove("first")) == rule
+}
+
+test "a tour isn't booked or canceled after its start date" {
+  late = Tour { ..tour_of("bo", 2, "swan"), start: march(9) }
+  expect broken_by("bo", :agent, db => add_tour(edit db, "second", late))
+    == "a tour isn't booked or canceled after its start date"
+}
+
+test "a tour is booked on the best chain" {
+  rule = "a tour is booked on the best chain"
+  expect broken_by("bo", :agent, db => add_tour(edit db, "second", tour_of("bo", 3, "ferry")))
+    is none
+  expect broken_by("bo", :agent, db => add_tour(edit db, "second", tour_of("bo", 2, "ferry")))
+    == rule
+  expect broken_by("bo", :agent, db => add_tour(edit db, "second", tour_of("bo", 3, "nowhere")))
+    == rule
+}
+
+test "an unfinished tour's inns and finish stay where they are" {
+  rule = "an unfinished tour's inns and finish stay where they are"
+  expect broken_by("olga", :organizer, db => db.inns.remove("ferry")) is none
+  expect broken_by("olga", :organizer, db => db.inns.remove("swan")) == rule
+  expect broken_by("olga", :organizer, db => _ = db.inns.update("swan", inn => { inn.km = 10 }))
+    == rule
+  expect broken_by("olga", :organizer, db => db.route = route_of(130)) == rule
+}
+
+test "no inn has more guests than beds" {
+  rule = "no inn has more guests than beds"
+  night = (Text("swan"), march(20))
+  expect broken_by("bo", :agent, db => add_tour(edit db, "second", tour_of("bo", 3, "swan")))
+    == rule
+  expect broken_by("kees", :innkeeper, db => db.offers.put(night, 4)) is none
+  expect broken_by("kees", :innkeeper, db => db.offers.put(night, 3)) == rule
+  expect broken_by("kees", :innkeeper, db => db.offers.remove(night)) == rule
+}
+
+test "every tour has a party, which its agent owns" {
+  rule = "every tour has a party, which its agent owns"
+  expect broken_by("bo", :agent, db => db.tours.put("second", tour_of("bo", 2, "swan"))) == rule
+  expect broken_by("ann", :agent, db => db.parties.remove("first")) == rule
 }

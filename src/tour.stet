@@ -1,6 +1,9 @@
-// What a party asks for, and the chain of inns that answers it.
+// A booked tour, as it's saved.
+import time { Date }
+import server/store
 import ../share/distance { Km, Milestone }
-import ./state { Name }
+import ./calendar
+import ./state { Name, Route }
 
 pub type PartySize = Int where 1 <= it <= 60, "A party has 1 to 60 people."
 pub type NightCount = Int where 1 <= it <= 21, "A tour has 1 to 21 nights."
@@ -8,6 +11,51 @@ pub type DailyLimit = Km where 1 <= it <= 10_000, "Enter a daily limit from 1 to
 
 // A night at an inn. This is a copy, so that a past tour still reads right when the inn has gone.
 pub data Stop { inn_id: Text, inn: Name, town: Name, km: Milestone }
+
+// One row has the whole chain, so there's no way to save some of its nights and not the others.
+pub data Tour {
+  agent_id: Text,
+  party_size: PartySize,
+  start: Date,
+  nights: NightCount,
+  daily_limit: DailyLimit,
+  route: Route,
+  stops: List<Stop>,
+  is_canceled: Bool = false,
+} where stops.size == nights and is_within_limit(stops, route.length, daily_limit)
+
+fn is_within_limit(stops: [Stop], finish: Km, limit: Km) -> Bool {
+  day_lengths(stops, finish).all(day => 0 < day <= limit)
+}
+
+// The first night is night 0.
+pub fn Tour.date_of(self, night: Int) -> Date { calendar.days_after(@start, night) }
+
+pub fn Tour.last_day(self) -> Date { @date_of(@nights) }
+
+pub fn Tour.longest_day(self) -> Km {
+  day_lengths(@stops, @route.length).max() else panic("there's a day")
+}
+
+pub fn Tour.stops_at(self, inn_id: Str) -> Bool { @stops.any(stop => stop.inn_id == inn_id) }
+
+// `beds` and `last_day` leave out the canceled tours. `beds` is by inn and date.
+pub data TourIndexes {
+  agent: store.Index<Text>,
+  beds: store.Index<(Text, Date)>,
+  last_day: store.Index<Date>,
+}
+
+pub TourIndexes is store.Indexes<Text, Tour> {
+  fn add_keys(edit self, _id: Text, tour: Tour) {
+    @agent.add(tour.agent_id)
+    if tour.is_canceled { return }
+    @last_day.add(tour.last_day())
+    for night, stop in tour.stops {
+      @beds.add_amount((stop.inn_id, tour.date_of(night)), tour.party_size)
+    }
+  }
+}
 
 // Returns each day's distance. There's one more day than there are stops.
 pub fn day_lengths(stops: [Stop], finish: Km) -> List<Km> {
