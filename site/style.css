@@ -10,6 +10,7 @@
 }
 
 .me { display: flex; align-items: center; gap: .5rem; color: inherit; text-decoration: none }
+.roomy { --gap: 1.5rem }
 .short-form { max-width: 28rem }
 .pair { display: grid; grid-template-columns: repeat(auto-fit, minmax(10rem, 1fr)); gap: 1rem; align-items: start }
 footer > .aside { margin-inline-end: auto }
@@ -28,3 +29,8 @@ fieldset[name=code] { display: contents }
 .verdict > svg { width: 1.6rem; height: 1.6rem; color: var(--primary-text) }
 .verdict.refused { background: var(--warning-soft) }
 .verdict.refused > svg { color: var(--warning) }
+
+/* Short facts about a party, each after an icon. */
+.facts { display: flex; flex-wrap: wrap; gap: .35rem 1.5rem; padding: 0; list-style: none; overflow-wrap: anywhere }
+.facts li { display: flex; gap: .4rem; margin: 0 }
+.facts svg { flex: none; margin-top: .2em; color: var(--muted-foreground) }

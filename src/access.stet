@@ -2,8 +2,10 @@
 // user themselves.
 import calls
 import server/backend { User }
+import server/private_rows
 import ./roles { Role }
-import ./state { Inn, State }
+import ./state { Inn, Party, State }
+import ./tour { Tour }
 
 pub type Action = manage | plan | host
 
@@ -58,4 +60,34 @@ pub fn hosted_inns(db: State, user: User) -> List<(Text, Inn)> {
 fn hosts(user: User, inn: Inn) -> Bool {
   role = roles.with_rank(user.role)
   role is :organizer or (role is :innkeeper and inn.keeper_id == user.id)
+}
+
+// ## Tours
+
+// Another agent's tour is refused in the same words as one that doesn't exist.
+pub fn own_tour(db: State, user: User, id: Str) -> Tour {
+  permit(user, :plan)
+  if db.tours.get(id) is some(saved) and handles(user, saved) { return saved }
+  fail calls.not_found("That isn't one of your tours.")
+}
+
+fn handles(user: User, saved: Tour) -> Bool {
+  role = roles.with_rank(user.role)
+  role is :organizer or (role is :agent and saved.agent_id == user.id)
+}
+
+// This is the only code that can look inside a saved party, as main.stet claims.
+pub fn party_of(db: State, user: User, tour_id: Str) -> Party {
+  claim if succeeds {
+    db.tours.row(tour_id) is some(its_tour) and match roles.with_rank(user.role) {
+      :organizer => true
+      :agent => its_tour.agent_id == user.id
+      else => false
+    }
+  }
+
+  saved = db.tours.get(tour_id) else fail calls.not_found()
+  if not handles(user, saved) { fail calls.not_found() }
+  stored = db.parties.get(tour_id) else panic("every tour has a party")
+  copy (stored.read(private_rows.read_as(saved.agent_id)) else panic("its agent owns it"))
 }

@@ -5,6 +5,8 @@ import ./account { joined, signed_in }
 import ./beds { march, offer_beds }
 import ./inns { add_inn }
 import ./route { set_length }
+import ./tours { book_best }
+import ./itinerary { Request }
 import ./main { play }
 import ./people { invited }
 
@@ -58,6 +60,8 @@ fn set_up_users(name: Str) -> Customer {
   inn_id = add_inn(organizer, "Swan", 50, keeper_id: keeper_id)
   offer_beds(keeper, inn_id, march(1), march(9), 20)
   _ = keeper.send(Server.beds.set_night(inn_id, march(9), calls.Edit.of(20, 21)))
+  request = Request { party_size: 2, start: march(5), nights: 1, daily_limit: 200 }
+  _ = book_best(agent, "{name}'s party", request)
   Customer {
     people: [copy agent, copy keeper],
     staff: [copy organizer],

@@ -3,7 +3,7 @@ import fields
 import time { Date }
 import ../share/distance { Km }
 import ./calendar
-import ./state { Route }
+import ./state { Route, State }
 import ./tour { DailyLimit, NightCount, PartySize, Stop }
 
 pub data Request { party_size: PartySize, start: Date, nights: NightCount, daily_limit: DailyLimit }
@@ -18,25 +18,29 @@ pub data Day {
   km: Km,
   inn_id: Text?,
   inn: Text?,
+  phone: Text,
 }
 
 pub Day is fields.Fields
 
 pub data Itinerary { request: Request, days: List<Day> }
 
-pub fn Itinerary.new(request: Request, route: Route, stops: [Stop]) -> Itinerary {
+// An inn that's still listed is shown with the name and the phone number that it has now.
+pub fn Itinerary.new(db: State, request: Request, route: Route, stops: [Stop]) -> Itinerary {
   var days = List<Day>()
   for index, distance in tour.day_lengths(stops, route.length) {
     stop = stops.get(index)
+    listed = if stop is some(night) { db.inns.get(night.inn_id) } else { none }
     days.push(Day {
       number: index + 1,
       date: calendar.days_after(request.start, index),
       from: days.last()?.to else route.start,
-      to: stop?.town else route.finish,
+      to: listed?.town else stop?.town else route.finish,
       distance,
       km: stop?.km else route.length,
       inn_id: stop?.inn_id,
-      inn: stop?.inn,
+      inn: listed?.name else stop?.inn,
+      phone: listed?.phone else "",
     })
   }
 

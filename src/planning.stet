@@ -43,7 +43,7 @@ fn outcome_of(db: State, request: Request, today: Date) -> Outcome {
   route = db.route else return :no_route
   if not calendar.is_open(request.start, today) { return :closed_date }
   stops = best_stops(db, route, request) else return why_no_chain(db, request)
-  best = Itinerary(request, route, stops)
+  best = Itinerary(db, request, route, stops)
   if best.is_within_limit() { :fits(best) } else { :too_long(best) }
 }
 

@@ -1,8 +1,10 @@
 // Booking a chain, and the tours that have been booked.
 import calls { Seen }
-import server/backend { Tx, User }
+import time { Date }
+import server/backend { Now, Tx, User }
 import server/private_rows { Private }
 import ./access
+import ./account
 import ./calendar
 import ./itinerary { Itinerary, Request }
 import ./planning
@@ -12,6 +14,43 @@ import ./tour { Stop, Tour }
 pub data PartyDetails { name: Name, phone: Phone = "", note: Note = "" }
 
 fn PartyDetails.to_row(self) -> Party { Party { name: @name, phone: @phone, note: @note } }
+
+fn PartyDetails.new(party: Party) -> PartyDetails {
+  PartyDetails { name: party.name, phone: party.phone, note: party.note }
+}
+
+pub type Status = upcoming | riding | finished | canceled
+
+fn status_of(booked: Tour, today: Date) -> Status {
+  if booked.is_canceled { return :canceled }
+  if today < booked.start {
+    :upcoming
+  } else if today <= booked.last_day() {
+    :riding
+  } else {
+    :finished
+  }
+}
+
+pub data BookedTour { party: PartyDetails, agent: Text, status: Status, itinerary: Itinerary }
+
+export query one(user: User, db: State, now: Now, id: Text) -> BookedTour {
+  booked = access.own_tour(db, user, id)
+  Tour { party_size, start, nights, daily_limit, .. } = booked
+  BookedTour {
+    party: PartyDetails(access.party_of(db, user, id)),
+    agent: account.name_of(db, booked.agent_id),
+    status: status_of(booked, calendar.today(now)),
+    itinerary: Itinerary(
+      db,
+      Request { party_size, start, nights, daily_limit },
+      booked.route,
+      booked.stops,
+    ),
+  }
+}
+
+// ## Booking
 
 const none_left =
   "The free beds have changed, and no chain fits this party any more. Nothing was booked."
@@ -32,7 +71,7 @@ export mutation book(
   calendar.check_open(request.start, calendar.today(tx.now))
   route = db.route else fail calls.invalid(none_left)
   stops = planning.best_stops(db, route, request) else fail calls.invalid(none_left)
-  best = Itinerary(request, route, stops)
+  best = Itinerary(db, request, route, stops)
   if not best.is_within_limit() { fail calls.invalid(none_left) }
   seen.check_unchanged(best, message: other_chain)
   save(edit db, edit tx, request, route, stops, party.to_row())

@@ -10,6 +10,7 @@ import ./people_screen
 import ./plan_screen
 import ./reset_screens
 import ./route_screen
+import ./tour_screen
 import ./welcome { Welcome }
 
 // The page's settings, which an ordinary app leaves as they are.

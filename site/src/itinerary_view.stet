@@ -6,9 +6,11 @@ import ./ride_chart { longest_day, RideChart }
 import ./words
 
 pub view ItineraryView(itinerary: Itinerary) {
-  <Figures itinerary={itinerary}/>
-  <RideChart itinerary={itinerary}/>
-  <DayTable days={itinerary.days}/>
+  <div class="stack roomy">
+    <Figures itinerary={itinerary}/>
+    <RideChart itinerary={itinerary}/>
+    <DayTable days={itinerary.days}/>
+  </div>
 }
 
 view Figures(itinerary: Itinerary) {
@@ -47,6 +49,7 @@ view DayTable(days: List<Day>) {
     data_table.column("to", "Ride", sortable: false),
     data_table.column("distance", "Distance", sortable: false),
     data_table.column("inn", "Night at", sortable: false),
+    data_table.column("phone", "Phone", sortable: false),
   ]
   live table = data_table.table(days, day => "{day.number}", @columns, is_paged: false)
 
@@ -59,6 +62,7 @@ view DayTable(days: List<Day>) {
         </span>
         "to" => <span class="ride">"{day.from} → {day.to}"</span>
         "distance" => <span class="distance">{in_km(day.distance)}</span>
+        "phone" => <span class="muted">{day.phone}</span>
         else => if day.inn is some(inn) {
           <strong>{inn}</strong>
         } else {

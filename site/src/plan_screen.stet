@@ -8,6 +8,7 @@ import ../../share/distance { figure, in_km }
 import ../../src/itinerary { Request }
 import ../../src/planning { Plan }
 import ../../src/tour { DailyLimit, NightCount, PartySize }
+import ./booking { Offer }
 import ./itinerary_view { ItineraryView }
 import ./layout { Field, Shell }
 import ./ride_chart { longest_day }
@@ -59,7 +60,10 @@ view Outcome(plan: Plan) {
   live request = plan.request
 
   match plan.outcome {
-    :fits(best) => <ItineraryView itinerary={best}/>
+    :fits(best) => {
+      <Offer chain={best}/>
+      <ItineraryView itinerary={best}/>
+    }
     :too_long(best) => {
       <NoChain title="No chain keeps every day within {in_km(@request.daily_limit)}">
         "With the beds that are free, the best chain has a day of {in_km(longest_day(best))}. It's shown below."

@@ -1,5 +1,5 @@
 figure { display: grid; grid-template-columns: minmax(0, 1fr); gap: .5rem; margin: 0; break-inside: avoid; print-color-adjust: exact }
-figcaption { display: flex; flex-wrap: wrap; align-items: baseline; gap: .25rem 1.25rem }
+figcaption { display: flex; flex-wrap: wrap; align-items: center; gap: .25rem 1.25rem }
 figcaption h2 { margin-inline-end: auto; color: var(--foreground) }
 .key { display: inline-flex; align-items: center; gap: .4rem; color: var(--muted-foreground); font-size: .85rem }
 .key .longest { width: .75rem; height: .75rem; border-radius: 3px }

@@ -1,6 +1,7 @@
 // Wording that several screens share.
 import locale
 import time { Date }
+import ../../src/itinerary { Request }
 
 // Returns "Sat, Mar 6".
 pub fn short_date(date: Date) -> Text {
@@ -12,3 +13,8 @@ pub fn people(count: Int) -> Text { count.with_noun("person", "people") }
 pub fn nights(count: Int) -> Text { count.with_noun("night", "nights") }
 
 pub fn beds(count: Int) -> Text { count.with_noun("bed", "beds") }
+
+// Returns "4 people · 6 nights from Sat, Mar 6, 2027".
+pub fn summary(request: Request) -> Text {
+  "{people(request.party_size)} · {nights(request.nights)} from {short_date(request.start)}, {request.start.year}"
+}

@@ -1,0 +1,85 @@
+// Booking and looking after tours, as agents do it on the page.
+import test_tabs { BrowserTab, css }
+import server/scenarios { TestClient, becomes_true, wait }
+import ./beds { march, offer_beds }
+import ./main { play }
+import ./people { invited }
+import ./planning { search, set_up_dike, usual_request }
+import ./tours { book_best, booked_on }
+
+fn start_booking(agent: TestClient, party: Str) -> BrowserTab {
+  tab = agent.open_tab("/plan")
+  search(tab, usual_request())
+  tab.click("Book this chain")
+  tab.type("Party name", party)
+  tab
+}
+
+test "an agent books a chain, and is shown the tour" with scenarios, test_tabs {
+  play(() => {
+    (_, (ann, _)) = (set_up_dike(), invited("ann", :agent))
+    tab = start_booking(ann, "Visser")
+    expect tab.is_visible("Mill → Ferry. The longest day is 70 km.")
+    tab.type("Phone on the road", "06 1234")
+    tab.type("Note for the inns", "Two e-bikes")
+    tab.click("Book 2 nights")
+    expect tab.address().starts_with("/tours/") and tab.is_visible("Upcoming")
+    expect tab.is_visible("4 people · 2 nights from Wed, Mar 10, 2027")
+    expect tab.texts(css(".facts li")) == ["Booked by ann", "06 1234", "Two e-bikes"]
+    expect tab.texts(css(".bar")) == ["70", "65.5", "64.5"]
+    expect tab.texts(css(".days tbody strong")) == ["Mill", "Ferry"]
+  })
+}
+
+test "of two agents who want the last beds, the slower is told that nothing was booked"
+    with scenarios, test_tabs {
+  play(() => {
+    dike = set_up_dike()
+    (anns, bos) = (
+      start_booking(invited("ann", :agent).0, "Visser"),
+      start_booking(invited("bo", :agent).0, "Bakker"),
+    )
+    bos.set_network(:late_request(2s))
+    bos.click("Book 2 nights")
+    anns.click("Book 2 nights")
+    expect becomes_true(10s, () => bos.has_text(css("body"), "Nothing was booked."))
+    expect anns.address().starts_with("/tours/") and bos.address().starts_with("/plan")
+    expect booked_on(dike, 10) == [0, 4, 0, 0] and booked_on(dike, 11) == [0, 0, 4, 0]
+  })
+}
+
+test "a chain that changes while the agent is typing needs a second press"
+    with scenarios, test_tabs {
+  play(() => {
+    (dike, (ann, _)) = (set_up_dike(), invited("ann", :agent))
+    tab = start_booking(ann, "Visser")
+    offer_beds(dike.organizer, dike.ferry, march(11), march(11), 0)
+    expect becomes_true(15s, () => tab.is_visible("Mill → Tulip. The longest day is 80 km."))
+    tab.click("Book 2 nights")
+    expect tab.has_text(css("body"), "has changed since") and booked_on(dike, 10) == [0, 0, 0, 0]
+    tab.click("Book 2 nights")
+    expect booked_on(dike, 11) == [0, 0, 0, 4]
+  })
+}
+
+test "a tour is booked once, whatever the network does" with scenarios, test_tabs {
+  set_time_limit(2m)
+  play(() => {
+    (dike, (ann, _)) = (set_up_dike(), invited("ann", :agent))
+    for id in [dike.mill, dike.ferry] { offer_beds(dike.organizer, id, march(10), march(11), 12) }
+    tab = start_booking(ann, "Visser")
+    tab.set_network(each(:lost_request(1), :lost_reply(1), :repeat(5s)))
+    tab.click("Book 2 nights")
+    wait(45s)
+    expect tab.address().starts_with("/tours/") and booked_on(dike, 10) == [0, 4, 0, 0]
+  })
+}
+
+test "a tour is only shown to its agent and the organizer" with scenarios, test_tabs {
+  play(() => {
+    (dike, (ann, _), (bo, _)) = (set_up_dike(), invited("ann", :agent), invited("bo", :agent))
+    address = "/tours/{book_best(ann, "Visser", usual_request())}"
+    expect dike.organizer.open_tab(address).title() == "Visser"
+    expect bo.open_tab(address).is_visible("That isn't one of your tours.")
+  })
+}
