@@ -71,6 +71,13 @@ pub fn own_tour(db: State, user: User, id: Str) -> Tour {
   fail calls.not_found("That isn't one of your tours.")
 }
 
+// With their ids.
+pub fn own_tours(db: State, user: User) -> List<(Text, Tour)> {
+  permit(user, :plan)
+  if roles.with_rank(user.role) is :organizer { return db.tours.all().to_list() }
+  db.tours.all_with_key(it => it.agent, user.id).to_list()
+}
+
 fn handles(user: User, saved: Tour) -> Bool {
   role = roles.with_rank(user.role)
   role is :organizer or (role is :agent and saved.agent_id == user.id)

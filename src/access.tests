@@ -5,7 +5,7 @@ import ./account { joined, signed_in }
 import ./beds { march, offer_beds }
 import ./inns { add_inn }
 import ./route { set_length }
-import ./tours { book_best }
+import ./booking { book_best }
 import ./itinerary { Request }
 import ./main { play }
 import ./people { invited }
@@ -43,8 +43,7 @@ const not_for_newcomers = """
   /_calls/* except /_calls/account/* /_calls/reset/* /_calls/session /_calls/sign_out
   """
 
-const not_for_agents =
-  "{not_for_newcomers} /_calls/inns/list /_calls/route/details /_calls/planning/* /_calls/tours/*"
+const not_for_agents = "{not_for_newcomers} /_calls/inns/list /_calls/route/details /_calls/planning/* /_calls/booking/* /_calls/tours/*"
 
 const not_for_innkeepers = "{not_for_newcomers} /_calls/beds/*"
 

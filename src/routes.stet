@@ -4,6 +4,7 @@ import server/http
 import ./account
 import ./account_mail
 import ./beds
+import ./booking
 import ./inns
 import ./people
 import ./planning
@@ -24,6 +25,7 @@ pub fn config() -> http.Config {
 pub fn add(edit router: backend.Router) {
   account.add_routes(edit router)
   beds.add_routes(edit router)
+  booking.add_routes(edit router)
   inns.add_routes(edit router)
   people.add_routes(edit router)
   planning.add_routes(edit router)

@@ -1,19 +1,20 @@
-// Booking a chain, and the tours that have been booked.
-import calls { Seen }
+// The tours that have been booked, as their agents and the organizer see them.
+import calls { Edit }
+import fields
 import time { Date }
 import server/backend { Now, Tx, User }
 import server/private_rows { Private }
+import ../share/distance { Km }
 import ./access
 import ./account
 import ./calendar
 import ./itinerary { Itinerary, Request }
-import ./planning
-import ./state { Name, Note, Party, Phone, Route, State }
-import ./tour { Stop, Tour }
+import ./state { Name, Note, Party, Phone, State }
+import ./tour { Tour }
 
 pub data PartyDetails { name: Name, phone: Phone = "", note: Note = "" }
 
-fn PartyDetails.to_row(self) -> Party { Party { name: @name, phone: @phone, note: @note } }
+pub fn PartyDetails.to_row(self) -> Party { Party { name: @name, phone: @phone, note: @note } }
 
 fn PartyDetails.new(party: Party) -> PartyDetails {
   PartyDetails { name: party.name, phone: party.phone, note: party.note }
@@ -32,15 +33,23 @@ fn status_of(booked: Tour, today: Date) -> Status {
   }
 }
 
-pub data BookedTour { party: PartyDetails, agent: Text, status: Status, itinerary: Itinerary }
+pub data BookedTour {
+  party: PartyDetails,
+  agent: Text,
+  status: Status,
+  may_cancel: Bool,
+  itinerary: Itinerary,
+}
 
 export query one(user: User, db: State, now: Now, id: Text) -> BookedTour {
   booked = access.own_tour(db, user, id)
+  today = calendar.today(now)
   Tour { party_size, start, nights, daily_limit, .. } = booked
   BookedTour {
     party: PartyDetails(access.party_of(db, user, id)),
     agent: account.name_of(db, booked.agent_id),
-    status: status_of(booked, calendar.today(now)),
+    status: status_of(booked, today),
+    may_cancel: may_cancel(booked, today),
     itinerary: Itinerary(
       db,
       Request { party_size, start, nights, daily_limit },
@@ -50,53 +59,63 @@ export query one(user: User, db: State, now: Now, id: Text) -> BookedTour {
   }
 }
 
-// ## Booking
-
-const none_left =
-  "The free beds have changed, and no chain fits this party any more. Nothing was booked."
-
-const other_chain = "The free beds have changed, and another chain is now the best. Nothing was booked, so look it over and book again."
-
-// The chain is worked out again in the transaction that books it, so the browser's copy is only
-// compared. Returns the tour's id.
-export mutation book(
-  user: User,
-  edit db: State,
-  edit tx: Tx,
-  seen: Seen<Itinerary>,
-  party: PartyDetails,
-) -> Text {
-  access.permit(user, :plan)
-  request = seen.value.request
-  calendar.check_open(request.start, calendar.today(tx.now))
-  route = db.route else fail calls.invalid(none_left)
-  stops = planning.best_stops(db, route, request) else fail calls.invalid(none_left)
-  best = Itinerary(db, request, route, stops)
-  if not best.is_within_limit() { fail calls.invalid(none_left) }
-  seen.check_unchanged(best, message: other_chain)
-  save(edit db, edit tx, request, route, stops, party.to_row())
+pub data ListedTour {
+  key id: Text,
+  party: Text,
+  party_size: Int,
+  start: Date,
+  nights: Int,
+  longest_day: Km,
+  agent: Text,
+  status: Status,
 }
 
-pub fn save(
-  edit db: State,
-  edit tx: Tx,
-  request: Request,
-  route: Route,
-  stops: List<Stop>,
-  party: Party,
-) -> Text {
-  Request { party_size, start, nights, daily_limit } = request
-  id = tx.new_id()
-  db.tours.insert(id, Tour {
-    agent_id: tx.user_id,
-    party_size,
-    start,
-    nights,
-    daily_limit,
-    route,
-    stops,
-  })
+pub ListedTour is fields.Fields
 
-  db.parties.insert(id, Private(tx.user_id, party))
-  id
+// A tour is past once its last day is, whether or not it was canceled.
+pub type Period = current | past
+
+export query list(user: User, db: State, now: Now, period: Period) -> List<ListedTour> {
+  today = calendar.today(now)
+  in_period = access.own_tours(db, user)
+    .filter(((_, booked)) => (booked.last_day() < today) == (period is :past))
+  in_period.map(((id, booked)) => ListedTour {
+    id,
+    party: access.party_of(db, user, id).name,
+    party_size: booked.party_size,
+    start: booked.start,
+    nights: booked.nights,
+    longest_day: booked.longest_day(),
+    agent: account.name_of(db, booked.agent_id),
+    status: status_of(booked, today),
+  })
+}
+
+export mutation edit_party(
+  user: User,
+  edit db: State,
+  id: Text,
+  change: Edit<PartyDetails>,
+) -> PartyDetails {
+  booked = access.own_tour(db, user, id)
+  details = change.over(PartyDetails(access.party_of(db, user, id)))
+  db.parties.put(id, Private(booked.agent_id, details.to_row()))
+  details
+}
+
+// Frees every night's beds. This needs no `Seen`, since a tour's inns and dates never change.
+export mutation cancel(user: User, edit db: State, edit tx: Tx, id: Text) {
+  booked = access.own_tour(db, user, id)
+  if booked.is_canceled { return }
+  if not may_cancel(booked, calendar.today(tx.now)) {
+    fail calls.invalid(
+      "This tour started on {calendar.in_words(booked.start)}, so it can't be canceled."
+    )
+  }
+
+  db.tours.put(id, Tour { ..booked, is_canceled: true })
+}
+
+fn may_cancel(booked: Tour, today: Date) -> Bool {
+  not booked.is_canceled and today <= booked.start
 }

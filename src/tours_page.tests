@@ -2,10 +2,11 @@
 import test_tabs { BrowserTab, css }
 import server/scenarios { TestClient, becomes_true, wait }
 import ./beds { march, offer_beds }
-import ./main { play }
+import ./itinerary { Request }
+import ./main { play, table_rows }
 import ./people { invited }
 import ./planning { search, set_up_dike, usual_request }
-import ./tours { book_best, booked_on }
+import ./booking { book_best, booked_on }
 
 fn start_booking(agent: TestClient, party: Str) -> BrowserTab {
   tab = agent.open_tab("/plan")
@@ -81,5 +82,52 @@ test "a tour is only shown to its agent and the organizer" with scenarios, test_
     address = "/tours/{book_best(ann, "Visser", usual_request())}"
     expect dike.organizer.open_tab(address).title() == "Visser"
     expect bo.open_tab(address).is_visible("That isn't one of your tours.")
+  })
+}
+
+test "agents list their own tours, and the organizer everyone's" with scenarios, test_tabs {
+  play(() => {
+    (dike, (ann, _), (bo, _)) = (set_up_dike(), invited("ann", :agent), invited("bo", :agent))
+    tab = ann.open_tab("/tours")
+    expect tab.is_visible("No tours are coming up.")
+    _ = book_best(ann, "Visser", usual_request())
+    _ = book_best(bo, "Bakker", Request { ..usual_request(), start: march(5) })
+    _ = book_best(ann, "Smit", Request {
+      party_size: 2,
+      start: march(1),
+      nights: 3,
+      daily_limit: 99,
+    })
+
+    tab.reload()
+    expect table_rows(tab, "Tours") == [
+      "Smit | Mar 1, 2027 | 3 | 2 | 65.5 km | On the road",
+      "Visser | Mar 10, 2027 | 2 | 4 | 70 km | Upcoming",
+    ]
+
+    office = dike.organizer.open_tab("/tours")
+    expect office.texts(css("tbody a")) == ["Smit", "Bakker", "Visser"]
+    expect office.texts(css("tbody .agent")) == ["ann", "bo", "ann"]
+  })
+}
+
+test "an agent edits a party, and then cancels its tour" with scenarios, test_tabs {
+  play(() => {
+    (dike, (ann, _)) = (set_up_dike(), invited("ann", :agent))
+    _ = book_best(ann, "Visser", usual_request())
+    tab = ann.open_tab("/tours")
+    tab.click("Visser")
+    tab.click("Edit the party")
+    tab.type("Party name", "De Vries")
+    tab.click("Save")
+    expect tab.title() == "De Vries"
+
+    tab.click("Cancel the tour")
+    tab.click("Keep the tour")
+    expect booked_on(dike, 10) == [0, 4, 0, 0]
+    tab.click("Cancel the tour")
+    tab.click("Cancel every night")
+    expect tab.is_visible("Canceled") and not tab.is_visible("Cancel the tour")
+    expect booked_on(dike, 10) == [0, 0, 0, 0] and booked_on(dike, 11) == [0, 0, 0, 0]
   })
 }

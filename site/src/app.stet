@@ -11,6 +11,7 @@ import ./plan_screen
 import ./reset_screens
 import ./route_screen
 import ./tour_screen
+import ./tours_screen
 import ./welcome { Welcome }
 
 // The page's settings, which an ordinary app leaves as they are.

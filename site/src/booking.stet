@@ -6,6 +6,7 @@ import router
 import widgets/dialog
 import widgets/toasts
 import ../../share/distance { in_km }
+import ../../src/booking
 import ../../src/itinerary { Itinerary }
 import ../../src/tours { PartyDetails }
 import ./layout { DialogButtons, Field }
@@ -46,7 +47,7 @@ view BookingDialog(chain: Itinerary, seen: calls.Seen<Itinerary>, on.close) {
       edits={edit @draft}
       key={1}
       on.submit={
-        id = await Server.tours.book(seen, form)
+        id = await Server.booking.book(seen, form)
         form.reset()
         toasts.show("Every night is booked.", kind: :success)
         router.push("/tours/{id}")

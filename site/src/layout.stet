@@ -39,6 +39,7 @@ pub view Shell(children: view()) in Layout {
       <nav>
         if @me.allowed.has(:plan) {
           <NavLink section="plan"><Icon name={icons.map_pinned}/>"Plan"</NavLink>
+          <NavLink section="tours"><Icon name={icons.tickets}/>"Tours"</NavLink>
           <NavLink section="route"><Icon name={icons.route}/>"Route"</NavLink>
         }
         if @me.allowed.has(:manage) {

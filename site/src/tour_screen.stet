@@ -1,12 +1,33 @@
 // A booked tour, which can be printed for the party.
+import editing { Draft }
 import icons { Icon }
-import ../../src/tours { BookedTour, Status }
+import widgets/dialog
+import widgets/toasts
+import ../../src/tours { BookedTour, PartyDetails, Status }
+import ./booking { PartyFields }
 import ./itinerary_view { ItineraryView }
-import ./layout { Shell }
+import ./layout { DialogButtons, Shell }
 import ./words
 
 view TourScreen(id: Text) at "/tours/{id}" in Shell {
   live booked = await Server.tours.one(id)
+  var is_editing = false
+
+  fn cancel() {
+    detail =
+      "Its beds are given up at every inn, and other agents can take them. This can't be undone."
+    question = "Cancel the tour for {@booked.party.name}?"
+    if await dialog.confirm(
+      question,
+      detail: detail,
+      accept: "Cancel every night",
+      decline: "Keep the tour",
+      is_destructive: true,
+    ) {
+      await Server.tours.cancel(id)
+      toasts.show("The tour is canceled, and its beds are free again.")
+    }
+  }
 
   <title>{@booked.party.name}</title>
   <header>
@@ -14,9 +35,41 @@ view TourScreen(id: Text) at "/tours/{id}" in Shell {
       <h1>{@booked.party.name} <StatusBadge status={@booked.status}/></h1>
       <p>{words.summary(@booked.itinerary.request)}</p>
     </hgroup>
+    <div class="row actions">
+      <button on.click={Window.print()}><Icon name={icons.printer}/>"Print"</button>
+      <button on.click={@is_editing = true}><Icon name={icons.pencil}/>"Edit the party"</button>
+      if @booked.may_cancel {
+        <button class="ghost danger" on.click={await cancel()}>"Cancel the tour"</button>
+      }
+    </div>
   </header>
   <PartyFacts booked={@booked}/>
   <ItineraryView itinerary={@booked.itinerary}/>
+  if @is_editing {
+    <PartyDialog id={id} party={@booked.party} on.close={@is_editing = false}/>
+  }
+}
+
+view PartyDialog(id: Text, party: PartyDetails, on.close) {
+  var draft = Draft.of(party)
+
+  <dialog.Dialog aria-label="The party" on.close={on.close()}>
+    <h2>"The party"</h2>
+    <form
+      edits={edit @draft}
+      key={id}
+      on.submit={
+        await Server.tours.edit_party(id, form)
+        on.close()
+      }
+    >
+      <PartyFields party={edit @draft}/>
+      <small class="muted">
+        "For other dates or another size, cancel this tour and plan a new one."
+      </small>
+      <DialogButtons on.cancel={on.close()}/>
+    </form>
+  </dialog.Dialog>
 }
 
 view PartyFacts(booked: BookedTour) {

@@ -1,0 +1,60 @@
+// Books the chain that the planner has shown.
+import calls { Seen }
+import server/backend { Tx, User }
+import server/private_rows { Private }
+import ./access
+import ./calendar
+import ./itinerary { Itinerary, Request }
+import ./planning
+import ./state { Party, Route, State }
+import ./tour { Stop, Tour }
+import ./tours { PartyDetails }
+
+const none_left =
+  "The free beds have changed, and no chain fits this party any more. Nothing was booked."
+
+const other_chain = "The free beds have changed, and another chain is now the best. Nothing was booked, so look it over and book again."
+
+// The chain is worked out again in the transaction that books it, so the browser's copy is only
+// compared. Returns the tour's id.
+export mutation book(
+  user: User,
+  edit db: State,
+  edit tx: Tx,
+  seen: Seen<Itinerary>,
+  party: PartyDetails,
+) -> Text {
+  access.permit(user, :plan)
+  request = seen.value.request
+  calendar.check_open(request.start, calendar.today(tx.now))
+  route = db.route else fail calls.invalid(none_left)
+  stops = planning.best_stops(db, route, request) else fail calls.invalid(none_left)
+  best = Itinerary(db, request, route, stops)
+  if not best.is_within_limit() { fail calls.invalid(none_left) }
+  seen.check_unchanged(best, message: other_chain)
+  save(edit db, edit tx, request, route, stops, party.to_row())
+}
+
+pub fn save(
+  edit db: State,
+  edit tx: Tx,
+  request: Request,
+  route: Route,
+  stops: List<Stop>,
+  party: Party,
+) -> Text {
+  Request { party_size, start, nights, daily_limit } = request
+  id = tx.new_id()
+  db.tours.insert(id, Tour {
+    agent_id: tx.user_id,
+    party_size,
+    start,
+    nights,
+    daily_limit,
+    route,
+    stops,
+  })
+
+  db.parties.insert(id, Private(tx.user_id, party))
+  id
+}
