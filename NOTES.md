@@ -15,8 +15,8 @@ Who may see and do what:
   Nobody else can. The organizer can also do all that an agent or an innkeeper can, for any tour or inn.
 - An **agent** sees the route and its free beds, plans and books tours, and sees, edits and cancels
   their own. Of another agent's tour they see nothing but that its beds aren't free.
-- An **innkeeper** enters the beds of their own inns. Innkeepers see only their own guests, and not
-  where else those guests sleep.
+- An **innkeeper** enters the beds of their own inns. Innkeepers see only their own guests, and only
+  while the inn is theirs.
 - A **newcomer** has joined and has no role yet. They see nothing until the organizer gives them one.
 
 Tours and beds:
@@ -39,4 +39,5 @@ Tours and beds:
 - An inn offers no beds on a date until some are entered. The number entered includes the booked ones.
 - Beds can be offered, and a tour can start, up to two years ahead.
 - A tour can be canceled up to and including its start date.
+- An innkeeper still sees a canceled party's name, marked as canceled, but not its phone or note.
 - A party has 1 to 60 people, and stays 1 to 21 nights. Distances are in kilometers, to one decimal.

@@ -1,6 +1,7 @@
 // Who may do what. Queries and mutations get their rows from these functions, and don't test the
 // user themselves.
 import calls
+import time { Date }
 import server/backend { User }
 import server/private_rows
 import ./roles { Role }
@@ -83,18 +84,36 @@ fn handles(user: User, saved: Tour) -> Bool {
   role is :organizer or (role is :agent and saved.agent_id == user.id)
 }
 
+// ## Guests
+
+// The tours that stop at one of the user's inns on a date, with their ids.
+pub fn visits(db: State, user: User, inn_id: Str, date: Date) -> List<(Text, Tour)> {
+  _ = hosted_inn(db, user, inn_id)
+  db.tours.all_with_key(it => it.visits, (inn_id, date)).to_list()
+}
+
+// The first date after this one on which one of the user's inns has guests.
+pub fn next_guests(db: State, user: User, inn_id: Str, after: Date) -> Date? {
+  _ = hosted_inn(db, user, inn_id)
+  later = db.tours.all_by(it => it.beds).under(inn_id).after((inn_id, after)).limit(1).values()
+  booked = try later.first()
+  booked.date_of(try booked.stops.find_where(stop => stop.inn_id == inn_id))
+}
+
 // This is the only code that can look inside a saved party, as main.stet claims.
 pub fn party_of(db: State, user: User, tour_id: Str) -> Party {
   claim if succeeds {
     db.tours.row(tour_id) is some(its_tour) and match roles.with_rank(user.role) {
       :organizer => true
       :agent => its_tour.agent_id == user.id
-      else => false
+      :innkeeper => any stop in its_tour.stops { db.inns.row(stop.inn_id)?.keeper_id == user.id }
+      :newcomer => false
     }
   }
 
   saved = db.tours.get(tour_id) else fail calls.not_found()
-  if not handles(user, saved) { fail calls.not_found() }
+  is_host = saved.stops.any(stop => db.inns.get(stop.inn_id) is some(inn) and hosts(user, inn))
+  if not is_host and not handles(user, saved) { fail calls.not_found() }
   stored = db.parties.get(tour_id) else panic("every tour has a party")
   copy (stored.read(private_rows.read_as(saved.agent_id)) else panic("its agent owns it"))
 }

@@ -2,13 +2,15 @@ import server/access_test { Customer }
 import server/scenarios { anonymous }
 import server/two_worlds
 import ./account { joined, signed_in }
+import ./arrivals { keeper_of }
 import ./beds { march, offer_beds }
+import ./booking { best_chain, book_best, booking_of }
 import ./inns { add_inn }
-import ./route { set_length }
-import ./booking { book_best }
 import ./itinerary { Request }
 import ./main { play }
 import ./people { invited }
+import ./planning { set_up_dike, usual_request }
+import ./route { set_length }
 
 // This fails if a user can see or change what's another's, or use what's only for the organizer. It
 // finds each export by itself. What the app is meant to share is listed here.
@@ -20,11 +22,46 @@ test "each route keeps users apart" with scenarios {
     :shared("/_calls/inns/list"),
     :shared("/_calls/route/details"),
     :shared("/_calls/planning/plan"),
+
+    // Any agent's party can be an innkeeper's guests. The next test checks that no other is shown.
+    :shared_reply("/_calls/arrivals/fortnight"),
   ])
 }
 
-// The test above lets a `:shared` route send anything. This one plays a scene twice, changing only
-// a secret, and fails if any route then sends an outsider something different.
+// The test above lets a `:shared` route send anything. These play a scene twice, changing only a
+// secret, and fail if any route then sends an outsider something different.
+test "an innkeeper can't tell that a party is staying at other inns" with scenarios {
+  set_time_limit(5m)
+  two_worlds.run(play, worlds => {
+    (dike, (ann, _)) = (set_up_dike(), invited("ann", :agent))
+    (tess, chain) = (keeper_of(dike, dike.tulip, "tess"), best_chain(ann, usual_request()))
+    _ = worlds.secretly(
+      owner: ann,
+      outsiders: [tess, joined("nina"), anonymous()],
+      () => ann.post_call(booking_of(chain)),
+    )
+    for inn_id in [dike.mill, dike.ferry, dike.tulip] {
+      _ = tess.post_call(Server.beds.month(inn_id, march(1).year_month()))
+      _ = tess.post_call(Server.beds.set_night(inn_id, march(10), calls.Edit.of(6, 0)))
+    }
+  })
+}
+
+test "an agent can't tell who is in another agent's party" with scenarios {
+  set_time_limit(5m)
+  two_worlds.run(play, worlds => {
+    (_, (ann, _), (bo, _)) = (set_up_dike(), invited("ann", :agent), invited("bo", :agent))
+    chain = best_chain(ann, usual_request())
+    _ = worlds.secretly_either(
+      owner: ann,
+      outsiders: [bo],
+      () => ann.post_call(booking_of(chain, name: "Visser")),
+      () => ann.post_call(booking_of(chain, name: "Bakker")),
+    )
+    _ = book_best(bo, "Smit", Request { ..usual_request(), party_size: 2 })
+  })
+}
+
 test "only the organizer can tell what a member's email address is" with scenarios {
   set_time_limit(5m)
   two_worlds.run(play, worlds => {
@@ -43,9 +80,12 @@ const not_for_newcomers = """
   /_calls/* except /_calls/account/* /_calls/reset/* /_calls/session /_calls/sign_out
   """
 
-const not_for_agents = "{not_for_newcomers} /_calls/inns/list /_calls/route/details /_calls/planning/* /_calls/booking/* /_calls/tours/*"
+const not_for_agents = """
+  {not_for_newcomers} /_calls/inns/list /_calls/route/details
+  /_calls/planning/* /_calls/booking/* /_calls/tours/*
+  """
 
-const not_for_innkeepers = "{not_for_newcomers} /_calls/beds/*"
+const not_for_innkeepers = "{not_for_newcomers} /_calls/arrivals/* /_calls/beds/*"
 
 // This is called for each of two users, on one server. If the test can't make an export work, it
 // prints a line to add here, and a release waits for that.

@@ -3,6 +3,7 @@ import server/backend
 import server/http
 import ./account
 import ./account_mail
+import ./arrivals
 import ./beds
 import ./booking
 import ./inns
@@ -24,6 +25,7 @@ pub fn config() -> http.Config {
 // A file's add_routes serves its queries and mutations.
 pub fn add(edit router: backend.Router) {
   account.add_routes(edit router)
+  arrivals.add_routes(edit router)
   beds.add_routes(edit router)
   booking.add_routes(edit router)
   inns.add_routes(edit router)

@@ -33,15 +33,16 @@ pub fn Tour.date_of(self, night: Int) -> Date { calendar.days_after(@start, nigh
 
 pub fn Tour.last_day(self) -> Date { @date_of(@nights) }
 
-pub fn Tour.longest_day(self) -> Km {
-  day_lengths(@stops, @route.length).max() else panic("there's a day")
-}
+pub fn Tour.days(self) -> List<Km> { day_lengths(@stops, @route.length) }
+
+pub fn Tour.longest_day(self) -> Km { @days().max() else panic("there's a day") }
 
 pub fn Tour.stops_at(self, inn_id: Str) -> Bool { @stops.any(stop => stop.inn_id == inn_id) }
 
-// `beds` and `last_day` leave out the canceled tours. `beds` is by inn and date.
+// `visits` and `beds` are by inn and date. `beds` and `last_day` leave out the canceled tours.
 pub data TourIndexes {
   agent: store.Index<Text>,
+  visits: store.Index<(Text, Date)>,
   beds: store.Index<(Text, Date)>,
   last_day: store.Index<Date>,
 }
@@ -49,6 +50,7 @@ pub data TourIndexes {
 pub TourIndexes is store.Indexes<Text, Tour> {
   fn add_keys(edit self, _id: Text, tour: Tour) {
     @agent.add(tour.agent_id)
+    for night, stop in tour.stops { @visits.add((stop.inn_id, tour.date_of(night))) }
     if tour.is_canceled { return }
     @last_day.add(tour.last_day())
     for night, stop in tour.stops {

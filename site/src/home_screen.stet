@@ -10,7 +10,11 @@ view Home() at "/" in Shell {
   task go_to_work {
     restart on @me.role
 
-    if @me.allowed.has(:plan) { router.replace("/plan") }
+    if @me.allowed.has(:plan) {
+      router.replace("/plan")
+    } else if @me.allowed.has(:host) {
+      router.replace("/arrivals")
+    }
   }
 
   if @me.allowed.is_empty() {

@@ -40,6 +40,11 @@ pub view Shell(children: view()) in Layout {
         if @me.allowed.has(:plan) {
           <NavLink section="plan"><Icon name={icons.map_pinned}/>"Plan"</NavLink>
           <NavLink section="tours"><Icon name={icons.tickets}/>"Tours"</NavLink>
+        }
+        if @me.allowed.has(:host) {
+          <NavLink section="arrivals"><Icon name={icons.door_open}/>"Arrivals"</NavLink>
+        }
+        if @me.allowed.has(:plan) {
           <NavLink section="route"><Icon name={icons.route}/>"Route"</NavLink>
         }
         if @me.allowed.has(:manage) {

@@ -8,6 +8,11 @@ pub fn short_date(date: Date) -> Text {
   "{locale.date(date, :short_weekday)}, {locale.date(date, :month_and_day)}"
 }
 
+// Returns "Mar 1 to Mar 14, 2027".
+pub fn date_range(first: Date, last: Date) -> Text {
+  "{locale.date(first, :month_and_day)} to {locale.date(last)}"
+}
+
 pub fn people(count: Int) -> Text { count.with_noun("person", "people") }
 
 pub fn nights(count: Int) -> Text { count.with_noun("night", "nights") }

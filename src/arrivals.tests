@@ -1,0 +1,94 @@
+import test_tabs { css }
+import server/scenarios { TestClient }
+import ./beds { march }
+import ./booking { best_chain, book_best }
+import ./inns { change_inn }
+import ./itinerary { Request }
+import ./main { play }
+import ./people { invited }
+import ./planning { Dike, set_up_dike, usual_request }
+import ./tours { PartyDetails }
+
+pub fn keeper_of(dike: Dike, inn_id: Str, name: Str) -> TestClient {
+  (keeper, keeper_id) = invited(name, :innkeeper)
+  change_inn(dike.organizer, inn_id, inn => inn.keeper_id = keeper_id)
+  keeper
+}
+
+fn parties_seen(keeper: TestClient, inn_id: Text? = none) -> List<Text> {
+  coming = keeper.send(Server.arrivals.fortnight(none, inn_id))
+  coming.evenings.flat_map(evening => evening.arrivals.map(arrival => arrival.party))
+}
+
+test "an innkeeper sees who comes each evening, and who has canceled" with scenarios, test_tabs {
+  play(() => {
+    (dike, (ann, _)) = (set_up_dike(), invited("ann", :agent))
+    kees = keeper_of(dike, dike.ferry, "kees")
+    for (name, party_size) in [("Smit", 1), ("Visser", 3), ("Bakker", 2)] {
+      chain = best_chain(ann, Request { ..usual_request(), party_size })
+      party = PartyDetails { name, phone: "06 {party_size}", note: "Diet {party_size}" }
+      id = ann.send(Server.booking.book(calls.Seen.of(chain), party))
+      if name == "Smit" { ann.send(Server.tours.cancel(id)) }
+    }
+
+    _ = book_best(ann, "Jansen", Request { ..usual_request(), start: march(1) })
+    _ = book_best(ann, "Mulder", Request { ..usual_request(), start: march(14) })
+
+    tab = kees.open_tab("/")
+    expect tab.is_visible("Ferry · Mar 1 to Mar 14, 2027")
+    expect tab.texts(css(".evening h2")) == ["Tomorrow", "Thu, Mar 11"]
+    expect tab.texts(css(".guests")) == ["4 guests", "5 guests"]
+    expect tab.texts(css(".evening strong")) == ["Jansen", "Visser", "Bakker", "Smit"]
+    expect tab.texts(css(".evening .badge"))
+      == ["4 people", "3 people", "2 people", "1 person", "Canceled"]
+    expect tab.texts(css(".note")) == ["Diet 3", "Diet 2"]
+    expect tab.texts(css(".arrivals > li:first-child .facts li"))
+      == ["Riding 65.5 km", "Booked by ann", "Riding 65.5 km", "06 3", "Booked by ann"]
+    expect not tab.received_text().contains("06 1")
+
+    tab.click("The next guests come on March 15, 2027")
+    expect tab.texts(css(".evening strong")) == ["Mulder"]
+    tab.click("Two weeks later")
+    expect tab.is_visible("Nobody is booked in these two weeks.")
+  })
+}
+
+test "innkeepers see only their own guests, and only while the inn is theirs" with scenarios {
+  play(() => {
+    (dike, (ann, _)) = (set_up_dike(), invited("ann", :agent))
+    (kees, tess) = (keeper_of(dike, dike.ferry, "kees"), keeper_of(dike, dike.tulip, "tess"))
+    _ = book_best(ann, "Visser", usual_request())
+    _ = book_best(ann, "Bakker", Request {
+      party_size: 2,
+      start: march(5),
+      nights: 4,
+      daily_limit: 90,
+    })
+
+    expect parties_seen(kees) == ["Bakker", "Visser"] and parties_seen(tess) == ["Bakker"]
+    expect parties_seen(tess, inn_id: dike.ferry).is_empty()
+    expect parties_seen(ann) fails e and e.kind is :forbidden
+
+    change_inn(dike.organizer, dike.ferry, inn => inn.keeper_id = none)
+    expect parties_seen(kees).is_empty()
+  })
+}
+
+test "the organizer sees every inn's arrivals, or one's" with scenarios, test_tabs {
+  play(() => {
+    dike = set_up_dike()
+    _ = book_best(dike.organizer, "Visser", usual_request())
+    tab = dike.organizer.open_tab("/arrivals")
+    expect tab.texts(css(".facts li:first-child")) == ["Mill", "Ferry"]
+    tab.type("Inn", "Ferry")
+    expect tab.texts(css(".evening h2")) == ["Thu, Mar 11"]
+    tab.type("Inn", "All inns")
+    expect tab.count(css(".evening")) == 2
+  })
+}
+
+test "an innkeeper with no inn is told what to do" with scenarios, test_tabs {
+  play(() => {
+    expect invited("kees", :innkeeper).0.open_tab("/").is_visible("You have no inns yet")
+  })
+}
