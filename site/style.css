@@ -34,3 +34,8 @@ fieldset[name=code] { display: contents }
 .facts { display: flex; flex-wrap: wrap; gap: .35rem 1.5rem; padding: 0; list-style: none; overflow-wrap: anywhere }
 .facts li { display: flex; gap: .4rem; margin: 0 }
 .facts svg { flex: none; margin-top: .2em; color: var(--muted-foreground) }
+
+/* The cells of a table of inns and nights. */
+.bed-grid :is(th, td):not(:first-child) { padding-inline: 3px; text-align: center }
+.bed-grid td { padding-block: 3px }
+.bed-grid .beds { display: block; min-width: 2.75rem; padding-block: .45rem; border-radius: 6px; font-variant-numeric: tabular-nums }

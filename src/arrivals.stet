@@ -1,5 +1,4 @@
 // Who is riding in, for the keeper of the inn that they're riding to.
-import calls
 import time { Date }
 import server/backend { Now, User }
 import ../share/distance { Km }
@@ -42,8 +41,7 @@ export query fortnight(user: User, db: State, now: Now, from: Date?, inn_id: Tex
   hosted = access.hosted_inns(db, user)
   shown = hosted.filter(((id, _)) => inn_id is none or inn_id == id)
   today = calendar.today(now)
-  first = from else today
-  last = first.plus_days(13) else fail calls.invalid("That date is too far ahead.")
+  (first, last) = calendar.fortnight_from(from else today)
   Fortnight {
     inns: hosted.map(((id, inn)) => InnName { id, name: inn.name }),
     today,

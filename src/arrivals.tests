@@ -1,3 +1,4 @@
+import calls { Seen }
 import test_tabs { css }
 import server/scenarios { TestClient }
 import ./beds { march }
@@ -27,7 +28,7 @@ test "an innkeeper sees who comes each evening, and who has canceled" with scena
     for (name, party_size) in [("Smit", 1), ("Visser", 3), ("Bakker", 2)] {
       chain = best_chain(ann, Request { ..usual_request(), party_size })
       party = PartyDetails { name, phone: "06 {party_size}", note: "Diet {party_size}" }
-      id = ann.send(Server.booking.book(calls.Seen.of(chain), party))
+      id = ann.send(Server.booking.book(Seen.of(chain), party))
       if name == "Smit" { ann.send(Server.tours.cancel(id)) }
     }
 

@@ -2,6 +2,7 @@
 import calls { Edit }
 import time { Date, YearMonth }
 import server/backend { Now, Tx, User }
+import ../share/distance { Km }
 import ./access
 import ./calendar
 import ./state { BedCount, State }
@@ -30,6 +31,23 @@ export query month(user: User, db: State, now: Now, inn_id: Text, wanted: YearMo
   dates = shown.first_day().through(shown.last_day())
   nights = dates.map(date => night_at(db, inn_id, date, today))
   InnMonth { inn_name: inn.name, town: inn.town, month: shown, today, nights }
+}
+
+pub data InnNights { key id: Text, name: Text, town: Text, km: Km, nights: List<Night> }
+
+pub data Occupancy { first: Date, last: Date, inns: List<InnNights> }
+
+// Gives two weeks at each of the user's inns, from today if there's no date.
+export query occupancy(user: User, db: State, now: Now, from: Date?) -> Occupancy {
+  hosted = access.hosted_inns(db, user)
+  today = calendar.today(now)
+  (first, last) = calendar.fortnight_from(from else today)
+  inns = hosted.map(((id, inn)) => {
+    nights = first.through(last).map(date => night_at(db, id, date, today))
+    InnNights { id, name: inn.name, town: inn.town, km: inn.km, nights }
+  })
+
+  Occupancy { first, last, inns }
 }
 
 export mutation set_night(

@@ -1,9 +1,12 @@
 import test_tabs { css }
 import server/scenarios { TestClient, wait }
 import ./account { signed_in }
+import ./arrivals { keeper_of }
+import ./booking { book_best }
 import ./inns { add_inn, find_inn }
 import ./main { play }
 import ./people { invited }
+import ./planning { set_up_dike, usual_request }
 import ./route { set_length }
 import ./roles
 
@@ -38,7 +41,7 @@ test "an innkeeper offers beds for a season, and then changes one night" with sc
     expect tab.is_visible("The beds are set for 5 nights.")
     expect tab.texts(css(".offered .day")) == ["27", "29", "30", "31"]
 
-    tab.click("Mar 29: 8 beds")
+    tab.click("Mar 29: 8 beds, 0 booked")
     tab.type("Beds on offer", "1")
     tab.click("Save")
     expect tab.texts(css(".count")) == ["8 beds", "1 bed", "8 beds", "8 beds"]
@@ -94,5 +97,38 @@ test "an inn that offers beds can be removed" with scenarios {
     wait(48h)
     organizer.send(Server.inns.remove(calls.Seen.of(find_inn(organizer, swan))))
     expect night_in_march(kees, swan, 5) fails e and e.kind is :not_found
+  })
+}
+
+test "a keeper of one inn goes straight to its calendar, which shows the booked beds"
+    with scenarios, test_tabs {
+  play(() => {
+    dike = set_up_dike()
+    _ = book_best(dike.organizer, "Visser", usual_request())
+    tab = keeper_of(dike, dike.ferry, "kees").open_tab("/beds")
+    expect tab.title() == "Beds at Ferry" and tab.texts(css(".booked.some")) == ["4 booked"]
+    tab.click("Mar 11: 6 beds, 4 booked")
+    tab.type("Beds on offer", "3")
+    tab.click("Save")
+    expect tab.has_text(
+      css("dialog"),
+      "4 beds are booked on 11 March 2027, so you can't offer fewer.",
+    )
+  })
+}
+
+test "the organizer sees how full every inn is" with scenarios, test_tabs {
+  play(() => {
+    dike = set_up_dike()
+    _ = book_best(dike.organizer, "Visser", usual_request())
+    offer_beds(dike.organizer, dike.mill, march(10), march(10), 4)
+    offer_beds(dike.organizer, dike.swan, march(11), march(23), 0)
+    tab = dike.organizer.open_tab("/beds?from=2027-03-10")
+    expect tab.is_visible("Mar 10 to Mar 23, 2027 · 8 of 256 beds are booked")
+    expect tab.texts(css("thead th"))[..3] == ["Inn", "Wed 10", "Thu 11"]
+    expect tab.texts(css("tbody a")) == ["Swan", "Mill", "Ferry", "Tulip"]
+    expect tab.texts(css("td:nth-child(2) .beds")) == ["0/6", "4/4", "0/6", "0/6"]
+    expect tab.texts(css("td:nth-child(3) .beds")) == ["–", "0/6", "4/6", "0/6"]
+    expect tab.texts(css(".beds.full")) == ["4/4"]
   })
 }

@@ -18,6 +18,11 @@ pub fn dates_from(first: Date, count: Int) -> List<Date> {
   first.through(days_after(first, count - 1))
 }
 
+// Returns the first and the last day of two weeks.
+pub fn fortnight_from(first: Date) -> (Date, Date) {
+  (first, first.plus_days(13) else fail calls.invalid("That date is too far ahead."))
+}
+
 // Whether beds can be offered for this date, and a tour can start on it.
 pub fn is_open(date: Date, today: Date) -> Bool {
   today <= date and time.days_between(today, date) <= 731

@@ -7,6 +7,7 @@ import ./account_screen
 import ./arrivals_screen
 import ./beds_screen
 import ./home_screen
+import ./occupancy_screen
 import ./people_screen
 import ./plan_screen
 import ./reset_screens

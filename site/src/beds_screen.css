@@ -6,6 +6,7 @@
   display: flex;
   flex-direction: column;
   align-items: stretch;
+  justify-content: start;
   gap: .15rem;
   min-height: 5.4rem;
   padding: .45rem .55rem;
@@ -19,11 +20,15 @@
 .night[aria-current] { border: 2px solid var(--ring) }
 .day { color: var(--muted-foreground); font-size: .85em }
 .count { margin-top: auto; font-weight: 600 }
+.meter { height: 4px; border-radius: 2px; background: var(--accent) }
+.meter > span { display: block; height: 100%; border-radius: inherit; background: var(--chart-1) }
+.booked { color: var(--muted-foreground); font-size: .85em; white-space: nowrap }
+.booked.some { color: var(--primary-text); font-weight: 600 }
 
 @media (max-width: 60rem) {
   .planner { grid-template-columns: minmax(0, 1fr) }
 }
 @media (max-width: 40rem) {
   .month { gap: .2rem }
-  .night { min-height: 4.2rem; padding: .25rem; font-size: .78rem }
+  .night { min-height: 4.2rem; padding: .25rem .15rem; font-size: .68rem }
 }

@@ -56,12 +56,16 @@ view NightTile(night: Night, today: Date, on.open) {
     class="plain night"
     class.offered={night.offered > 0}
     style.grid-column-start={night.date.weekday()}
-    aria-label="{locale.date(night.date, :month_and_day)}: {@summary}"
+    aria-label="{locale.date(night.date, :month_and_day)}: {@summary}, {night.booked} booked"
     aria-current={if night.date == today { "date" }}
     disabled={not night.is_open}
     on.click={on.open()}
   >
     <span class="day">{night.date.day}</span>
-    if night.offered > 0 { <span class="count">{@summary}</span> }
+    if night.offered > 0 {
+      <span class="count">{@summary}</span>
+      <span class="meter"><span style.width="{100 * night.booked / night.offered}%"></span></span>
+      <span class="booked" class.some={night.booked > 0}>"{night.booked} booked"</span>
+    }
   </button>
 }

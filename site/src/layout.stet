@@ -43,6 +43,7 @@ pub view Shell(children: view()) in Layout {
         }
         if @me.allowed.has(:host) {
           <NavLink section="arrivals"><Icon name={icons.door_open}/>"Arrivals"</NavLink>
+          <NavLink section="beds"><Icon name={icons.bed_double}/>"Beds"</NavLink>
         }
         if @me.allowed.has(:plan) {
           <NavLink section="route"><Icon name={icons.route}/>"Route"</NavLink>
