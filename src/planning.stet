@@ -1,7 +1,9 @@
 // Puts an agent's request to the search in chains.stet, with the beds that are free now.
 import time { Date }
 import server/backend { Now, User }
+import ../share/distance { Km }
 import ./access
+import ./alternatives
 import ./calendar
 import ./itinerary { Itinerary, Request }
 import ./state { Route, State }
@@ -15,7 +17,16 @@ pub type Outcome =
   | closed_date
   | no_route
 
-pub data Plan { request: Request, outcome: Outcome }
+// `free` has a number for each of the plan's `dates`.
+pub data InnBeds { key id: Text, name: Text, town: Text, km: Km, free: List<Int> }
+
+pub data Plan {
+  request: Request,
+  outcome: Outcome,
+  alternatives: List<Request> = [],
+  dates: List<Date> = [],
+  inns: List<InnBeds> = [],
+}
 
 // With no start date, the tour starts tomorrow.
 export query plan(
@@ -36,12 +47,33 @@ export query plan(
     daily_limit,
   }
 
-  Plan { request, outcome: outcome_of(db, request, today) }
+  route = db.route else return Plan { request, outcome: :no_route }
+  if not calendar.is_open(request.start, today) { return Plan { request, outcome: :closed_date } }
+
+  outcome = outcome_of(db, route, request)
+  dates = calendar.dates_from(request.start, nights)
+  Plan {
+    request,
+    outcome,
+    alternatives: if outcome is :fits(_) {
+      []
+    } else {
+      alternatives.for_request(db, route, request, today)
+    },
+    dates,
+    inns: access.all_inns(db, user).map(((id, inn)) => {
+      InnBeds {
+        id,
+        name: inn.name,
+        town: inn.town,
+        km: inn.km,
+        free: dates.map(date => db.beds_free(id, date)),
+      }
+    }),
+  }
 }
 
-fn outcome_of(db: State, request: Request, today: Date) -> Outcome {
-  route = db.route else return :no_route
-  if not calendar.is_open(request.start, today) { return :closed_date }
+fn outcome_of(db: State, route: Route, request: Request) -> Outcome {
   stops = best_stops(db, route, request) else return why_no_chain(db, request)
   best = Itinerary(db, request, route, stops)
   if best.is_within_limit() { :fits(best) } else { :too_long(best) }

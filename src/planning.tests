@@ -1,7 +1,8 @@
 import test_tabs { BrowserTab, css }
-import server/scenarios { TestClient, becomes_true }
+import server/scenarios { TestClient, becomes_true, wait }
 import ./account { signed_in }
 import ./beds { march, offer_beds }
+import ./booking { book_best }
 import ./inns { add_inn }
 import ./main { play }
 import ./people { invited }
@@ -114,5 +115,45 @@ test "a day may be exactly the limit, and a party may take exactly the beds" wit
     expect plan_for(agent, Request { ..exact, daily_limit: 69.9 }).outcome is :too_long(_)
     expect plan_for(agent, Request { ..exact, party_size: 7 }).outcome
       == :no_room([march(10), march(11)])
+  })
+}
+
+test "each alternative changes one thing by as little as it can, and has a chain"
+    with scenarios, test_tabs {
+  play(() => {
+    (dike, tab) = (set_up_dike(), open_planner())
+    offer_beds(dike.organizer, dike.mill, march(9), march(10), 0)
+    search(tab, Request { ..usual_request(), daily_limit: 70 })
+    expect tab.texts(css(".alternatives a"))
+      == ["Start on Mon, Mar 8", "Start on Thu, Mar 11", "Take 3 nights", "Allow 95.5 km a day"]
+
+    tab.click("Take 3 nights")
+    expect tab.value("Nights") == "3" and tab.texts(css(".bar")) == ["40", "30", "65.5", "64.5"]
+    expect tab.is_enabled("Book this chain")
+    tab.back()
+    tab.click("Allow 95.5 km a day")
+    expect tab.is_visible("Right at the limit") and tab.is_enabled("Book this chain")
+  })
+}
+
+test "no alternative starts in the past" with scenarios {
+  play(() => {
+    dike = set_up_dike()
+    offer_beds(dike.organizer, dike.mill, march(2), march(2), 0)
+    wait(24h)
+    request = Request { ..usual_request(), start: march(2), daily_limit: 70 }
+    expect plan_for(dike.organizer, request).alternatives.all(other => other.start >= march(2))
+  })
+}
+
+test "the grid has each inn's free beds, and marks the chain" with scenarios, test_tabs {
+  play(() => {
+    (dike, tab) = (set_up_dike(), open_planner())
+    _ = book_best(dike.organizer, "Visser", Request { ..usual_request(), party_size: 2 })
+    offer_beds(dike.organizer, dike.ferry, march(11), march(11), 5)
+    search(tab, usual_request())
+    expect tab.texts(css(".bed-grid td:nth-child(2) .beds")) == ["6", "4 (chosen)", "6", "6"]
+    expect tab.texts(css(".bed-grid td:nth-child(3) .beds")) == ["6", "6", "3", "6 (chosen)"]
+    expect tab.texts(css(".beds:not(.room)")) == ["3"]
   })
 }

@@ -2,11 +2,12 @@
 import time { Date }
 import server/store
 import ../share/distance { Km, Milestone }
+import ../share/limits { most_nights }
 import ./calendar
 import ./state { Name, Route }
 
 pub type PartySize = Int where 1 <= it <= 60, "A party has 1 to 60 people."
-pub type NightCount = Int where 1 <= it <= 21, "A tour has 1 to 21 nights."
+pub type NightCount = Int where 1 <= it <= most_nights, "A tour has 1 to 21 nights."
 pub type DailyLimit = Km where 1 <= it <= 10_000, "Enter a daily limit from 1 to 10,000 km."
 
 // A night at an inn. This is a copy, so that a past tour still reads right when the inn has gone.

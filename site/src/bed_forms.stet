@@ -32,6 +32,7 @@ pub view NightDialog(inn_id: Text, night: Night, on.close) {
 }
 
 pub view SeasonForm(inn_id: Text, first: Date) {
+  // allow(unchecked-edit): it only suggests dates, and shows no saved number of beds.
   <form
     class="card"
     on.submit={

@@ -1,18 +1,17 @@
 // Where an agent describes a party, and is shown its best chain. The request is in the address, so
 // Back returns to an earlier one and a link shares it.
 import icons { Icon }
-import locale
 import router
 import time { Date }
-import ../../share/distance { figure, in_km }
+import ../../share/distance { figure }
 import ../../src/itinerary { Request }
 import ../../src/planning { Plan }
 import ../../src/tour { DailyLimit, NightCount, PartySize }
 import ./booking { Offer }
+import ./free_beds { FreeBeds }
 import ./itinerary_view { ItineraryView }
 import ./layout { Field, Shell }
-import ./ride_chart { longest_day }
-import ./words
+import ./no_chain { NoChain }
 
 view PlanScreen(
   people: PartySize = 4,
@@ -57,41 +56,7 @@ view RequestForm(request: Request) {
 }
 
 view Outcome(plan: Plan) {
-  live request = plan.request
-
-  match plan.outcome {
-    :fits(best) => {
-      <Offer chain={best}/>
-      <ItineraryView itinerary={best}/>
-    }
-    :too_long(best) => {
-      <NoChain title="No chain keeps every day within {in_km(@request.daily_limit)}">
-        "With the beds that are free, the best chain has a day of {in_km(longest_day(best))}. It's shown below."
-      </NoChain>
-      <ItineraryView itinerary={best}/>
-    }
-    :no_room(dates) => <NoChain title="There aren't enough beds">
-      if dates.is_empty() {
-        "Some inn has room on each night, but they don't come in order along the route."
-      } else {
-        "No inn has {words.beds(@request.party_size)} free on {locale.list(dates.map(date => locale.date(date, :month_and_day)))}."
-      }
-    </NoChain>
-    :too_few_inns => <NoChain title="That's too many nights">
-      "The party moves on every day, and the route doesn't have {@request.nights.with_noun("place", "places")} to stop."
-    </NoChain>
-    :closed_date => <NoChain title="A tour can't start on that date">
-      "Choose one from today to two years ahead."
-    </NoChain>
-    :no_route => <NoChain title="There's no route yet">
-      "The organizer hasn't described it."
-    </NoChain>
-  }
-}
-
-view NoChain(title: Str, children: view()) {
-  <div class="verdict refused" role="status">
-    <Icon name={icons.triangle_alert}/>
-    <hgroup><h2>{title}</h2><p>children()</p></hgroup>
-  </div>
+  if plan.outcome is :fits(best) { <Offer chain={best}/> } else { <NoChain plan={plan}/> }
+  if plan.outcome is :fits(best) | :too_long(best) { <ItineraryView itinerary={best}/> }
+  if not plan.inns.is_empty() { <FreeBeds plan={plan}/> }
 }
