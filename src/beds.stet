@@ -61,7 +61,8 @@ export mutation set_night(
   _ = access.hosted_inn(db, user, inn_id)
   calendar.check_open(date, calendar.today(tx.now))
   beds = change.over(db.beds_offered(inn_id, date))
-  offer(edit db, inn_id, date, beds)
+  check_keeps_guests(db, inn_id, date, beds)
+  db.offers.put((inn_id, date), beds)
   beds
 }
 
@@ -89,11 +90,20 @@ export mutation set_season(
     fail calls.invalid("None of those dates is on a day that you ticked.")
   }
 
-  for date in dates { offer(edit db, inn_id, date, season.beds) }
+  for date in dates { check_keeps_guests(db, inn_id, date, season.beds) }
+  for date in dates {
+    // No other inn's beds are touched.
+    invariant every key: (Text, Date) {
+      key.0 == inn_id or db.offers.row(key) == (old db).offers.row(key)
+    }
+
+    db.offers.put((inn_id, date), season.beds)
+  }
+
   dates.size
 }
 
-fn offer(edit db: State, inn_id: Str, date: Date, beds: BedCount) {
+fn check_keeps_guests(db: State, inn_id: Str, date: Date, beds: BedCount) {
   booked = db.beds_booked(inn_id, date)
   if beds < booked {
     are_booked = booked.with_noun("bed is", "beds are")
@@ -101,6 +111,4 @@ fn offer(edit db: State, inn_id: Str, date: Date, beds: BedCount) {
       "{are_booked} booked on {calendar.in_words(date)}, so you can't offer fewer. Nothing was changed."
     )
   }
-
-  if beds == 0 { db.offers.remove((inn_id, date)) } else { db.offers.put((inn_id, date), beds) }
 }

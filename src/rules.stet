@@ -1,4 +1,5 @@
-// The rules that every change to the saved data has to follow. state.tests breaks each on purpose.
+// The rules that every change to the saved data has to follow, whichever mutation, job or sign-up
+// made it. If one is broken, nothing is saved. state.tests breaks each on purpose.
 part of state
 
 pub State is saved_state.Stored {
@@ -6,14 +7,15 @@ pub State is saved_state.Stored {
   keeps_jobs = true
   staff_role = Role.organizer.rank()  // The lowest rank for an export that takes `Staff`.
 
-  // This runs after every change, whichever mutation, job or sign-up made it. If a rule is broken,
-  // nothing is saved.
   fn rules(before: State, after: State, edit tx: saved_state.Tx) {
     State { names, route, inns, offers, tours, parties } = after
     is_organizer = tx.role >= Role.organizer.rank()
+    is_agent = tx.role == Role.agent.rank()
+
+    // ## Who may change what
 
     only_own_name = names.all_changes(before.names, (member_id, _, _) => member_id == tx.user_id)
-    tx.guard_rule("only the organizer sets someone else's name", only_own_name or is_organizer)
+    tx.guard_rule("only the organizer sets someone else's name", is_organizer or only_own_name)
 
     is_same_route = route == before.route and inns.all_changes(before.inns, (_, _, _) => false)
     kept_route =
@@ -30,19 +32,10 @@ pub State is saved_state.Stored {
     )
     proved require kept_beds
 
-    today = calendar.today(tx.now)
-    past_is_fixed = offers.all_changes(before.offers, ((inn_id, date), _, _) => {
-      date >= today or not inns.has(inn_id)
-    })
-
-    tx.guard_rule("the beds of a past night can't be changed", past_is_fixed)
-
     is_booked_by_agent = tours.all_new_values(
       before.tours,
       tour => tour.agent_id,
-      id => {
-        id == tx.user_id and (is_organizer or tx.role == Role.agent.rank())
-      },
+      id => id == tx.user_id and (is_organizer or is_agent),
     )
     kept_agents =
       tx.keeps_rule("only agents book tours, each in their own name", is_booked_by_agent)
@@ -56,6 +49,8 @@ pub State is saved_state.Stored {
     )
     proved require kept_own_tours
 
+    // ## What may happen to tours and beds
+
     is_only_canceled = tours.all_changes(before.tours, (_, old_tour, new_tour) => {
       booked = old_tour else return true
       new_tour == Tour { ..booked, is_canceled: true }
@@ -65,6 +60,7 @@ pub State is saved_state.Stored {
       tx.keeps_rule("all that can happen to a booked tour is that it's canceled", is_only_canceled)
     proved require kept_tours
 
+    today = calendar.today(tx.now)
     is_in_time = tours.all_changes(before.tours, (_, _, tour) => (tour?.start else today) >= today)
     tx.guard_rule("a tour isn't booked or canceled after its start date", is_in_time)
 
@@ -78,51 +74,61 @@ pub State is saved_state.Stored {
     places_stay =
       is_same_route or after.unfinished_tours(today).all(tour => after.has_places_of(tour))
     tx.guard_rule("an unfinished tour's inns and finish stay where they are", places_stay)
+
+    past_is_fixed = offers.all_changes(before.offers, ((inn_id, date), _, _) => {
+      date >= today or not inns.has(inn_id)
+    })
+
+    tx.guard_rule("the beds of a past night can't be changed", past_is_fixed)
   }
 
   // These hold of all the rows, so a new release also tests them on the rows that it starts with.
   fn invariants(before: State, after: State, edit checks: saved_state.Checks) {
-    State { route, inns, offers, tours, parties, .. } = after
-
-    length = route?.length else 0
-    inns_are_on_route = if route == before.route {
-      inns.all_new_values(before.inns, inn => inn.km, km => km < length)
-    } else {
-      inns.all().values().all(inn => inn.km < length)
-    }
-
-    checks.guard_rule("every inn lies between the start and the finish", inns_are_on_route)
-
-    // An inn can be overbooked by a new tour, or by a lower offer. A removed inn's offers go with
-    // it.
-    tours_have_beds = tours.all_changes(before.tours, (_, _, tour) => {
-      tour.map(saved => after.has_beds_for(saved)) else true
-    })
-
-    offers_cover_guests = offers.all_changes(before.offers, ((inn_id, date), _, _) => {
-      after.beds_free(inn_id, date) >= 0 or not inns.has(inn_id)
-    })
-
-    checks.guard_rule("no inn has more guests than beds", tours_have_beds and offers_cover_guests)
-
-    is_paired = tours.all_changes(
-      before.tours,
-      (id, _, tour) => parties.get(id)?.owner == tour?.agent_id,
+    checks.guard_rule(
+      "every inn lies between the start and the finish",
+      inns_are_on_route(before, after),
     )
-      and parties.all_changes(
-        before.parties,
-        (id, _, party) => party?.owner == tours.get(id)?.agent_id,
-      )
-    checks.guard_rule("every tour has a party, which its agent owns", is_paired)
+    checks.guard_rule("no inn has more guests than beds", guests_have_beds(before, after))
+    checks.guard_rule("every tour has a party, which its agent owns", parties_match(before, after))
   }
 }
 
-fn State.has_beds_for(self, tour: Tour) -> Bool {
-  for night, stop in tour.stops {
-    if @inns.has(stop.inn_id) and @beds_free(stop.inn_id, tour.date_of(night)) < 0 { return false }
-  }
+fn inns_are_on_route(before: State, after: State) -> Bool {
+  length = after.route?.length else 0
+  if after.route != before.route { return after.inns.all().values().all(inn => inn.km < length) }
+  after.inns.all_new_values(before.inns, inn => inn.km, km => km < length)
+}
 
-  true
+// An inn could be overbooked by a new tour, or by a lower offer.
+fn guests_have_beds(before: State, after: State) -> Bool {
+  tours_fit = after.tours.all_changes(before.tours, (_, _, changed) => {
+    tour = changed else return true
+    for night, stop in tour.stops {
+      if after.is_overbooked(stop.inn_id, tour.date_of(night)) { return false }
+    }
+
+    true
+  })
+
+  tours_fit
+    and after.offers.all_changes(
+      before.offers,
+      ((inn_id, date), _, _) => not after.is_overbooked(inn_id, date),
+    )
+}
+
+// A removed inn's offers go with it, though its past tours stay.
+fn State.is_overbooked(self, inn_id: Str, date: Date) -> Bool {
+  @inns.has(inn_id) and @beds_booked(inn_id, date) > @beds_offered(inn_id, date)
+}
+
+fn parties_match(before: State, after: State) -> Bool {
+  after.tours.all_changes(before.tours, (id, _, _) => after.party_matches(id))
+    and after.parties.all_changes(before.parties, (id, _, _) => after.party_matches(id))
+}
+
+fn State.party_matches(self, tour_id: Str) -> Bool {
+  @parties.get(tour_id)?.owner == @tours.get(tour_id)?.agent_id
 }
 
 // Whether the tour's inns and its finish are where it says that they are.

@@ -26,6 +26,13 @@ pub data Tour {
 } where stops.size == nights and is_within_limit(stops, route.length, daily_limit)
 
 fn is_within_limit(stops: [Stop], finish: Km, limit: Km) -> Bool {
+  // From the rider's side: whichever bed they wake in, the next one or the finish is within reach.
+  claim if result {
+    (stops.first()?.km else finish) <= limit and every night in 0..stops.size {
+      (stops.get(night + 1)?.km else finish) - stops[night].km <= limit
+    }
+  }
+
   day_lengths(stops, finish).all(day => 0 < day <= limit)
 }
 
@@ -62,14 +69,8 @@ pub TourIndexes is store.Indexes<Text, Tour> {
 
 // Returns each day's distance. There's one more day than there are stops.
 pub fn day_lengths(stops: [Stop], finish: Km) -> List<Km> {
-  claim result.size == stops.size + 1
-
-  var lengths = List<Km>(), place: Km = 0
-  for stop in stops {
-    lengths.push(stop.km - place)
-    place = stop.km
-  }
-
-  lengths.push(finish - place)
-  lengths
+  List.filled_by(
+    stops.size + 1,
+    day => (stops.get(day)?.km else finish) - (stops.get(day - 1)?.km else 0),
+  )
 }

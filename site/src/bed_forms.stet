@@ -24,7 +24,9 @@ pub view NightDialog(inn_id: Text, night: Night, on.close) {
     >
       <Field label="Beds on offer" type="number" min="0" value={edit @draft} required autofocus/>
       if night.booked > 0 {
-        <small class="muted">"Count the {words.beds(night.booked)} that agents have booked too."</small>
+        <small class="muted">
+          "Count the {words.beds(night.booked)} that agents have booked too."
+        </small>
       }
       <DialogButtons on.cancel={on.close()}/>
     </form>

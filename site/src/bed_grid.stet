@@ -1,8 +1,8 @@
 // A table with a row for each inn and a column for each night.
-import extra/data_table
 import fields
 import locale
 import time { Date }
+import extra/data_table
 import ../../share/distance { in_km, Km }
 
 pub data GridInn { id: Text, name: Text, town: Text, km: Km }
@@ -11,7 +11,13 @@ pub GridInn is fields.Fields
 
 // `night` draws a cell, given the inn's id and the position of the date. An inn's name is a link to
 // its calendar if `links_inns` is set.
-pub view BedGrid(label: Str, inns: List<GridInn>, dates: List<Date>, links_inns: Bool = false, night: view(Text, Int)) {
+pub view BedGrid(
+  label: Str,
+  inns: List<GridInn>,
+  dates: List<Date>,
+  links_inns: Bool = false,
+  night: view(Text, Int),
+) {
   live columns = columns_for(dates)
   live table = data_table.table(inns, inn => inn.id, @columns, is_paged: false)
 

@@ -5,13 +5,16 @@ import ./bed_grid { BedGrid, GridInn }
 import ./words
 
 pub view FreeBeds(plan: Plan) {
-  live inns = plan.inns.map(inn => GridInn { id: inn.id, name: inn.name, town: inn.town, km: inn.km })
+  live inns =
+    plan.inns.map(inn => GridInn { id: inn.id, name: inn.name, town: inn.town, km: inn.km })
   live days = days_of(plan)
 
   <section>
     <hgroup>
       <h2>"Free beds along the route"</h2>
-      <p>"Shaded inns have room for {words.people(plan.request.party_size)}, and the best chain is in solid green."</p>
+      <p>
+        "Shaded inns have room for {words.people(plan.request.party_size)}, and the best chain is in solid green."
+      </p>
     </hgroup>
     <BedGrid label="Free beds" inns={@inns} dates={plan.dates}>
       view night(inn_id, index) {

@@ -11,7 +11,8 @@ import ./words
 view OccupancyScreen(edit from: Date? = none) at "/beds" in Shell {
   live occupancy = await Server.beds.occupancy(@from)
   live nights = @occupancy.inns.flat_map(inn => copy inn.nights)
-  live inns = @occupancy.inns.map(inn => GridInn { id: inn.id, name: inn.name, town: inn.town, km: inn.km })
+  live inns =
+    @occupancy.inns.map(inn => GridInn { id: inn.id, name: inn.name, town: inn.town, km: inn.km })
 
   task open_only_inn {
     restart on @inns
@@ -35,10 +36,19 @@ view OccupancyScreen(edit from: Date? = none) at "/beds" in Shell {
     </hgroup>
     <FortnightPicker first={@occupancy.first} from={edit @from}/>
   </header>
-  <p class="muted">"Each night shows the booked beds out of those on offer. Choose an inn to change its beds."</p>
-  <BedGrid label="Booked beds" inns={@inns} dates={@occupancy.first.through(@occupancy.last)} links_inns={true}>
+  <p class="muted">
+    "Each night shows the booked beds out of those on offer. Choose an inn to change its beds."
+  </p>
+  <BedGrid
+    label="Booked beds"
+    inns={@inns}
+    dates={@occupancy.first.through(@occupancy.last)}
+    links_inns={true}
+  >
     view night(inn_id, index) {
-      if @occupancy.inns.first_where(inn => inn.id == inn_id)?.nights.get(index) is some(shown) { <NightCell night={shown}/> }
+      if @occupancy.inns.first_where(inn => inn.id == inn_id)?.nights.get(index) is some(shown) {
+        <NightCell night={shown}/>
+      }
     }
   </BedGrid>
 }
