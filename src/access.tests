@@ -1,4 +1,5 @@
 import server/access_test { Customer }
+import server/request_search
 import server/scenarios { anonymous }
 import server/two_worlds
 import ./account { joined, signed_in }
@@ -73,6 +74,12 @@ test "only the organizer can tell what a member's email address is" with scenari
       () => admin.post_call(Server.people.invite("Ann", "amy@example.com", :agent)),
     )
   })
+}
+
+// A mutation should refuse in its own words before `State.rules` has to stop it.
+test "no request breaks a rule, or panics" (seed: request_search.Seed) with scenarios {
+  set_time_limit(10m)
+  request_search.run(play, seed, set_up_users)
 }
 
 // What a role may use comes after `except`, so that a route that's added later is refused too.
