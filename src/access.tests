@@ -24,8 +24,9 @@ test "each route keeps users apart" with scenarios {
     :shared("/_calls/route/details"),
     :shared("/_calls/planning/plan"),
 
-    // Any agent's party can be an innkeeper's guests. The next test checks that no other is shown.
-    :shared_reply("/_calls/arrivals/fortnight"),
+    // Any agent's party can be an innkeeper's guests, and take their beds. The next test checks
+    // that no other party shows.
+    :shared_reply("/_calls/arrivals/fortnight /_calls/beds/month /_calls/beds/occupancy"),
   ])
 }
 
@@ -51,7 +52,7 @@ test "an innkeeper can't tell that a party is staying at other inns" with scenar
 test "an agent can't tell who is in another agent's party" with scenarios {
   set_time_limit(5m)
   two_worlds.run(play, worlds => {
-    (_, (ann, _), (bo, _)) = (set_up_dike(), invited("ann", :agent), invited("bo", :agent))
+    (dike, (ann, _), (bo, _)) = (set_up_dike(), invited("ann", :agent), invited("bo", :agent))
     chain = best_chain(ann, usual_request())
     _ = worlds.secretly_either(
       owner: ann,
@@ -60,6 +61,7 @@ test "an agent can't tell who is in another agent's party" with scenarios {
       () => ann.post_call(booking_of(chain, name: "Bakker")),
     )
     _ = book_best(bo, "Smit", Request { ..usual_request(), party_size: 2 })
+    _ = bo.post_call(Server.beds.month(dike.mill, march(1).year_month()))
   })
 }
 
@@ -106,6 +108,7 @@ fn set_up_users(name: Str) -> Customer {
   inn_id = add_inn(organizer, "Swan", 50, keeper_id: keeper_id)
   offer_beds(keeper, inn_id, march(1), march(9), 20)
   _ = keeper.send(Server.beds.set_night(inn_id, march(9), calls.Edit.of(20, 21)))
+  _ = keeper.send(Server.beds.month(inn_id, march(1).year_month()))
   request = Request { party_size: 2, start: march(5), nights: 1, daily_limit: 200 }
   _ = book_best(agent, "{name}'s party", request)
   Customer {
