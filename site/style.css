@@ -10,6 +10,7 @@
 }
 
 .me { display: flex; align-items: center; gap: .5rem; color: inherit; text-decoration: none }
+main > .empty { gap: .75rem }
 .roomy { --gap: 1.5rem }
 .short-form { max-width: 28rem }
 .pair { display: grid; grid-template-columns: repeat(auto-fit, minmax(10rem, 1fr)); gap: 1rem; align-items: start }
@@ -31,7 +32,7 @@ fieldset[name=code] { display: contents }
 .verdict.refused > svg { color: var(--warning) }
 
 /* Short facts about a party, each after an icon. */
-.facts { display: flex; flex-wrap: wrap; gap: .35rem 1.5rem; padding: 0; list-style: none; overflow-wrap: anywhere }
+.facts { display: flex; flex-wrap: wrap; gap: .35rem 1.5rem; margin: 0; padding: 0; list-style: none; overflow-wrap: anywhere }
 .facts li { display: flex; gap: .4rem; margin: 0 }
 .facts svg { flex: none; margin-top: .2em; color: var(--muted-foreground) }
 
@@ -39,3 +40,7 @@ fieldset[name=code] { display: contents }
 .bed-grid :is(th, td):not(:first-child) { padding-inline: 3px; text-align: center }
 .bed-grid td { padding-block: 3px }
 .bed-grid .beds { display: block; min-width: 2.75rem; padding-block: .45rem; border-radius: 6px; font-variant-numeric: tabular-nums }
+
+@media print {
+  .shell > header > .row { display: none }
+}

@@ -157,3 +157,18 @@ test "the grid has each inn's free beds, and marks the chain" with scenarios, te
     expect tab.texts(css(".beds:not(.room)")) == ["3"]
   })
 }
+
+test "a plan can't be booked while the form above it says something else"
+    with scenarios, test_tabs {
+  play(() => {
+    (_, tab) = (set_up_dike(), open_planner())
+    search(tab, usual_request())
+    for size in ["6", "6"] {
+      tab.type("People", size)
+      expect tab.attribute(css(".outcome"), "inert") is not none
+      tab.click("Find the chain")
+      expect tab.attribute(css(".outcome"), "inert") is none
+      expect tab.is_visible("6 people · 2 nights from Wed, Mar 10, 2027")
+    }
+  })
+}

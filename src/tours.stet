@@ -20,14 +20,14 @@ fn PartyDetails.new(party: Party) -> PartyDetails {
   PartyDetails { name: party.name, phone: party.phone, note: party.note }
 }
 
-pub type Status = upcoming | riding | finished | canceled
+pub type Status = upcoming | on_the_road | finished | canceled
 
 fn status_of(booked: Tour, today: Date) -> Status {
   if booked.is_canceled { return :canceled }
   if today < booked.start {
     :upcoming
   } else if today <= booked.last_day() {
-    :riding
+    :on_the_road
   } else {
     :finished
   }

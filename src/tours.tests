@@ -23,7 +23,7 @@ test "a tour can be canceled up to its start date, and is past after its last da
     expect ann.send(Server.tours.cancel(second)) fails e
       and e.message == "This tour started on 2 March 2027, so it can't be canceled."
     wait(24h)
-    expect statuses(ann, :current) == [:canceled, :riding] and statuses(ann, :past).is_empty()
+    expect statuses(ann, :current) == [:canceled, :on_the_road] and statuses(ann, :past).is_empty()
     wait(24h)
     expect statuses(ann, :past) == [:canceled, :finished] and statuses(ann, :current).is_empty()
   })

@@ -21,7 +21,7 @@ pub view BedGrid(
   live columns = columns_for(dates)
   live table = data_table.table(inns, inn => inn.id, @columns, is_paged: false)
 
-  <data_table.Table table={@table} label={label} cards={false} class="bed-grid pin-first">
+  <data_table.Table table={@table} label={label} cards={false} class="bed-grid pin-first" style.max-width="{data_table.total_width(@columns) + 20}px">
     view cell(inn, field) {
       if field.to_int() is some(index) {
         night(inn.id, index)
@@ -37,10 +37,14 @@ pub view BedGrid(
 
 // A night's column is named by its position.
 fn columns_for(dates: [Date]) -> List<data_table.Column> {
-  var columns: List<data_table.Column> = [data_table.column("name", "Inn", sortable: false)]
+  // A few nights can spread out, and two weeks still fit a laptop.
+  width = (860 / max(1, dates.size)).clamp(66, 100)
+  var columns: List<data_table.Column> = [
+    data_table.column("name", "Inn", sortable: false, width: 172),
+  ]
   for index, date in dates {
     heading = "{locale.date(date, :short_weekday)} {date.day}"
-    columns.push(data_table.column("{index}", heading, has_data: false))
+    columns.push(data_table.column("{index}", heading, width: width, has_data: false))
   }
 
   columns

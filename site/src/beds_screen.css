@@ -17,7 +17,7 @@
 .night.offered { border-style: solid; background: var(--card) }
 .night:enabled:hover { border-color: var(--ring) }
 .night:disabled { opacity: .5 }
-.night[aria-current] { border: 2px solid var(--ring) }
+.night[aria-current] { border: 1px solid var(--ring); box-shadow: 0 0 0 1px var(--ring) }
 .day { color: var(--muted-foreground); font-size: .85em }
 .count { margin-top: auto; font-weight: 600 }
 .meter { height: 4px; border-radius: 2px; background: var(--accent) }
@@ -30,5 +30,5 @@
 }
 @media (max-width: 40rem) {
   .month { gap: .2rem }
-  .night { min-height: 4.2rem; padding: .25rem .15rem; font-size: .68rem }
+  .night { min-height: 4.2rem; padding: .25rem .35rem }
 }

@@ -41,6 +41,9 @@ view InnBeds(id: Text, month: YearMonth? = none) at "/beds/{id}" in Shell {
           <NightTile night={night} today={@inn.today} on.open={@open_date = night.date}/>
         }
       </div>
+      <small class="muted narrow-only">
+        "Each night has its beds above the line, and the booked ones below."
+      </small>
     </div>
     <SeasonForm inn_id={id} first={max(@inn.today, @inn.month.first_day())}/>
   </div>
@@ -63,9 +66,15 @@ view NightTile(night: Night, today: Date, on.open) {
   >
     <span class="day">{night.date.day}</span>
     if night.offered > 0 {
-      <span class="count">{@summary}</span>
+      <span class="count">
+        {night.offered} <span class="wide-only">
+          {if night.offered == 1 { " bed" } else { " beds" }}
+        </span>
+      </span>
       <span class="meter"><span style.width="{100 * night.booked / night.offered}%"></span></span>
-      <span class="booked" class.some={night.booked > 0}>"{night.booked} booked"</span>
+      <span class="booked" class.some={night.booked > 0}>
+        {night.booked} <span class="wide-only">" booked"</span>
+      </span>
     }
   </button>
 }

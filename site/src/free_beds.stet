@@ -9,7 +9,7 @@ pub view FreeBeds(plan: Plan) {
     plan.inns.map(inn => GridInn { id: inn.id, name: inn.name, town: inn.town, km: inn.km })
   live days = days_of(plan)
 
-  <section>
+  <section class="stack">
     <hgroup>
       <h2>"Free beds along the route"</h2>
       <p>

@@ -10,7 +10,9 @@ view Home() at "/" in Shell {
   task go_to_work {
     restart on @me.role
 
-    if @me.allowed.has(:plan) {
+    if @me.allowed.has(:manage) {
+      router.replace("/route")
+    } else if @me.allowed.has(:plan) {
       router.replace("/plan")
     } else if @me.allowed.has(:host) {
       router.replace("/arrivals")

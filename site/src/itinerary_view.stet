@@ -6,11 +6,9 @@ import ./ride_chart { longest_day, RideChart }
 import ./words
 
 pub view ItineraryView(itinerary: Itinerary) {
-  <div class="stack roomy">
-    <Figures itinerary={itinerary}/>
-    <RideChart itinerary={itinerary}/>
-    <DayTable days={itinerary.days}/>
-  </div>
+  <Figures itinerary={itinerary}/>
+  <RideChart itinerary={itinerary}/>
+  <DayTable days={itinerary.days}/>
 }
 
 view Figures(itinerary: Itinerary) {

@@ -28,8 +28,15 @@ view PlanScreen(
       <p>"Find the inns that keep the party's longest day as short as it can be."</p>
     </hgroup>
   </header>
-  <RequestForm request={@plan.request} key={address_of(@plan.request)}/>
-  <Outcome plan={@plan} key={address_of(@plan.request)}/>
+  <Planner plan={@plan} key={address_of(@plan.request)}/>
+}
+
+// Once the form has been edited, the answer below it is for another request, so it can't be booked.
+view Planner(plan: Plan) {
+  var is_edited = false
+
+  <RequestForm request={plan.request} is_edited={edit @is_edited}/>
+  <div class="stack roomy outcome" inert={@is_edited}><Outcome plan={plan}/></div>
 }
 
 pub fn address_of(request: Request) -> Href {
@@ -37,21 +44,24 @@ pub fn address_of(request: Request) -> Href {
   "/plan?people={party_size}&start={start}&nights={nights}&limit={figure(daily_limit)}"
 }
 
-view RequestForm(request: Request) {
-  fn search(wanted: Request) { router.push(address_of(wanted)) }
+view RequestForm(request: Request, edit is_edited: Bool) {
+  fn search(wanted: Request) {
+    if wanted == request { @is_edited = false } else { router.push(address_of(wanted)) }
+  }
 
-  <form class="card request" on.submit={search(form)}>
+  <form class="card request" data-never-store="" on.input={@is_edited = true} on.submit={search(form)}>
     <Field label="People" name="party_size" type="number" value="{request.party_size}" required/>
     <Field label="Start date" name="start" type="date" value="{request.start}" required/>
     <Field label="Nights" name="nights" type="number" value="{request.nights}" required/>
     <Field
       label="Daily limit in km"
       name="daily_limit"
-      inputmode="decimal"
+      type="number"
+      step="0.1"
       value={figure(request.daily_limit)}
       required
     />
-    <button><Icon name={icons.search}/>"Find the chain"</button>
+    <button class.primary={@is_edited}><Icon name={icons.search}/>"Find the chain"</button>
   </form>
 }
 

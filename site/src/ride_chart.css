@@ -1,8 +1,8 @@
 figure { display: grid; grid-template-columns: minmax(0, 1fr); gap: .5rem; margin: 0; break-inside: avoid; print-color-adjust: exact }
 figcaption { display: flex; flex-wrap: wrap; align-items: center; gap: .25rem 1.25rem }
-figcaption h2 { margin-inline-end: auto; color: var(--foreground) }
+figcaption h2 { margin: 0; margin-inline-end: auto; color: var(--foreground) }
 .key { display: inline-flex; align-items: center; gap: .4rem; color: var(--muted-foreground); font-size: .85rem }
-.key .longest { width: .75rem; height: .75rem; border-radius: 3px }
+.swatch { width: .75rem; height: .75rem; border-radius: 3px }
 .key .limit { width: 1.25rem }
 
 .scroller { overflow-x: auto }
@@ -15,7 +15,7 @@ figcaption h2 { margin-inline-end: auto; color: var(--foreground) }
 .bar { position: relative; width: min(68%, 5rem); min-height: 2px; border-radius: 6px 6px 0 0; background: var(--chart-1); transition: height .25s }
 .bar span { position: absolute; bottom: calc(100% + 2px); left: 50%; translate: -50%; padding-inline: .25rem; border-radius: 4px; background: var(--card); font-weight: 650; line-height: 1.3; font-variant-numeric: tabular-nums }
 .longest { background: var(--longest) }
-.over { background: repeating-linear-gradient(135deg, var(--destructive-fill) 0 7px, var(--destructive-soft) 7px 9px) }
+.over { background: repeating-linear-gradient(135deg, var(--destructive-fill) 0 6px, var(--destructive-hover) 6px 12px) }
 .place { overflow: hidden; padding-inline: 2px; font-size: .85rem; text-overflow: ellipsis; white-space: nowrap }
 small { color: var(--muted-foreground); font-size: .75rem; white-space: nowrap }
 

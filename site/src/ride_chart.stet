@@ -18,7 +18,11 @@ pub view RideChart(itinerary: Itinerary) {
   <figure class="card">
     <figcaption>
       <h2>"Kilometers each day"</h2>
-      <span class="key"><i class="longest"></i>"Longest day"</span>
+      if @longest > @limit {
+        <span class="key"><i class="swatch over"></i>"Over the limit"</span>
+      } else {
+        <span class="key"><i class="swatch longest"></i>"Longest day"</span>
+      }
       if @shows_limit {
         <span class="key"><i class="limit"></i>"Limit of {in_km(@limit)}"</span>
       }

@@ -26,7 +26,7 @@ pub view RouteDialog(saved: RouteDetails?, on.close) {
         <Field label="Starts in" value={edit @draft.start} required/>
         <Field label="Finishes in" value={edit @draft.finish} required/>
       </div>
-      <Field label="Length in km" value={edit @draft.length} inputmode="decimal" required/>
+      <Field label="Length in km" value={edit @draft.length} type="number" step="0.1" required/>
       <DialogButtons on.cancel={on.close()}/>
     </form>
   </dialog.Dialog>
@@ -101,7 +101,7 @@ view InnFields(edit inn: Draft<InnDetails>, keeper: combobox.Option? = none) {
   <div class="pair">
     <Field label="Name" value={edit @inn.name} required/>
     <Field label="Town" value={edit @inn.town} required/>
-    <Field label="Km from the start" value={edit @inn.km} inputmode="decimal" required/>
+    <Field label="Km from the start" value={edit @inn.km} type="number" step="0.1" required/>
     <Field label="Phone" value={edit @inn.phone} type="tel"/>
   </div>
   <div>

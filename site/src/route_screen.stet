@@ -60,6 +60,9 @@ view NoRoute(may_manage: Bool, on.describe) {
         <button class="primary" on.click={on.describe()}>"Describe the route"</button>
         <button on.click={await Server.sample.load()}>"Load a sample route"</button>
       </div>
+      <small>
+        "The sample has inns, beds and booked tours. It's for trying the app, and can't be unloaded."
+      </small>
     } else {
       <p>"The organizer hasn't described it."</p>
     }
@@ -88,7 +91,7 @@ view InnTable(listed: List<ListedInn>, may_edit: Bool, on.open: Text) {
     data_table.column("name", "Inn"),
     data_table.column("town", "Town"),
     data_table.column("km", "From the start"),
-    data_table.column("gap", "From the last stop"),
+    data_table.column("gap", "From the inn before"),
     data_table.column("phone", "Phone", sortable: false),
     data_table.column("keeper", "Innkeeper"),
     data_table.actions_column("Edit"),

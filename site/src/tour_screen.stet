@@ -43,8 +43,10 @@ view TourScreen(id: Text) at "/tours/{id}" in Shell {
       }
     </div>
   </header>
-  <PartyFacts booked={@booked}/>
-  <ItineraryView itinerary={@booked.itinerary}/>
+  <div class="stack roomy">
+    <PartyFacts booked={@booked}/>
+    <ItineraryView itinerary={@booked.itinerary}/>
+  </div>
   if @is_editing {
     <PartyDialog id={id} party={@booked.party} on.close={@is_editing = false}/>
   }
@@ -83,10 +85,10 @@ view PartyFacts(booked: BookedTour) {
 }
 
 table look_of(status: Status) -> (Str, Literal) {
-  :upcoming => ("Upcoming", "success")
-  :riding   => ("On the road", "warning")
-  :finished => ("Finished", "muted")
-  :canceled => ("Canceled", "danger")
+  :upcoming    => ("Upcoming", "success")
+  :on_the_road => ("On the road", "warning")
+  :finished    => ("Finished", "muted")
+  :canceled    => ("Canceled", "danger")
 }
 
 pub view StatusBadge(status: Status) {
