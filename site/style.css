@@ -39,7 +39,6 @@ fieldset[name=code] { display: contents }
 /* The cells of a table of inns and nights. */
 .bed-grid :is(th, td):not(:first-child) { padding-inline: 3px; text-align: center }
 .bed-grid td { padding-block: 3px }
-.bed-grid .beds { display: block; min-width: 2.75rem; padding-block: .45rem; border-radius: 6px; font-variant-numeric: tabular-nums }
 
 @media print {
   .shell > header > .row { display: none }

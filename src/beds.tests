@@ -129,6 +129,6 @@ test "the organizer sees how full every inn is" with scenarios, test_tabs {
     expect tab.texts(css("tbody a")) == ["Swan", "Mill", "Ferry", "Tulip"]
     expect tab.texts(css("td:nth-child(2) .beds")) == ["0/6", "4/4", "0/6", "0/6"]
     expect tab.texts(css("td:nth-child(3) .beds")) == ["–", "0/6", "4/6", "0/6"]
-    expect tab.texts(css(".beds.full")) == ["4/4"]
+    expect tab.texts(css(".shade-solid")) == ["4/4"]
   })
 }

@@ -154,7 +154,7 @@ test "the grid has each inn's free beds, and marks the chain" with scenarios, te
     search(tab, usual_request())
     expect tab.texts(css(".bed-grid td:nth-child(2) .beds")) == ["6", "4 (chosen)", "6", "6"]
     expect tab.texts(css(".bed-grid td:nth-child(3) .beds")) == ["6", "6", "3", "6 (chosen)"]
-    expect tab.texts(css(".beds:not(.room)")) == ["3"]
+    expect tab.texts(css(".shade-plain")) == ["3"]
   })
 }
 

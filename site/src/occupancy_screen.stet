@@ -2,8 +2,8 @@
 import locale
 import router
 import time { Date }
-import ../../src/beds { Night }
-import ./bed_grid { BedGrid, GridInn }
+import ../../src/beds { InnNights, Night }
+import ./bed_grid { BedGrid, GridInn, GridNight }
 import ./hosting { FortnightPicker, NoInns }
 import ./layout { Shell }
 import ./words
@@ -11,8 +11,7 @@ import ./words
 view OccupancyScreen(edit from: Date? = none) at "/beds" in Shell {
   live occupancy = await Server.beds.occupancy(@from)
   live nights = @occupancy.inns.flat_map(inn => copy inn.nights)
-  live inns =
-    @occupancy.inns.map(inn => GridInn { id: inn.id, name: inn.name, town: inn.town, km: inn.km })
+  live inns = @occupancy.inns.map(grid_inn)
 
   task open_only_inn {
     restart on @inns
@@ -39,27 +38,16 @@ view OccupancyScreen(edit from: Date? = none) at "/beds" in Shell {
   <p class="muted">
     "Each night shows the booked beds out of those on offer. Choose an inn to change its beds."
   </p>
-  <BedGrid
-    label="Booked beds"
-    inns={@inns}
-    dates={@occupancy.first.through(@occupancy.last)}
-    links_inns={true}
-  >
-    view night(inn_id, index) {
-      if @occupancy.inns.first_where(inn => inn.id == inn_id)?.nights.get(index) is some(shown) {
-        <NightCell night={shown}/>
-      }
-    }
-  </BedGrid>
+  <BedGrid label="Booked beds" inns={@inns} dates={@occupancy.first.through(@occupancy.last)} links_inns={true}/>
 }
 
-view NightCell(night: Night) {
-  if night.offered == 0 {
-    <span class="beds muted">"–"</span>
-  } else {
-    <span class="beds" class.some={night.booked > 0} class.full={night.booked == night.offered}>
-      <strong>{night.booked}</strong>
-      "/{night.offered}"
-    </span>
-  }
+fn grid_inn(inn: InnNights) -> GridInn {
+  GridInn { id: inn.id, name: inn.name, town: inn.town, km: inn.km, nights: inn.nights.map(grid_night) }
+}
+
+fn grid_night(night: Night) -> GridNight {
+  if night.offered == 0 { return GridNight { text: "–", shade: :plain } }
+  text = "{night.booked}/{night.offered}"
+  if night.booked == night.offered { return GridNight { text, shade: :solid } }
+  GridNight { text, shade: if night.booked > 0 { :tinted } else { :plain } }
 }
