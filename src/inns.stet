@@ -3,7 +3,6 @@ import calls { Edit, Seen }
 import server/backend { Tx, User }
 import ../share/distance { in_km, Milestone }
 import ./access
-import ./account
 import ./calendar
 import ./roles
 import ./state { Inn, Name, Phone, State }
@@ -28,7 +27,8 @@ fn InnDetails.to_row(self) -> Inn {
 }
 
 fn listed(db: State, id: Str, inn: Inn) -> ListedInn {
-  keeper = inn.keeper_id.map(keeper_id => account.name_of(db, keeper_id))
+  // A keeper whose invitation was withdrawn has no name any more, and the inn is shown with none.
+  keeper = if inn.keeper_id is some(keeper_id) { db.names.get(keeper_id) } else { none }
   ListedInn { id, details: InnDetails(inn), keeper }
 }
 

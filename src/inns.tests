@@ -89,3 +89,17 @@ test "nobody else can add, edit or remove an inn, even their own" with scenarios
     }
   })
 }
+
+test "an inn has no keeper once their invitation is withdrawn" with scenarios {
+  play(() => {
+    organizer = signed_in("admin")
+    set_length(organizer, 200)
+    organizer.send(Server.people.invite("Kees", "kees@example.com", :innkeeper))
+    kees = organizer.send(Server.people.list()).first_where(person => person.is_invited)?.id
+      else panic("not listed")
+    swan = add_inn(organizer, "Swan", 40, keeper_id: kees)
+    expect find_inn(organizer, swan).keeper == "Kees"
+    organizer.send(Server.people.withdraw(kees))
+    expect find_inn(organizer, swan).keeper is none
+  })
+}
