@@ -47,6 +47,8 @@ test "an innkeeper offers beds for a season, and then changes one night" with sc
     expect tab.texts(css(".count")) == ["8 beds", "1 bed", "8 beds", "8 beds"]
     tab.click("Next month")
     expect tab.is_visible("April 2027") and tab.texts(css(".offered .day")) == ["1"]
+    first = tab.bounding_box(css(".night.offered"))
+    expect (first.x - tab.bounding_box(css(".month small", text: "Thu")).x).abs() < 1.0
   })
 }
 
@@ -107,6 +109,9 @@ test "a keeper of one inn goes straight to its calendar, which shows the booked 
     _ = book_best(dike.organizer, "Visser", usual_request())
     tab = keeper_of(dike, dike.ferry, "kees").open_tab("/beds")
     expect tab.title() == "Beds at Ferry" and tab.texts(css(".booked.some")) == ["4 booked"]
+    meter = tab.bounding_boxes(css(".meter"))[10].width
+    expect (tab.bounding_box(css(".night:has(.some) .meter span")).width / meter - 4.0 / 6.0).abs()
+      < 0.02
     tab.click("Mar 11: 6 beds, 4 booked")
     tab.type("Beds on offer", "3")
     tab.click("Save")

@@ -58,6 +58,7 @@ test "the planner shows the best chain's figures, bars and days" with scenarios,
     expect tab.texts(css(".bar")) == ["70", "65.5", "64.5"]
     expect tab.texts(css(".bar.longest")) == ["70"]
     expect tab.texts(css(".chart .place")) == ["Milltown", "Ferrytown", "Harlingen"]
+    expect tab.texts(css(".chart small")) == ["Mar 10", "Mar 11", "Mar 12"]
 
     // With a limit of 100 km, each kilometer is a hundredth of the way up to its line.
     plot = tab.bounding_boxes(css(".plot"))[0]

@@ -2,6 +2,7 @@
 import test_tabs { BrowserTab, css }
 import server/scenarios { TestClient, becomes_true, wait }
 import ./beds { march, offer_beds }
+import ./inns { change_inn }
 import ./itinerary { Request }
 import ./main { play, table_rows }
 import ./people { invited }
@@ -18,7 +19,7 @@ fn start_booking(agent: TestClient, party: Str) -> BrowserTab {
 
 test "an agent books a chain, and is shown the tour" with scenarios, test_tabs {
   play(() => {
-    (_, (ann, _)) = (set_up_dike(), invited("ann", :agent))
+    (dike, (ann, _)) = (set_up_dike(), invited("ann", :agent))
     tab = start_booking(ann, "Visser")
     expect tab.is_visible("Mill → Ferry. The longest day is 70 km.")
     tab.type("Phone on the road", "06 1234")
@@ -29,6 +30,14 @@ test "an agent books a chain, and is shown the tour" with scenarios, test_tabs {
     expect tab.texts(css(".facts li")) == ["Booked by ann", "06 1234", "Two e-bikes"]
     expect tab.texts(css(".bar")) == ["70", "65.5", "64.5"]
     expect tab.texts(css(".days tbody strong")) == ["Mill", "Ferry"]
+
+    change_inn(dike.organizer, dike.ferry, inn => {
+      inn.name = "New Ferry"
+      inn.phone = "0517 42"
+    })
+
+    expect becomes_true(15s, () => tab.texts(css(".days tbody strong")) == ["Mill", "New Ferry"])
+    expect tab.texts(css("tbody tr:has(strong) .phone")).last() == "0517 42"
   })
 }
 
