@@ -6,7 +6,7 @@ import ./access
 import ./alternatives
 import ./calendar
 import ./itinerary { Itinerary, Request }
-import ./state { Route, State }
+import ./state { Inn, Route, State }
 import ./tour { DailyLimit, NightCount, PartySize, Stop }
 
 pub type Outcome =
@@ -52,25 +52,15 @@ export query plan(
 
   outcome = outcome_of(db, route, request)
   dates = calendar.dates_from(request.start, nights)
-  Plan {
-    request,
-    outcome,
-    alternatives: if outcome is :fits(_) {
-      []
-    } else {
-      alternatives.for_request(db, route, request, today)
-    },
-    dates,
-    inns: access.all_inns(db, user).map(((id, inn)) => {
-      InnBeds {
-        id,
-        name: inn.name,
-        town: inn.town,
-        km: inn.km,
-        free: dates.map(date => db.beds_free(id, date)),
-      }
-    }),
-  }
+  inns = access.all_inns(db, user).map(((id, inn)) => free_beds(db, id, inn, dates))
+  if outcome is :fits(_) { return Plan { request, outcome, dates, inns } }
+  others = alternatives.for_request(db, route, request, today)
+  Plan { request, outcome, alternatives: others, dates, inns }
+}
+
+fn free_beds(db: State, id: Str, inn: Inn, dates: [Date]) -> InnBeds {
+  free = dates.map(date => db.beds_free(id, date))
+  InnBeds { id, name: inn.name, town: inn.town, km: inn.km, free }
 }
 
 fn outcome_of(db: State, route: Route, request: Request) -> Outcome {

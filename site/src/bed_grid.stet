@@ -1,8 +1,8 @@
 // A table with a row for each inn and a column for each night.
-import extra/data_table
 import fields
 import locale
 import time { Date }
+import extra/data_table
 import ../../share/distance { in_km, Km }
 
 pub type Shade = plain | tinted | solid
@@ -42,10 +42,13 @@ pub view BedGrid(label: Str, inns: List<GridInn>, dates: List<Date>, links_inns:
   </data_table.Table>
 }
 
-// A night's column is named by its position. A few can spread out, and two weeks still fit a laptop.
+// A night's column is named by its position. A few can spread out, and two weeks still fit a
+// laptop.
 fn columns_for(dates: [Date]) -> List<data_table.Column> {
   width = (860 / max(1, dates.size)).clamp(66, 100)
-  var columns: List<data_table.Column> = [data_table.column("name", "Inn", sortable: false, width: 172)]
+  var columns: List<data_table.Column> = [
+    data_table.column("name", "Inn", sortable: false, width: 172),
+  ]
   for index, date in dates {
     heading = "{locale.date(date, :short_weekday)} {date.day}"
     columns.push(data_table.column("{index}", heading, width: width, has_data: false))

@@ -33,7 +33,10 @@ fn grid_inn(inn: InnBeds, days: [Day], party_size: Int) -> GridInn {
     if days.get(index)?.inn_id == inn.id {
       nights.push(GridNight { text: "{free}", shade: :solid, meaning: "chosen" })
     } else {
-      nights.push(GridNight { text: "{free}", shade: if free >= party_size { :tinted } else { :plain } })
+      nights.push(GridNight {
+        text: "{free}",
+        shade: if free >= party_size { :tinted } else { :plain },
+      })
     }
   }
 

@@ -38,11 +38,22 @@ view OccupancyScreen(edit from: Date? = none) at "/beds" in Shell {
   <p class="muted">
     "Each night shows the booked beds out of those on offer. Choose an inn to change its beds."
   </p>
-  <BedGrid label="Booked beds" inns={@inns} dates={@occupancy.first.through(@occupancy.last)} links_inns={true}/>
+  <BedGrid
+    label="Booked beds"
+    inns={@inns}
+    dates={@occupancy.first.through(@occupancy.last)}
+    links_inns={true}
+  />
 }
 
 fn grid_inn(inn: InnNights) -> GridInn {
-  GridInn { id: inn.id, name: inn.name, town: inn.town, km: inn.km, nights: inn.nights.map(grid_night) }
+  GridInn {
+    id: inn.id,
+    name: inn.name,
+    town: inn.town,
+    km: inn.km,
+    nights: inn.nights.map(grid_night),
+  }
 }
 
 fn grid_night(night: Night) -> GridNight {

@@ -49,7 +49,12 @@ view RequestForm(request: Request, edit is_edited: Bool) {
     if wanted == request { @is_edited = false } else { router.push(address_of(wanted)) }
   }
 
-  <form class="card request" data-never-store="" on.input={@is_edited = true} on.submit={search(form)}>
+  <form
+    class="card request"
+    data-never-store=""
+    on.input={@is_edited = true}
+    on.submit={search(form)}
+  >
     <Field label="People" name="party_size" type="number" value="{request.party_size}" required/>
     <Field label="Start date" name="start" type="date" value="{request.start}" required/>
     <Field label="Nights" name="nights" type="number" value="{request.nights}" required/>
