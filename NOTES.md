@@ -30,7 +30,7 @@ Tours and beds:
 - A booked tour's inns, dates and size never change, and a canceled tour stays canceled.
 - No tour is booked to start in the past, and the beds of a past night can't be changed.
 - Every inn lies between the start and the finish.
-- An inn isn't moved or removed, and nor is the finish, while an unfinished tour depends on it.
+- An inn isn't moved or removed, and the finish isn't moved, while an unfinished tour depends on it.
 
 ## Other rules that a user would notice
 - Of the chains with the same longest day, the one with the most even days is chosen.
@@ -40,4 +40,8 @@ Tours and beds:
 - Beds can be offered, and a tour can start, up to two years ahead.
 - A tour can be canceled up to and including its start date.
 - An innkeeper still sees a canceled party's name, marked as canceled, but not its phone or note.
+- When there's no chain, the planner suggests the nearest start dates within two weeks, the nearest
+  number of nights, and the lowest daily limit that would have one.
+- Setting many nights at once changes all of them or none.
+- The sample can only be loaded while there's no route, and can't be unloaded.
 - A party has 1 to 60 people, and stays 1 to 21 nights. Distances are in kilometers, to one decimal.
