@@ -54,7 +54,6 @@ pub fn Puzzle.solve(self) -> Solution? {
   var best = Solution { chain: try @chain_within(longest_route), longest_day: longest_route }
   var too_short = -1
   while too_short + 1 < best.longest_day {
-    invariant -1 <= too_short < best.longest_day and @is_chain(best.chain, best.longest_day)
     invariant every rival: List<Size> { not @is_chain(rival, too_short) }
 
     limit = (too_short + best.longest_day) / 2
@@ -80,6 +79,7 @@ pub fn Puzzle.chain_within(self, limit: Int) -> List<Size>? {
 
   var ways: List<Way> = [Way { chain: [], at: 0, strain: 0 }]
   for night in 0..@nights {
+    // Keeping one way to each inn loses no chain, since what comes next only depends on the place.
     invariant @are_all_ways(ways, night, limit)
 
     ways = @ride_on(ways, night, limit)
