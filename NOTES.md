@@ -18,6 +18,7 @@ Who may see and do what:
 - An **innkeeper** enters the beds of their own inns. Innkeepers see only their own guests, and only
   while the inn is theirs.
 - A **newcomer** has joined and has no role yet. They see nothing until the organizer gives them one.
+- Whoever loses a role loses all that it allowed, even where an inn or a tour still names them.
 
 Tours and beds:
 - When a tour is booked, no other chain of inns with enough free beds has a shorter longest day.
@@ -40,6 +41,7 @@ Tours and beds:
 - Beds can be offered, and a tour can start, up to two years ahead.
 - A tour can be canceled up to and including its start date.
 - An innkeeper still sees a canceled party's name, marked as canceled, but not its phone or note.
+- Someone who gets their role back has their inns or tours again, if those still name them.
 - When there's no chain, the planner suggests the nearest start dates within two weeks, the nearest
   number of nights, and the lowest daily limit that would have one.
 - Setting many nights at once changes all of them or none.

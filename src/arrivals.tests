@@ -1,13 +1,14 @@
-import calls { Seen }
+import calls { Edit, Seen }
 import test_tabs { css }
 import server/scenarios { TestClient }
-import ./beds { march }
+import ./beds { march, night_in_march, offer_beds }
 import ./booking { best_chain, book_best }
-import ./inns { change_inn }
+import ./inns { change_inn, find_inn }
 import ./itinerary { Request }
 import ./main { play }
 import ./people { invited }
 import ./planning { Dike, set_up_dike, usual_request }
+import ./roles { Role }
 import ./tours { PartyDetails }
 
 pub fn keeper_of(dike: Dike, inn_id: Str, name: Str) -> TestClient {
@@ -72,6 +73,30 @@ test "innkeepers see only their own guests, and only while the inn is theirs" wi
 
     change_inn(dike.organizer, dike.ferry, inn => inn.keeper_id = none)
     expect parties_seen(kees).is_empty()
+  })
+}
+
+test "a keeper who loses the role loses the inn's guests and beds, until they get it back"
+    with scenarios {
+  role = each(Role.newcomer, Role.agent)
+  play(() => {
+    (dike, (kees, kees_id)) = (set_up_dike(), invited("kees", :innkeeper))
+    change_inn(dike.organizer, dike.ferry, inn => inn.keeper_id = kees_id)
+    id = book_best(dike.organizer, "Visser", usual_request())
+    adding_beds = Server.beds.set_night(dike.ferry, march(11), Edit.of(6, 9))
+
+    dike.organizer.send(Server.people.set_role(kees_id, role))
+    expect find_inn(dike.organizer, dike.ferry).details.keeper_id == kees_id
+    expect parties_seen(kees) fails e and e.kind is :forbidden
+    expect kees.send(Server.tours.one(id)) fails e
+      and e.kind == if role is :agent { :not_found } else { :forbidden }
+    expect night_in_march(kees, dike.ferry, 11) fails e and e.kind is :forbidden
+    expect kees.send(Server.beds.occupancy(none)) fails e and e.kind is :forbidden
+    expect kees.send(adding_beds) fails e and e.kind is :forbidden
+    expect offer_beds(kees, dike.ferry, march(11), march(12), 9) fails e and e.kind is :forbidden
+
+    dike.organizer.send(Server.people.set_role(kees_id, :innkeeper))
+    expect parties_seen(kees) == ["Visser"] and kees.send(adding_beds) == 9
   })
 }
 

@@ -11,6 +11,7 @@ pub State is saved_state.Stored {
     State { names, route, inns, offers, tours, parties } = after
     is_organizer = tx.role >= Role.organizer.rank()
     is_agent = tx.role == Role.agent.rank()
+    is_innkeeper = tx.role == Role.innkeeper.rank()
 
     // ## Who may change what
 
@@ -22,8 +23,9 @@ pub State is saved_state.Stored {
       tx.keeps_rule("only the organizer changes the route", is_organizer or is_same_route)
     proved require kept_route
 
+    // Someone who loses their role is still named on their inns and tours, so an id isn't enough.
     only_own_beds = offers.all_changes(before.offers, ((inn_id, _), _, _) => {
-      inns.get(inn_id)?.keeper_id == tx.user_id
+      is_innkeeper and inns.get(inn_id)?.keeper_id == tx.user_id
     })
 
     kept_beds = tx.keeps_rule(
@@ -41,8 +43,10 @@ pub State is saved_state.Stored {
       tx.keeps_rule("only agents book tours, each in their own name", is_booked_by_agent)
     proved require kept_agents
 
-    only_own_tours = tours.all_old_rows(before.tours, tour => tour.agent_id == tx.user_id)
-      and parties.all_old_rows(before.parties, party => party.owner == tx.user_id)
+    only_own_tours = tours.all_old_rows(
+      before.tours,
+      tour => is_agent and tour.agent_id == tx.user_id,
+    ) and parties.all_old_rows(before.parties, party => is_agent and party.owner == tx.user_id)
     kept_own_tours = tx.keeps_rule(
       "only its agent or the organizer changes a tour",
       is_organizer or only_own_tours,

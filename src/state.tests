@@ -89,6 +89,12 @@ test "only its keeper or the organizer sets an inn's beds" {
     == "only its keeper or the organizer sets an inn's beds"
 }
 
+test "a keeper who has lost that role can't set the beds of an inn that still names them" {
+  role = each(Role.newcomer, Role.agent)
+  expect broken_by("kees", role, db => db.offers.put(("swan", march(20)), 9))
+    == "only its keeper or the organizer sets an inn's beds"
+}
+
 test "the beds of a past night can't be changed" {
   expect broken_by("kees", :innkeeper, db => db.offers.put(("swan", march(10)), 9)) is none
   expect broken_by("kees", :innkeeper, db => db.offers.put(("swan", march(9)), 9))
@@ -110,6 +116,15 @@ test "only its agent or the organizer changes a tour" {
   expect broken_by("olga", :organizer, db => cancel(edit db)) is none
   expect broken_by("bo", :agent, db => cancel(edit db)) == rule
   expect broken_by("bo", :agent, db => db.parties.put("first", renamed)) == rule
+}
+
+test "an agent who has lost that role can't change the tours that they booked" {
+  rule = "only its agent or the organizer changes a tour"
+  role = each(Role.newcomer, Role.innkeeper)
+  renamed = Private("ann", Party { name: "Bakker" })
+  expect broken_by("ann", :agent, db => db.parties.put("first", renamed)) is none
+  expect broken_by("ann", role, db => db.parties.put("first", renamed)) == rule
+  expect broken_by("ann", role, db => cancel(edit db)) == rule
 }
 
 test "all that can happen to a booked tour is that it's canceled" {
