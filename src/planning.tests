@@ -137,6 +137,32 @@ test "each alternative changes one thing by as little as it can, and has a chain
   })
 }
 
+test "another start is suggested up to two weeks away, and no further" with scenarios {
+  play(() => {
+    dike = set_up_dike()
+    offer_beds(dike.organizer, dike.mill, march(2), march(29), 0)
+    for (day, suggested) in [(15, 1), (16, 30)] {
+      request = Request { ..usual_request(), start: march(day), daily_limit: 70 }
+      starts = plan_for(dike.organizer, request).alternatives.map(other => other.start.day)
+      expect starts.filter(start => start != day) == [suggested]
+    }
+  })
+}
+
+test "as many as 21 nights are suggested, if it takes that many" with scenarios {
+  play(() => {
+    organizer = signed_in("admin")
+    set_length(organizer, 220)
+    for number in 1..=21 {
+      offer_beds(organizer, add_inn(organizer, "Inn", Km(10 * number)), march(1), march(31), 4)
+    }
+
+    request = Request { ..usual_request(), nights: 1, daily_limit: 10 }
+    expect plan_for(organizer, request).alternatives
+      == [Request { ..request, nights: 21 }, Request { ..request, daily_limit: 110 }]
+  })
+}
+
 test "no alternative starts in the past" with scenarios {
   play(() => {
     dike = set_up_dike()

@@ -1,36 +1,68 @@
-// Plays a busy stretch of random offers, bookings and cancellations against the real server, and
-// compares each answer with a model that keeps its own count of beds and tries every chain. The
-// proofs in chains.stet don't cover what feeds the search or uses its answer, and this does.
+// Plays a busy week against the real server, in which several people offer beds, book, cancel, and
+// gain and lose roles and inns. Each answer and each refusal is compared with a model that keeps
+// its own count of beds and tries every chain. The model's distances are in hundreds of meters, and
+// its days are those of March.
+import calls { CallError, CallErrorKind, Seen }
 import random
-import server/scenarios { TestClient }
+import time { Date }
+import server/scenarios { TestClient, wait }
 import ../share/distance { Km }
 import ./account { signed_in }
-import ./beds { march, night_in_march, offer_beds }
-import ./booking { booking_of }
-import ./inns { add_inn }
-import ./itinerary { Request }
+import ./arrivals
+import ./beds { march, offer_beds }
+import ./inns { add_inn, change_inn }
+import ./itinerary { Itinerary, Request }
 import ./main { play }
+import ./people { invited }
 import ./planning { plan_for }
+import ./roles { Role }
 import ./route { set_length }
 import ./state { BedCount }
-import ./tours
+import ./tours { PartyDetails }
+import ./booking
 
-// Out of order, and with two inns in one place.
-const places = [60, 15, 85, 40, 60, 30]
-const finish = 100
-const last_day = 8
+// Out of order, with two inns in one place, and others that rounding would put in one place.
+const places = [604, 153, 851, 398, 604, 302, 401]
+const finish = 1003
+const last_day = 9
 
-// `inns` has an inn's number for each night.
-data Party { id: Text, size: Int, first_day: Int, inns: List<Int> }
+data Person { client: TestClient, id: Text, name: Text, role: Role }
 
-data Model {
-  inn_ids: List<Text> = [],
-  offered: Map<(Int, Int), Int> = Map(),
-  parties: List<Party> = [],
+// `agent` is a person's number, and `inns` has an inn's number for each night.
+data Party {
+  id: Text,
+  agent: Int,
+  size: Int,
+  first_day: Int,
+  inns: List<Int>,
+  is_canceled: Bool = false,
 }
 
+// The first person is the organizer. `keepers` has a person's number for each inn.
+data Model {
+  people: List<Person>,
+  inn_ids: List<Text> = [],
+  keepers: List<Int> = [],
+  offered: Map<(Int, Int), Int> = Map(),
+  parties: List<Party> = [],
+  today: Int = 1,
+}
+
+// ## What should happen
+
+fn Party.inn_on(self, day: Int) -> Int? { @inns.get(day - @first_day) }
+
+fn Party.place_after(self, day: Int) -> Int {
+  if day < @first_day { return 0 }
+  places[@inn_on(day) else return finish]
+}
+
+fn Party.ride_on(self, day: Int) -> Km { Km.units(@place_after(day) - @place_after(day - 1)) }
+
 fn Model.booked(self, inn: Int, day: Int) -> Int {
-  @parties.filter(party => party.inns.get(day - party.first_day) == inn).sum(party => party.size)
+  @parties
+    .filter(party => party.inn_on(day) == inn and not party.is_canceled)
+    .sum(party => party.size)
 }
 
 fn Model.has_room(self, inn: Int, day: Int, size: Int) -> Bool {
@@ -49,61 +81,284 @@ fn Model.best(self, place: Int, day: Int, nights: Int, size: Int) -> Int? {
   options.min()
 }
 
-fn Model.offer(edit self, office: TestClient, inn: Int, day: Int, beds: BedCount) {
-  is_refused = offer_beds(office, @inn_ids[inn], march(day), march(day), beds) fails _
-  expect is_refused == (beds < @booked(inn, day))
-  if not is_refused { @offered[(inn, day)] = beds }
+fn Model.best_for(self, request: Request) -> Km? {
+  Km.units(try @best(0, request.start.day, request.nights, request.party_size))
 }
 
-fn Model.book(edit self, office: TestClient, request: Request) {
-  (first_day, size) = (request.start.day, request.party_size)
-  expected = @best(0, first_day, request.nights, size).map(longest => Km(longest))
-  match plan_for(office, request).outcome {
-    :fits(chain) => {
-      expect chain.days.map(day => day.distance).max() == expected
-      expect chain.days.all(day => day.distance <= request.daily_limit)
-      inns = chain.days.filter_map(day => @inn_ids.find(try day.inn_id)).map(inn => Int(inn))
-      expect inns.size == request.nights
-      for night, inn in inns { expect @has_room(inn, first_day + night, size) }
-      @parties.push(Party { id: office.send(booking_of(chain)), size, first_day, inns })
+fn Model.fits(self, request: Request) -> Bool {
+  @best_for(request) is some(longest) and longest <= request.daily_limit
+}
+
+fn Model.suggestions(self, request: Request) -> List<Request> {
+  var starts = List<Request>(), lengths = List<Request>()
+  for day in @today..=last_day { starts.push(Request { ..request, start: march(day) }) }
+  for nights in reverse 1..=places.size { lengths.push(Request { ..request, nights }) }
+  options: List<Request?> = [
+    starts.filter(other => other.start < request.start and @fits(other)).pop(),
+    starts.filter(other => other.start > request.start and @fits(other)).reversed().pop(),
+    lengths
+      .filter(other => @fits(other))
+      .sorted_by(other => (other.nights - request.nights).abs())
+      .reversed()
+      .pop(),
+    @best_for(request).map(longest => Request { ..request, daily_limit: longest }),
+  ]
+
+  options.filter_map(option => option)
+}
+
+fn Model.hosts(self, who: Int, inn: Int) -> Bool {
+  who == 0 or (@people[who].role is :innkeeper and @keepers[inn] == who)
+}
+
+fn Model.handles(self, who: Int, party: Party) -> Bool {
+  who == 0 or (@people[who].role is :agent and party.agent == who)
+}
+
+// The kind of refusal that someone gets for an inn or a tour that isn't theirs.
+fn Model.refusal(self, who: Int, needed: Role) -> CallErrorKind {
+  if @people[who].role == needed { :not_found } else { :forbidden }
+}
+
+// ## What people do
+
+fn Model.offer(edit self, who: Int, inn: Int, day: Int, beds: BedCount) {
+  refusal =
+    refusal_of(() => offer_beds(@people[who].client, @inn_ids[inn], march(day), march(day), beds))
+  if not @hosts(who, inn) {
+    expect refusal == @refusal(who, :innkeeper)
+  } else if day < @today or beds < @booked(inn, day) {
+    expect refusal is some(:invalid)
+  } else {
+    expect refusal is none
+    @offered[(inn, day)] = beds
+  }
+}
+
+fn Model.plan(edit self, who: Int, request: Request) {
+  agent = copy @people[who]
+  if agent.role is :newcomer | :innkeeper {
+    expect plan_for(agent.client, request) fails e and e.kind is :forbidden
+    return
+  }
+
+  plan = plan_for(agent.client, request)
+  if request.start.day < @today {
+    expect plan.outcome is :closed_date
+    return
+  }
+
+  expect (plan.outcome is :fits(_)) == @fits(request)
+  expect plan.alternatives == if @fits(request) { [] } else { @suggestions(request) }
+  match plan.outcome {
+    :fits(chain) | :too_long(chain) =>
+      expect chain.days.map(day => day.distance).max() == @best_for(request)
+    else => expect @best_for(request) is none
+  }
+
+  if plan.outcome is :fits(chain) { @book(who, chain) }
+}
+
+fn Model.book(edit self, who: Int, chain: Itinerary) {
+  (first_day, size, number) = (chain.request.start.day, chain.request.party_size, @parties.size)
+  inns = chain.days.filter_map(day => @inn_ids.find(try day.inn_id)).map(inn => Int(inn))
+  expect inns.size == chain.request.nights
+  for night, inn in inns { expect @has_room(inn, first_day + night, size) }
+
+  details = PartyDetails { name: "Party {number}", phone: "06 {number}", note: "Diet {number}" }
+  id = @people[who].client.send(Server.booking.book(Seen.of(chain), details))
+  party = Party { id, agent: who, size, first_day, inns }
+  for night, day in chain.days {
+    expect day.date == march(first_day + night) and day.distance == party.ride_on(first_day + night)
+  }
+
+  @parties.push(party)
+}
+
+fn Model.cancel(edit self, who: Int, number: Int) {
+  party = copy @parties[number]
+  refusal = refusal_of(() => @people[who].client.send(Server.tours.cancel(party.id)))
+  if not @handles(who, party) {
+    expect refusal == @refusal(who, :agent)
+  } else if party.first_day < @today and not party.is_canceled {
+    expect refusal is some(:invalid)
+  } else {
+    expect refusal is none
+    @parties[number].is_canceled = true
+  }
+}
+
+fn Model.set_role(edit self, who: Int, role: Role) {
+  @people[0].client.send(Server.people.set_role(@people[who].id, role))
+  @people[who].role = role
+}
+
+fn Model.set_keeper(edit self, inn: Int, who: Int) {
+  if @people[who].role is not :innkeeper { return }
+  change_inn(@people[0].client, @inn_ids[inn], details => details.keeper_id = @people[who].id)
+  @keepers[inn] = who
+}
+
+fn refusal_of(call: fn() fails CallError) -> CallErrorKind? {
+  call() catch e { return e.kind }
+  none
+}
+
+// ## What people see
+
+// The two weeks end on `last`, so that some guests come after them.
+fn Model.compare_arrivals(self, who: Int, last: Int, only: Int?) {
+  (person, first) = (@people[who], march(last).plus_days(-13))
+  asking = Server.arrivals.fortnight(first, only.map(inn => copy @inn_ids[inn]))
+  if person.role is :newcomer | :agent {
+    expect person.client.send(asking) fails e and e.kind is :forbidden
+    return
+  }
+
+  var evenings = List<arrivals.Evening>(), next: Date? = none
+  for day in 1..=last_day {
+    evening = @evening(who, day, only)
+    if day <= last and not evening.arrivals.is_empty() { evenings.push(evening) }
+    if day > last and evening.guests > 0 and next is none { next = march(day) }
+  }
+
+  var sent = person.client.send(asking)
+  for edit evening in sent.evenings { evening.arrivals.sort_by(arrival => arrival.tour_id[..]) }
+  expect sent.evenings == evenings and sent.next == next
+}
+
+// The arrivals are in the order that they were booked.
+fn Model.evening(self, who: Int, day: Int, only: Int?) -> arrivals.Evening {
+  var evening = arrivals.Evening { date: march(day), guests: 0, arrivals: [] }
+  for number, party in @parties {
+    inn = party.inn_on(day) else continue
+    if not @hosts(who, inn) or (only else inn) != inn { continue }
+    if not party.is_canceled { evening.guests += party.size }
+    evening.arrivals.push(arrivals.Arrival {
+      tour_id: party.id,
+      inn: "Inn {inn}",
+      party: "Party {number}",
+      party_size: party.size,
+      ride: party.ride_on(day),
+      agent: @people[party.agent].name,
+      phone: if party.is_canceled { "" } else { "06 {number}" },
+      note: if party.is_canceled { "" } else { "Diet {number}" },
+      is_canceled: party.is_canceled,
+    })
+  }
+
+  evening
+}
+
+fn Model.compare_tours(self, who: Int) {
+  person = @people[who]
+  if person.role is :newcomer | :innkeeper {
+    expect person.client.send(Server.tours.list(:current)) fails e and e.kind is :forbidden
+    return
+  }
+
+  listed =
+    person.client.send(Server.tours.list(:current)) + person.client.send(Server.tours.list(:past))
+  expect listed.map(tour => (copy tour.id, tour.status is :canceled)).sorted()
+    == @parties
+      .filter(party => @handles(who, party))
+      .map(party => (copy party.id, party.is_canceled))
+}
+
+fn Model.compare_beds(self) {
+  shown = @people[0].client.send(Server.beds.occupancy(march(1))).inns
+  for inn, id in @inn_ids {
+    listed = shown.first_where(it => it.id == id) else panic("not listed")
+    for night in listed.nights {
+      expect night.offered == (@offered.get((inn, night.date.day)) else 0)
+      expect night.booked == @booked(inn, night.date.day) and night.booked <= night.offered
     }
-    :too_long(_) => expect expected is some(longest) and longest > request.daily_limit
-    else => expect expected is none
+  }
+}
+
+// ## The week
+
+fn set_up_week(edit rng: random.Rng) -> Model {
+  office = signed_in("admin")
+  set_length(office, Km.units(finish))
+  var model = Model {
+    people: [Person { client: copy office, id: "", name: "Organizer", role: :organizer }],
+  }
+
+  for (name, role) in staff {
+    (client, id) = invited(name, role)
+    model.people.push(Person { client, id, name, role })
+  }
+
+  for inn, at in places {
+    keeper = 1 + inn % 2
+    model.inn_ids.push(
+      add_inn(office, "Inn {inn}", Km.units(at), keeper_id: model.people[keeper].id)
+    )
+    model.keepers.push(keeper)
+    for day in 1..=last_day { model.offer(keeper, inn, day, rng.below(9)) }
+  }
+
+  model
+}
+
+const staff: List<(Text, Role)> = [
+  ("kees", :innkeeper), ("tess", :innkeeper), ("ann", :agent), ("bo", :agent),
+]
+
+// Half of the limits are right at the best chain's longest day, or a hundred meters under it.
+fn Model.draw_request(self, edit rng: random.Rng) -> Request {
+  request = Request {
+    party_size: 1 + rng.below(4),
+    start: march(1 + rng.below(last_day - 1)),
+    nights: 1 + rng.below(4),
+    daily_limit: Km.units(300 + rng.below(600)),
+  }
+
+  if rng.below(2) == 0 { return request }
+  best = @best_for(request) else return request
+  Request { ..request, daily_limit: best - Km.units(rng.below(2)) }
+}
+
+// Usually the person whose job it is acts, and now and then anyone at all.
+fn Model.take_step(edit self, edit rng: random.Rng) {
+  (anyone, inn) = (rng.below(@people.size), rng.below(places.size))
+  stranger: Int? = if rng.below(3) == 0 { anyone } else { none }
+  match rng.below(16) {
+    0..=2 => @offer(stranger else @keepers[inn], inn, 1 + rng.below(last_day), rng.below(9))
+    3 | 4 if not @parties.is_empty() => {
+      number = rng.below(@parties.size)
+      @cancel(stranger else @parties[number].agent, number)
+    }
+    5 | 6 if anyone > 0 => {
+      usual = staff[anyone - 1].1
+      other = [Role.newcomer, Role.innkeeper, Role.agent][rng.below(3)]
+      @set_role(anyone, if @people[anyone].role == usual { other } else { usual })
+    }
+    7 => @set_keeper(inn, anyone)
+    else => @plan(stranger else (3 + rng.below(2)), @draw_request(edit rng))
   }
 }
 
 test "the server agrees with a plain model through a busy week" with scenarios {
-  set_time_limit(2m)
-  seed = each(1..=4)
+  set_time_limit(3m)
+  seed = each(1..=6)
   play(() => {
-    office = signed_in("admin")
-    set_length(office, 100)
     var rng = random.new(u64(seed))
-    var model = Model { inn_ids: places.map(at => add_inn(office, "Inn", Km(at))) }
-    for inn in 0..places.size {
-      for day in 1..=last_day { model.offer(office, inn, day, rng.below(9)) }
-    }
-
-    for _ in 0..80 {
-      match rng.below(12) {
-        0..=2 => model.offer(office, rng.below(places.size), 1 + rng.below(last_day), rng.below(9))
-        3 if not model.parties.is_empty() => {
-          office.send(Server.tours.cancel(model.parties.remove(rng.below(model.parties.size)).id))
-        }
-        else => model.book(office, Request {
-          party_size: 1 + rng.below(4),
-          start: march(1 + rng.below(last_day - 2)),
-          nights: 1 + rng.below(4),
-          daily_limit: Km(30 + 5 * rng.below(12)),
-        })
+    var model = set_up_week(edit rng)
+    for step in 1..=120 {
+      model.take_step(edit rng)
+      who = rng.below(model.people.size)
+      only: Int? = if rng.below(3) == 0 { rng.below(places.size) } else { none }
+      model.compare_arrivals(who, 1 + rng.below(last_day), only)
+      model.compare_tours(who)
+      if step % 30 == 0 {
+        model.compare_beds()
+        wait(24h)
+        model.today += 1
       }
     }
 
-    expect model.parties.size >= 3
-    for inn, id in model.inn_ids {
-      for day in 1..=last_day {
-        expect night_in_march(office, id, day).booked == model.booked(inn, day)
-      }
-    }
+    expect model.parties.count(party => not party.is_canceled) >= 3
   })
 }
