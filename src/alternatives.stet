@@ -4,49 +4,65 @@ import time { Date }
 import ../share/distance { Km }
 import ../share/limits { most_nights }
 import ./calendar
+import ./chains { Lodging, Puzzle }
 import ./itinerary { Request }
 import ./state { Route, State }
 import ./tour { DailyLimit, NightCount }
 
 const days_to_try = 14
 
+// Every start date and number of nights that's tried is within this stretch of nights, so its free
+// beds are counted just once.
+data Stretch { first: Date, puzzle: Puzzle }
+
 pub fn for_request(db: State, route: Route, request: Request, today: Date) -> List<Request> {
+  first = calendar.days_after(request.start, -days_to_try)
+  nights = days_to_try + max(days_to_try + request.nights, most_nights)
+  stretch = Stretch { first, puzzle: db.puzzle(route, first, nights, request.party_size) }
   options: List<Request?> = [
-    other_start(db, route, request, today, step: -1),
-    other_start(db, route, request, today, step: 1),
-    other_nights(db, route, request),
-    higher_limit(db, route, request),
+    other_start(stretch, request, today, step: -1),
+    other_start(stretch, request, today, step: 1),
+    other_nights(stretch, request),
+    higher_limit(stretch, request),
   ]
 
   options.filter_map(option => option)
 }
 
-fn other_start(db: State, route: Route, request: Request, today: Date, step: Int) -> Request? {
+fn other_start(stretch: Stretch, request: Request, today: Date, step: Int) -> Request? {
   for days in 1..=days_to_try {
     moved = Request { ..request, start: calendar.days_after(request.start, days * step) }
-    if calendar.is_open(moved.start, today) and fits(db, route, moved) { return moved }
+    if calendar.is_open(moved.start, today) and stretch.fits(moved) { return moved }
   }
 
   none
 }
 
-fn other_nights(db: State, route: Route, request: Request) -> Request? {
+fn other_nights(stretch: Stretch, request: Request) -> Request? {
   for change in 1..most_nights {
     for count in [request.nights + change, request.nights - change] {
       changed = Request { ..request, nights: NightCount.of(count) else continue }
-      if fits(db, route, changed) { return changed }
+      if stretch.fits(changed) { return changed }
     }
   }
 
   none
 }
 
-fn higher_limit(db: State, route: Route, request: Request) -> Request? {
-  best = try db.puzzle(route, request.start, request.nights, request.party_size).solve()
+fn higher_limit(stretch: Stretch, request: Request) -> Request? {
+  best = try stretch.puzzle_for(request).solve()
   Request { ..request, daily_limit: try DailyLimit.of(Km.units(best.longest_day)) }
 }
 
-fn fits(db: State, route: Route, request: Request) -> Bool {
-  puzzle = db.puzzle(route, request.start, request.nights, request.party_size)
-  puzzle.chain_within(request.daily_limit.units) is not none
+fn Stretch.fits(self, request: Request) -> Bool {
+  @puzzle_for(request).chain_within(request.daily_limit.units) is not none
+}
+
+fn Stretch.puzzle_for(self, request: Request) -> Puzzle {
+  skipped = time.days_between(@first, request.start)
+  inns = @puzzle.inns.map(inn => {
+    Lodging { at: inn.at, free_beds: inn.free_beds[skipped..skipped + request.nights] }
+  })
+
+  Puzzle { inns, finish: @puzzle.finish, nights: request.nights, party_size: request.party_size }
 }

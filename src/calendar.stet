@@ -11,6 +11,8 @@ pub fn today(now: Moment) -> Date {
 
 // Use this only on a date that's known to be near today, since the calendar ends in 9999.
 pub fn days_after(date: Date, days: Int) -> Date {
+  claim time.days_between(date, result) == days
+
   date.plus_days(days) else panic("the date is near today")
 }
 

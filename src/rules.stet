@@ -121,9 +121,11 @@ fn guests_have_beds(before: State, after: State) -> Bool {
     )
 }
 
-// A removed inn's offers go with it, though its past tours stay.
+// A removed inn's offers go with it, though its past tours stay. This reads the total that the
+// store keeps, so it doesn't share a mistake with `beds_booked`, which the mutations go by.
 fn State.is_overbooked(self, inn_id: Str, date: Date) -> Bool {
-  @inns.has(inn_id) and @beds_booked(inn_id, date) > @beds_offered(inn_id, date)
+  @inns.has(inn_id)
+    and @tours.sum_by(it => it.beds, (inn_id, date)) > (@offers.get((inn_id, date)) else 0)
 }
 
 fn parties_match(before: State, after: State) -> Bool {

@@ -1,5 +1,6 @@
 // What the server saves. Rows are held in memory, and each change is synced to a log on disk before
 // the reply is sent.
+part proofs/counting
 part rules
 
 import time { Date }
@@ -10,6 +11,7 @@ import server/store
 import ../share/distance { Milestone }
 import ./calendar
 import ./chains { Lodging, Puzzle }
+import ./promises
 import ./roles { Role }
 import ./tour { Tour, TourIndexes }
 
@@ -67,12 +69,39 @@ pub fn State.beds_offered(self, inn_id: Str, date: Date) -> BedCount {
   @offers.get((inn_id, date)) else 0
 }
 
-// The store adds this up from the tours themselves, so there's no second count to keep in step.
-pub fn State.beds_booked(self, inn_id: Str, date: Date) -> Size {
-  @tours.sum_by(it => it.beds, (inn_id, date))
+// This is added up from the tours themselves, so there's no second count to keep in step. The
+// index's own total would be quicker, but a proof knows nothing of that.
+pub fn State.beds_booked(self, inn_id: Str, date: Date) -> Int {
+  claim result == promises.guests(self, inn_id, date)
+
+  ids = @tours.all_with_key(it => it.beds, (inn_id, date)).keys()
+  var booked = 0
+  spec var uncounted = @tours.contents()
+  prove promises.guests(self, inn_id, date)
+    == uncounted.entry_list().sum(entry => promises.beds_taken(entry.value, inn_id, date))
+  for done, id in ids {
+    invariant every other: Text {
+      if ids[..done].has(other) {
+        not uncounted.has(other)
+      } else {
+        identical(uncounted.get(other), @tours.row(other))
+      }
+    }
+
+    invariant booked + beds_taken_by(uncounted, inn_id, date) == promises.guests(self, inn_id, date)
+
+    proof count_one(uncounted, id, inn_id, date)
+    spec uncounted = uncounted.without(id)
+    booked += @tours.read(id, tour => tour.party_size) else panic("the index has just found it")
+  }
+
+  proof count_none(uncounted, inn_id, date)
+  booked
 }
 
 pub fn State.beds_free(self, inn_id: Str, date: Date) -> Int {
+  claim result == promises.beds(self, inn_id, date) - promises.guests(self, inn_id, date)
+
   @beds_offered(inn_id, date) - @beds_booked(inn_id, date)
 }
 

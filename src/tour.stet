@@ -4,6 +4,7 @@ import server/store
 import ../share/distance { Km, Milestone }
 import ../share/limits { most_nights }
 import ./calendar
+import ./promises
 import ./state { Name, Route }
 
 pub type PartySize = Int where 1 <= it <= 60, "A party has 1 to 60 people."
@@ -57,14 +58,37 @@ pub data TourIndexes {
 
 pub TourIndexes is store.Indexes<Text, Tour> {
   fn add_keys(edit self, _id: Text, tour: Tour) {
+    claim every key: (Text, Date) {
+      @visits.has(key) == ((old self).visits.has(key) or promises.visits(tour, key.0, key.1))
+    }
+
+    claim every key: (Text, Date) {
+      @beds.has(key) == ((old self).beds.has(key) or promises.beds_taken(tour, key.0, key.1) > 0)
+    }
+
     @agent.add(tour.agent_id)
-    for night, stop in tour.stops { @visits.add((stop.inn_id, tour.date_of(night))) }
+    for night, stop in tour.stops {
+      invariant every key: (Text, Date) {
+        @visits.has(key) == ((old self).visits.has(key) or visits_before(tour, key, night))
+      }
+
+      @visits.add((stop.inn_id, tour.date_of(night)))
+    }
+
     if tour.is_canceled { return }
     @last_day.add(tour.last_day())
     for night, stop in tour.stops {
+      invariant every key: (Text, Date) {
+        @beds.has(key) == ((old self).beds.has(key) or visits_before(tour, key, night))
+      }
+
       @beds.add_amount((stop.inn_id, tour.date_of(night)), tour.party_size)
     }
   }
+}
+
+spec fn visits_before(tour: Tour, key: (Text, Date), night: Int) -> Bool {
+  promises.visits(tour, key.0, key.1) and time.days_between(tour.start, key.1) < night
 }
 
 // Returns each day's distance. There's one more day than there are stops.
