@@ -18,7 +18,11 @@ data Stretch { first: Date, puzzle: Puzzle }
 pub fn for_request(db: State, route: Route, request: Request, today: Date) -> List<Request> {
   first = calendar.days_after(request.start, -days_to_try)
   nights = days_to_try + max(days_to_try + request.nights, most_nights)
-  stretch = Stretch { first, puzzle: db.puzzle(route, first, nights, request.party_size) }
+  stretch = Stretch {
+    first,
+    puzzle: db.puzzle(db.inns_in_order(), route, first, nights, request.party_size),
+  }
+
   options: List<Request?> = [
     other_start(stretch, request, today, step: -1),
     other_start(stretch, request, today, step: 1),

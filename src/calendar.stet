@@ -17,6 +17,9 @@ pub fn days_after(date: Date, days: Int) -> Date {
 }
 
 pub fn dates_from(first: Date, count: Int) -> List<Date> {
+  claim result.size == max(count, 0)
+  claim every days, date in result { first.plus_days(days) == date }
+
   first.through(days_after(first, count - 1))
 }
 

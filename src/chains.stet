@@ -34,7 +34,7 @@ spec fn Puzzle.can_ride(self, chain: [Size], days: Int, limit: Int) -> Bool {
   }
 }
 
-spec fn Puzzle.place_after(self, chain: [Size], days: Int) -> Int {
+pub spec fn Puzzle.place_after(self, chain: [Size], days: Int) -> Int {
   if chain.get(days - 1) is some(index) and @inns.get(index) is some(inn) { inn.at } else { 0 }
 }
 

@@ -1,11 +1,15 @@
 // Puts an agent's request to the search in chains.stet, with the beds that are free now.
+part proofs/puzzles
+
 import time { Date }
 import server/backend { Now, User }
 import ../share/distance { Km }
 import ./access
 import ./alternatives
 import ./calendar
+import ./chains { Puzzle }
 import ./itinerary { Itinerary, Request }
+import ./promises
 import ./state { Inn, Route, State }
 import ./tour { DailyLimit, NightCount, PartySize, Stop }
 
@@ -71,12 +75,32 @@ fn outcome_of(db: State, route: Route, request: Request) -> Outcome {
 
 // Returns the chain with the shortest longest day, which may be over the party's limit.
 pub fn best_stops(db: State, route: Route, request: Request) -> List<Stop>? {
+  claim if result is some(stops) { promises.is_best_chain(db, route, request, stops) }
+  claim if result is none {
+    every limit: Int { not promises.has_chain(db, route, request, limit) }
+  }
+
   inns = db.inns_in_order()
-  puzzle = db.puzzle(route, request.start, request.nights, request.party_size)
-  (try puzzle.solve()).chain.map(index => {
+  puzzle = db.puzzle(inns, route, request.start, request.nights, request.party_size)
+  solution = puzzle.solve()
+  prove every rival: List<Stop> {
+    every limit: Int {
+      if promises.is_chain(db, route, request, rival, limit) {
+        solution is some(best) and best.longest_day <= limit
+      }
+    }
+  } by {
+    no_chain_is_missed(db, route, request, inns, puzzle, rival, limit)
+  }
+
+  best = try solution
+  stops = best.chain.map(index => {
     (inn_id, inn) = inns[index]
     Stop { inn_id, inn: inn.name, town: inn.town, km: inn.km }
   })
+
+  proof same_days(db, route, request, inns, puzzle, best.chain, stops, best.longest_day)
+  stops
 }
 
 fn why_no_chain(db: State, request: Request) -> Outcome {

@@ -2,8 +2,9 @@
 // no index and none of the server's helpers, so that a slip in the code can't also change what it's
 // held to.
 import time { Date }
-import ./state { State }
-import ./tour { Tour }
+import ./itinerary { Request }
+import ./state { Route, State }
+import ./tour { Stop, Tour }
 
 // ## Guests and beds
 
@@ -20,4 +21,55 @@ pub spec fn guests(db: State, inn_id: Str, date: Date) -> Int {
   db.tours.sum(tour => beds_taken(tour, inn_id, date))
 }
 
-pub spec fn beds(db: State, inn_id: Str, date: Date) -> Int { db.offers.row((inn_id, date)) else 0 }
+pub spec fn beds(db: State, inn_id: Str, date: Date) -> Int {
+  if inn_id.size > Size.max_items() { return 0 }  // A proof's text can be longer than any real id.
+  db.offers.row((inn_id, date)) else 0
+}
+
+// ## Chains
+
+// Whether the party can stay at this stop on this night of their tour.
+pub spec fn has_room(db: State, request: Request, night: Int, stop: Stop) -> Bool {
+  db.inns.row(stop.inn_id)?.km == stop.km
+    and request.start.plus_days(night) is some(date)
+    and guests(db, stop.inn_id, date) + request.party_size <= beds(db, stop.inn_id, date)
+}
+
+// Where a party is after some days, in hundreds of meters from the start.
+pub spec fn place_after(route: Route, stops: [Stop], days: Int) -> Int {
+  if days <= 0 {
+    0
+  } else if days <= stops.size {
+    stops[days - 1].km.units
+  } else {
+    route.length.units
+  }
+}
+
+// Whether each day moves forward, by at most `limit` hundreds of meters.
+pub spec fn can_ride(route: Route, stops: [Stop], limit: Int) -> Bool {
+  every day in 0..=stops.size {
+    0 < place_after(route, stops, day + 1) - place_after(route, stops, day) <= limit
+  }
+}
+
+pub spec fn has_rooms(db: State, request: Request, stops: [Stop]) -> Bool {
+  stops.size == request.nights and every night, stop in stops { has_room(db, request, night, stop) }
+}
+
+pub spec fn is_chain(db: State, route: Route, request: Request, stops: [Stop], limit: Int) -> Bool {
+  has_rooms(db, request, stops) and can_ride(route, stops, limit)
+}
+
+// Whatever limit some chain keeps to, this one keeps to as well.
+pub spec fn is_best_chain(db: State, route: Route, request: Request, stops: [Stop]) -> Bool {
+  is_chain(db, route, request, stops, route.length.units) and every rival: List<Stop> {
+    every limit: Int {
+      if is_chain(db, route, request, rival, limit) { can_ride(route, stops, limit) }
+    }
+  }
+}
+
+pub spec fn has_chain(db: State, route: Route, request: Request, limit: Int) -> Bool {
+  any stops: List<Stop> { is_chain(db, route, request, stops, limit) }
+}

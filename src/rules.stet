@@ -146,7 +146,7 @@ fn State.has_places_of(self, tour: Tour) -> Bool {
 // Whether this saved tour could have had a shorter longest day, with its own beds and the free
 // ones.
 fn State.has_better_chain(self, tour: Tour) -> Bool {
-  var puzzle = @puzzle(tour.route, tour.start, tour.nights, tour.party_size)
+  var puzzle = @puzzle(@inns_in_order(), tour.route, tour.start, tour.nights, tour.party_size)
   for index, (inn_id, _) in @inns_in_order() {
     night = tour.stops.find_where(stop => stop.inn_id == inn_id) else continue
     puzzle.inns[index].free_beds[night] += tour.party_size

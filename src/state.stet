@@ -62,7 +62,15 @@ pub const store_options: saved_state.Options = saved_state.Options {
 
 // Inns at the same distance stay in the order that they were listed.
 pub fn State.inns_in_order(self) -> List<(Text, Inn)> {
+  claim @is_listed_as(result)
+
   @inns.all().to_list().sorted_by(((_, inn)) => inn.km)
+}
+
+pub spec fn State.is_listed_as(self, listed: [(Text, Inn)]) -> Bool {
+  every entry in listed { @inns.contents().get(entry.0) == entry.1 } and every id: Text {
+    @inns.row(id) is none or any entry in listed { entry.0 == id }
+  }
 }
 
 pub fn State.beds_offered(self, inn_id: Str, date: Date) -> BedCount {
@@ -110,12 +118,42 @@ pub fn State.unfinished_tours(self, today: Date) -> List<Tour> {
   @tours.all_by(it => it.last_day).from(today).values()
 }
 
-// Its inns are those of `inns_in_order`.
-pub fn State.puzzle(self, route: Route, start: Date, nights: Size, party_size: Int) -> Puzzle {
+pub fn State.puzzle(
+  self,
+  inns: [(Text, Inn)],
+  route: Route,
+  start: Date,
+  nights: Size,
+  party_size: Int,
+) -> Puzzle {
+  claim @is_posed_as(result, inns, route, start, nights, party_size)
+
   dates = calendar.dates_from(start, nights)
-  inns = @inns_in_order().map(((id, inn)) => {
+  lodgings = inns.map(((id, inn)) => {
     Lodging { at: inn.km.units, free_beds: dates.map(date => @beds_free(id, date)) }
   })
 
-  Puzzle { inns, finish: route.length.units, nights, party_size }
+  Puzzle { inns: lodgings, finish: route.length.units, nights, party_size }
+}
+
+pub spec fn State.is_posed_as(
+  self,
+  puzzle: Puzzle,
+  inns: [(Text, Inn)],
+  route: Route,
+  start: Date,
+  nights: Size,
+  party_size: Int,
+) -> Bool {
+  puzzle.finish == route.length.units
+    and puzzle.nights == nights
+    and puzzle.party_size == party_size
+    and puzzle.inns.size == inns.size
+    and every index, (id, inn) in inns {
+      puzzle.inns[index].at == inn.km.units and every night in 0..nights {
+        start.plus_days(night) is some(date)
+          and puzzle.inns[index].free_beds.get(night) is some(free)
+          and free == promises.beds(self, id, date) - promises.guests(self, id, date)
+      }
+    }
 }

@@ -1,0 +1,62 @@
+// Lemmas for `best_stops`, which say that a chain in the puzzle is one in the saved rows, and the
+// other way round.
+part of planning
+
+// Whether each position in the chain is that of its night's stop.
+spec fn are_same(inns: [(Text, Inn)], chain: [Size], stops: [Stop]) -> Bool {
+  chain.size == stops.size and every night, stop in stops {
+    inns.get(chain[night]) is some((id, inn)) and id == stop.inn_id and inn.km == stop.km
+  }
+}
+
+proof fn same_days(
+  db: State,
+  route: Route,
+  request: Request,
+  inns: [(Text, Inn)],
+  puzzle: Puzzle,
+  chain: [Size],
+  stops: [Stop],
+  limit: Int,
+) {
+  require db.is_listed_as(inns)
+    and db.is_posed_as(puzzle, inns, route, request.start, request.nights, request.party_size)
+  require are_same(inns, chain, stops)
+  claim puzzle.is_chain(chain, limit) == promises.is_chain(db, route, request, stops, limit)
+
+  prove every day in 0..=stops.size {
+    puzzle.place_after(chain, day) == promises.place_after(route, stops, day)
+  }
+
+  prove if puzzle.is_chain(chain, limit) { promises.has_rooms(db, request, stops) }
+  prove if puzzle.is_chain(chain, limit) { promises.can_ride(route, stops, limit) }
+  prove if promises.is_chain(db, route, request, stops, limit) { puzzle.is_chain(chain, limit) }
+}
+
+spec fn position(inns: [(Text, Inn)], stop: Stop) -> Size {
+  claim if inns.size <= Size.max_items() and any entry in inns { entry.0 == stop.inn_id } {
+    inns.get(result)?.0 == stop.inn_id
+  }
+
+  Size.of(inns.find_where(entry => entry.0 == stop.inn_id) else 0) else 0
+}
+
+proof fn no_chain_is_missed(
+  db: State,
+  route: Route,
+  request: Request,
+  inns: [(Text, Inn)],
+  puzzle: Puzzle,
+  stops: [Stop],
+  limit: Int,
+) {
+  require db.is_listed_as(inns)
+    and db.is_posed_as(puzzle, inns, route, request.start, request.nights, request.party_size)
+  require inns.size <= Size.max_items() and stops.size <= Size.max_items()
+  require promises.is_chain(db, route, request, stops, limit)
+  claim any chain: List<Size> { puzzle.is_chain(chain, limit) }
+
+  chain = stops.map(stop => position(inns, stop))
+  prove are_same(inns, chain, stops)
+  same_days(db, route, request, inns, puzzle, chain, stops, limit)
+}
