@@ -3,6 +3,7 @@ import fields
 import time { Date }
 import ../share/distance { Km }
 import ./calendar
+import ./promises
 import ./state { Route, State }
 import ./tour { DailyLimit, NightCount, PartySize, Stop }
 
@@ -27,6 +28,8 @@ pub data Itinerary { request: Request, days: List<Day> }
 
 // An inn that's still listed is shown with the name and the phone number that it has now.
 pub fn Itinerary.new(db: State, request: Request, route: Route, stops: [Stop]) -> Itinerary {
+  claim promises.shows(result, route, request, stops)
+
   var days = List<Day>()
   for index, distance in tour.day_lengths(stops, route.length) {
     stop = stops.get(index)

@@ -42,6 +42,17 @@ export query plan(
   nights: NightCount,
   daily_limit: DailyLimit,
 ) -> Plan {
+  claim if succeeds {
+    result.request
+      == Request { party_size, start: start else result.request.start, nights, daily_limit }
+  }
+
+  claim if succeeds
+      and db.route is some(route)
+      and calendar.is_open(result.request.start, calendar.today(now)) {
+    is_right(result.outcome, db, route, result.request)
+  }
+
   access.permit(user, :plan)
   today = calendar.today(now)
   request = Request {
@@ -67,9 +78,21 @@ fn free_beds(db: State, id: Str, inn: Inn, dates: [Date]) -> InnBeds {
   InnBeds { id, name: inn.name, town: inn.town, km: inn.km, free }
 }
 
+// A chain is offered just when there's one within the party's limit, and any that's shown is best.
+spec fn is_right(outcome: Outcome, db: State, route: Route, request: Request) -> Bool {
+  (outcome is :fits(_)) == promises.has_chain(db, route, request, request.daily_limit.units)
+    and match outcome {
+      :fits(shown) | :too_long(shown) => promises.shows_best_chain(db, route, request, shown)
+      else => every limit: Int { not promises.has_chain(db, route, request, limit) }
+    }
+}
+
 fn outcome_of(db: State, route: Route, request: Request) -> Outcome {
+  claim is_right(result, db, route, request)
+
   stops = best_stops(db, route, request) else return why_no_chain(db, request)
   best = Itinerary(db, request, route, stops)
+  prove best.is_within_limit() == promises.can_ride(route, stops, request.daily_limit.units)
   if best.is_within_limit() { :fits(best) } else { :too_long(best) }
 }
 
@@ -104,6 +127,8 @@ pub fn best_stops(db: State, route: Route, request: Request) -> List<Stop>? {
 }
 
 fn why_no_chain(db: State, request: Request) -> Outcome {
+  claim result is :too_few_inns | :no_room(_)
+
   inns = db.inns_in_order()
   if Set.of(inns.map(((_, inn)) => inn.km.units)).size < request.nights { return :too_few_inns }
   :no_room(calendar.dates_from(request.start, request.nights).filter(date => {

@@ -2,7 +2,7 @@
 // no index and none of the server's helpers, so that a slip in the code can't also change what it's
 // held to.
 import time { Date }
-import ./itinerary { Request }
+import ./itinerary { Itinerary, Request }
 import ./state { Route, State }
 import ./tour { Stop, Tour }
 
@@ -72,4 +72,25 @@ pub spec fn is_best_chain(db: State, route: Route, request: Request, stops: [Sto
 
 pub spec fn has_chain(db: State, route: Route, request: Request, limit: Int) -> Bool {
   any stops: List<Stop> { is_chain(db, route, request, stops, limit) }
+}
+
+// ## What an agent is shown
+
+// Whether the itinerary has this request, and this chain's inns, dates and distances.
+pub spec fn shows(shown: Itinerary, route: Route, request: Request, stops: [Stop]) -> Bool {
+  shown.request == request
+    and shown.days.size == stops.size + 1
+    and every index, day in shown.days {
+      day.inn_id == stops.get(index)?.inn_id
+        and time.days_between(request.start, day.date) == index
+        and day.km.units == place_after(route, stops, index + 1)
+        and day.distance.units
+          == place_after(route, stops, index + 1) - place_after(route, stops, index)
+    }
+}
+
+pub spec fn shows_best_chain(db: State, route: Route, request: Request, shown: Itinerary) -> Bool {
+  any stops: List<Stop> {
+    is_best_chain(db, route, request, stops) and shows(shown, route, request, stops)
+  }
 }
