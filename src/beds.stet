@@ -5,6 +5,7 @@ import server/backend { Now, Tx, User }
 import ../share/distance { Km }
 import ./access
 import ./calendar
+import ./promises
 import ./state { BedCount, State }
 
 pub type Weekday = Int where 1 <= it <= 7
@@ -61,8 +62,7 @@ export mutation set_night(
   _ = access.hosted_inn(db, user, inn_id)
   calendar.check_open(date, calendar.today(tx.now))
   beds = change.over(db.beds_offered(inn_id, date))
-  check_keeps_guests(db, inn_id, date, beds)
-  db.offers.put((inn_id, date), beds)
+  offer(edit db, inn_id, date, beds)
   beds
 }
 
@@ -90,20 +90,25 @@ export mutation set_season(
     fail calls.invalid("None of those dates is on a day that you ticked.")
   }
 
-  for date in dates { check_keeps_guests(db, inn_id, date, season.beds) }
   for date in dates {
     // No other inn's beds are touched.
     invariant every key: (Text, Date) {
       key.0 == inn_id or db.offers.row(key) == (old db).offers.row(key)
     }
 
-    db.offers.put((inn_id, date), season.beds)
+    invariant promises.keeps_all_beds(old db, db)
+
+    offer(edit db, inn_id, date, season.beds)
   }
 
   dates.size
 }
 
-fn check_keeps_guests(db: State, inn_id: Str, date: Date, beds: BedCount) {
+// A refusal fails the whole change, so the nights that were set before it aren't saved either.
+pub fn offer(edit db: State, inn_id: Str, date: Date, beds: BedCount) {
+  claim fails == (beds < promises.guests(old db, inn_id, date))
+  claim promises.keeps_all_beds(old db, db)
+
   booked = db.beds_booked(inn_id, date)
   if beds < booked {
     are_booked = booked.with_noun("bed is", "beds are")
@@ -111,4 +116,6 @@ fn check_keeps_guests(db: State, inn_id: Str, date: Date, beds: BedCount) {
       "{are_booked} booked on {calendar.in_words(date)}, so you can't offer fewer. Nothing was changed."
     )
   }
+
+  db.offers.put((inn_id, date), beds)
 }

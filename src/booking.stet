@@ -6,6 +6,7 @@ import ./access
 import ./calendar
 import ./itinerary { Itinerary, Request }
 import ./planning
+import ./promises
 import ./state { Party, Route, State }
 import ./tour { Stop, Tour }
 import ./tours { PartyDetails }
@@ -43,6 +44,9 @@ pub fn save(
   stops: List<Stop>,
   party: Party,
 ) -> Text {
+  proved require promises.has_rooms(db, request, stops)
+  claim promises.keeps_all_beds(old db, db)
+
   Request { party_size, start, nights, daily_limit } = request
   id = tx.new_id()
   db.tours.insert(id, Tour {

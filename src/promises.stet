@@ -26,6 +26,20 @@ pub spec fn beds(db: State, inn_id: Str, date: Date) -> Int {
   db.offers.row((inn_id, date)) else 0
 }
 
+// Whether the inn still has a bed for every guest, on each night that it had one before. An inn
+// starts out with no guests, so one that every change keeps this for is never overbooked.
+pub spec fn keeps_beds(before: State, after: State, inn_id: Str) -> Bool {
+  every date: Date {
+    if guests(before, inn_id, date) <= beds(before, inn_id, date) {
+      guests(after, inn_id, date) <= beds(after, inn_id, date)
+    }
+  }
+}
+
+pub spec fn keeps_all_beds(before: State, after: State) -> Bool {
+  every inn_id: Text { keeps_beds(before, after, inn_id) }
+}
+
 // ## Chains
 
 // Whether the party can stay at this stop on this night of their tour.

@@ -84,6 +84,16 @@ pub State is saved_state.Stored {
     })
 
     tx.guard_rule("the beds of a past night can't be changed", past_is_fixed)
+
+    // ## What no mutation can do, by the saved rows alone
+    // These are proved and never run. Only state.tests skips them, as package.stet ensures.
+
+    if not tx.skips_proof {
+      // No inn has more guests than beds. A removed inn's offers go with it.
+      proved require every inn_id: Text {
+        inns.row(inn_id) is none or promises.keeps_beds(before, after, inn_id)
+      }
+    }
   }
 
   // These hold of all the rows, so a new release also tests them on the rows that it starts with.

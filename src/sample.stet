@@ -5,10 +5,12 @@ import time { Date }
 import server/backend { Tx, User }
 import ../share/distance { Milestone }
 import ./access
+import ./beds
 import ./booking
 import ./calendar
 import ./itinerary { Itinerary, Request }
 import ./planning
+import ./promises
 import ./state { BedCount, Inn, Party, Route, State }
 import ./tour { NightCount, PartySize }
 
@@ -93,13 +95,23 @@ export mutation load(user: User, edit db: State, edit tx: Tx) {
   db.route = sample_route
   dates = calendar.dates_from(calendar.today(tx.now), days_with_beds)
   for number, inn in sample_inns {
+    invariant promises.keeps_all_beds(old db, db)
+
     id = tx.new_id()
     phone = "0555 0100{number.zero_pad(2)}"
     db.inns.insert(id, Inn { name: inn.name, town: inn.town, km: inn.km, phone })
-    for date in dates { db.offers.put((id, date), beds_on(date, number, inn.beds)) }
+    for date in dates {
+      invariant promises.keeps_all_beds(old db, db)
+
+      beds.offer(edit db, id, date, beds_on(date, number, inn.beds))
+    }
   }
 
-  for number, wanted in sample_tours { book(edit db, edit tx, number, wanted) }
+  for number, wanted in sample_tours {
+    invariant promises.keeps_all_beds(old db, db)
+
+    book(edit db, edit tx, number, wanted)
+  }
 }
 
 // Skips a party that the beds have no chain for, which depends on the day.
