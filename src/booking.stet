@@ -25,6 +25,15 @@ export mutation book(
   seen: Seen<Itinerary>,
   party: PartyDetails,
 ) -> Text {
+  // It adds one tour and nothing else, which has every night of the chain that the agent was shown.
+  claim if succeeds {
+    (old db).tours.row(result) is none
+      and db.tours.differs_only_at((old db).tours, result)
+      and db.tours.row(result) is some(saved)
+      and not saved.is_canceled
+      and promises.shows(seen.value, saved.route, promises.request_of(saved), saved.stops)
+  }
+
   access.permit(user, :plan)
   request = seen.value.request
   calendar.check_open(request.start, calendar.today(tx.now))
@@ -44,7 +53,8 @@ pub fn save(
   stops: List<Stop>,
   party: Party,
 ) -> Text {
-  proved require promises.has_rooms(db, request, stops)
+  proved require db.route == route and promises.is_best_chain(db, route, request, stops)
+  proved require promises.can_ride(route, stops, request.daily_limit.units)
   claim promises.keeps_all_beds(old db, db)
 
   Request { party_size, start, nights, daily_limit } = request

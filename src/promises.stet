@@ -108,3 +108,21 @@ pub spec fn shows_best_chain(db: State, route: Route, request: Request, shown: I
     is_best_chain(db, route, request, stops) and shows(shown, route, request, stops)
   }
 }
+
+// ## Booking
+
+pub spec fn request_of(tour: Tour) -> Request {
+  Request {
+    party_size: tour.party_size,
+    start: tour.start,
+    nights: tour.nights,
+    daily_limit: tour.daily_limit,
+  }
+}
+
+// Whether the tour rides the saved route by the best chain that these beds allow, within its limit.
+pub spec fn is_best_tour(db: State, tour: Tour) -> Bool {
+  db.route == tour.route
+    and is_best_chain(db, tour.route, request_of(tour), tour.stops)
+    and can_ride(tour.route, tour.stops, tour.daily_limit.units)
+}

@@ -93,6 +93,14 @@ pub State is saved_state.Stored {
       proved require every inn_id: Text {
         inns.row(inn_id) is none or promises.keeps_beds(before, after, inn_id)
       }
+
+      // A new tour has the best chain of the beds that were free. Only the sample books tours in
+      // the change that describes the route, and `booking.save` asks the same of each of those.
+      proved require before.route is none or every id: Text {
+        if before.tours.row(id) is none and tours.row(id) is some(tour) {
+          promises.is_best_tour(before, tour)
+        }
+      }
     }
   }
 

@@ -116,6 +116,8 @@ export mutation load(user: User, edit db: State, edit tx: Tx) {
 
 // Skips a party that the beds have no chain for, which depends on the day.
 fn book(edit db: State, edit tx: Tx, number: Int, wanted: SampleTour) {
+  proved require db.route == sample_route
+
   start = calendar.days_after(calendar.today(tx.now), wanted.days_ahead)
   request = Request { party_size: wanted.size, start, nights: wanted.nights, daily_limit: 90 }
   stops = planning.best_stops(db, sample_route, request) else return
