@@ -139,11 +139,15 @@ fn guests_have_beds(before: State, after: State) -> Bool {
     )
 }
 
-// A removed inn's offers go with it, though its past tours stay. This reads the total that the
-// store keeps, so it doesn't share a mistake with `beds_booked`, which the mutations go by.
+// A removed inn's offers go with it, though its past tours stay.
 fn State.is_overbooked(self, inn_id: Str, date: Date) -> Bool {
-  @inns.has(inn_id)
-    and @tours.sum_by(it => it.beds, (inn_id, date)) > (@offers.get((inn_id, date)) else 0)
+  @inns.has(inn_id) and @spare_beds(inn_id, date) < 0
+}
+
+// This reads the total that the store keeps, so it can't share a mistake with `beds_free`, which
+// the mutations go by.
+fn State.spare_beds(self, inn_id: Str, date: Date) -> Int {
+  (@offers.get((inn_id, date)) else 0) - @tours.sum_by(it => it.beds, (inn_id, date))
 }
 
 fn parties_match(before: State, after: State) -> Bool {
@@ -162,13 +166,18 @@ fn State.has_places_of(self, tour: Tour) -> Bool {
 }
 
 // Whether this saved tour could have had a shorter longest day, with its own beds and the free
-// ones.
+// ones. This follows the places that shorter days would reach, and shares no code with the search.
 fn State.has_better_chain(self, tour: Tour) -> Bool {
-  var puzzle = @puzzle(@inns_in_order(), tour.route, tour.start, tour.nights, tour.party_size)
-  for index, (inn_id, _) in @inns_in_order() {
-    night = tour.stops.find_where(stop => stop.inn_id == inn_id) else continue
-    puzzle.inns[index].free_beds[night] += tour.party_size
+  (inns, longest) = (@inns.all().to_list(), tour.longest_day())
+  var places: List<Km> = [0]
+  for night, stop in tour.stops {
+    reached = inns.filter(((id, inn)) => {
+      places.any(place => 0 < inn.km - place < longest)
+        and (id == stop.inn_id or @spare_beds(id, tour.date_of(night)) >= tour.party_size)
+    })
+
+    places = reached.map(((_, inn)) => Km(inn.km))
   }
 
-  puzzle.chain_within(tour.longest_day().units - 1) is not none
+  places.any(place => 0 < tour.route.length - place < longest)
 }

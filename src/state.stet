@@ -8,7 +8,7 @@ import server/members
 import server/private_rows { Private }
 import server/saved_state
 import server/store
-import ../share/distance { Milestone }
+import ../share/distance { Km, Milestone }
 import ./calendar
 import ./chains { Lodging, Puzzle }
 import ./promises

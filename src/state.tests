@@ -149,6 +149,24 @@ test "a tour is booked on the best chain" {
     == rule
 }
 
+test "a chain that's better by a hundred meters is noticed, though it shares a full inn" {
+  stops: List<tour.Stop> = [
+    tour.Stop { inn_id: "swan", inn: "An inn", town: "A town", km: 40 },
+    tour.Stop { inn_id: "ferry", inn: "An inn", town: "A town", km: 70 },
+  ]
+
+  // The first day is the longest, so only an earlier inn with room on the first night is better.
+  (at, beds, is_better) = each((399, 2, true), (399, 1, false), (400, 2, false), (300, 2, false))
+  broken = broken_by("olga", :organizer, db => {
+    db.inns.put("mill", Inn { name: "De Molen", town: "Hoorn", km: Km.units(at) })
+    db.offers.put(("mill", march(20)), beds)
+    db.offers.put(("ferry", march(21)), 2)
+    add_tour(edit db, "second", Tour { ..tour_of("olga", 2, "swan"), nights: 2, stops })
+  })
+
+  expect broken == if is_better { some("a tour is booked on the best chain") } else { none }
+}
+
 test "an unfinished tour's inns and finish stay where they are" {
   rule = "an unfinished tour's inns and finish stay where they are"
   expect broken_by("olga", :organizer, db => db.inns.remove("ferry")) is none
