@@ -66,7 +66,8 @@ pub State is saved_state.Stored {
 
     today = calendar.today(tx.now)
     is_in_time = tours.all_changes(before.tours, (_, _, tour) => (tour?.start else today) >= today)
-    tx.guard_rule("a tour isn't booked or canceled after its start date", is_in_time)
+    kept_in_time = tx.keeps_rule("a tour isn't booked or canceled after its start date", is_in_time)
+    proved require kept_in_time
 
     is_best = tours.all_changes(before.tours, (_, old_tour, new_tour) => {
       tour = new_tour else return true
