@@ -4,6 +4,7 @@ import calls
 import time { Date }
 import server/backend { User }
 import server/private_rows
+import ./promises
 import ./roles { Role }
 import ./state { Inn, Party, State }
 import ./tour { Tour }
@@ -79,6 +80,15 @@ pub fn own_tours(db: State, user: User) -> List<(Text, Tour)> {
   db.tours.all_with_key(it => it.agent, user.id).to_list()
 }
 
+// All of a party's details. Only this and `guest` can look inside a saved party, as main.stet
+// claims.
+pub fn party_of(db: State, user: User, tour_id: Str) -> Party {
+  claim succeeds
+    == (db.tours.row(tour_id) is some(its_tour) and promises.is_agent_of(user, its_tour))
+
+  saved_party(db, tour_id, own_tour(db, user, tour_id))
+}
+
 fn handles(user: User, saved: Tour) -> Bool {
   role = roles.with_rank(user.role)
   role is :organizer or (role is :agent and saved.agent_id == user.id)
@@ -100,20 +110,22 @@ pub fn next_guests(db: State, user: User, inn_id: Str, after: Date) -> Date? {
   booked.date_of(try booked.stops.find_where(stop => stop.inn_id == inn_id))
 }
 
-// This is the only code that can look inside a saved party, as main.stet claims.
-pub fn party_of(db: State, user: User, tour_id: Str) -> Party {
-  claim if succeeds {
-    db.tours.row(tour_id) is some(its_tour) and match roles.with_rank(user.role) {
-      :organizer => true
-      :agent => its_tour.agent_id == user.id
-      :innkeeper => any stop in its_tour.stops { db.inns.row(stop.inn_id)?.keeper_id == user.id }
-      :newcomer => false
-    }
+// What the keeper of the inn where a party stops on this date may know of it.
+pub fn guest(db: State, user: User, tour_id: Str, date: Date) -> Party {
+  claim succeeds
+    == (db.tours.row(tour_id) is some(its_tour) and promises.is_guest(db, user, its_tour, date))
+  claim if succeeds and db.tours.row(tour_id)?.is_canceled == true {
+    result.phone == "" and result.note == ""
   }
 
   saved = db.tours.get(tour_id) else fail calls.not_found()
-  is_host = saved.stops.any(stop => db.inns.get(stop.inn_id) is some(inn) and hosts(user, inn))
-  if not is_host and not handles(user, saved) { fail calls.not_found() }
+  stop = saved.stops.get(time.days_between(saved.start, date)) else fail calls.not_found()
+  _ = hosted_inn(db, user, stop.inn_id)
+  party = saved_party(db, tour_id, saved)
+  if saved.is_canceled { Party { name: party.name } } else { party }
+}
+
+fn saved_party(db: State, tour_id: Str, saved: Tour) -> Party {
   stored = db.parties.get(tour_id) else panic("every tour has a party")
   copy (stored.read(private_rows.read_as(saved.agent_id)) else panic("its agent owns it"))
 }

@@ -12,6 +12,7 @@ import ./main { play }
 import ./people { invited }
 import ./planning { set_up_dike, usual_request }
 import ./route { set_length }
+import ./tours { PartyDetails }
 
 // This fails if a user can see or change what's another's, or use what's only for the organizer. It
 // finds each export by itself. What the app is meant to share is listed here.
@@ -46,6 +47,24 @@ test "an innkeeper can't tell that a party is staying at other inns" with scenar
       _ = tess.post_call(Server.beds.month(inn_id, march(1).year_month()))
       _ = tess.post_call(Server.beds.set_night(inn_id, march(10), calls.Edit.of(6, 0)))
     }
+  })
+}
+
+test "an innkeeper can't tell what a canceled party's phone and note are" with scenarios {
+  set_time_limit(5m)
+  two_worlds.run(play, worlds => {
+    (dike, (ann, _)) = (set_up_dike(), invited("ann", :agent))
+    (kees, id) = (keeper_of(dike, dike.ferry, "kees"), book_best(ann, "Visser", usual_request()))
+    ann.send(Server.tours.cancel(id))
+    booked = PartyDetails { name: "Visser" }
+    edited = PartyDetails { ..booked, phone: "06 1234", note: "One wheelchair" }
+    _ = worlds.secretly(
+      owner: ann,
+      outsiders: [kees],
+      () => ann.post_call(Server.tours.edit_party(id, calls.Edit.of(booked, edited))),
+    )
+    expect kees.post_call(Server.arrivals.fortnight(none, none)).contains("Visser")
+    _ = kees.post_call(Server.beds.month(dike.ferry, march(1).year_month()))
   })
 }
 

@@ -61,7 +61,7 @@ fn evening(db: State, user: User, inns: [(Text, Inn)], date: Date) -> Evening? {
 
 fn arrivals_at(db: State, user: User, inn_id: Str, inn: Inn, date: Date) -> List<Arrival> {
   access.visits(db, user, inn_id, date).map(((tour_id, booked)) => {
-    party = access.party_of(db, user, tour_id)
+    party = access.guest(db, user, tour_id, date)
     Arrival {
       tour_id,
       inn: inn.name,
@@ -69,8 +69,8 @@ fn arrivals_at(db: State, user: User, inn_id: Str, inn: Inn, date: Date) -> List
       party_size: booked.party_size,
       ride: booked.days()[time.days_between(booked.start, date)],
       agent: account.name_of(db, booked.agent_id),
-      phone: if booked.is_canceled { "" } else { party.phone },
-      note: if booked.is_canceled { "" } else { party.note },
+      phone: party.phone,
+      note: party.note,
       is_canceled: booked.is_canceled,
     }
   })

@@ -17,8 +17,8 @@ import ./people
 import ./routes
 import ./state { database }
 
-// Whatever is added later, a party's name, phone and note can only be read by way of this check.
-claim never uses private_rows.read_as except [access.party_of]
+// Whatever is added later, a party's name, phone and note can only be read by way of these checks.
+claim never uses private_rows.read_as except [access.party_of, access.guest]
 
 fn main() {
   system.private_file_modes()  // so that this machine's other users can't read what it saves

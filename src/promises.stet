@@ -2,7 +2,9 @@
 // no index and none of the server's helpers, so that a slip in the code can't also change what it's
 // held to.
 import time { Date }
+import server/backend { User }
 import ./itinerary { Itinerary, Request }
+import ./roles
 import ./state { Route, State }
 import ./tour { Stop, Tour }
 
@@ -125,4 +127,29 @@ pub spec fn is_best_tour(db: State, tour: Tour) -> Bool {
   db.route == tour.route
     and is_best_chain(db, tour.route, request_of(tour), tour.stops)
     and can_ride(tour.route, tour.stops, tour.daily_limit.units)
+}
+
+// ## Who sees a party
+
+// These go by the role that the user has now, whoever an inn or a tour still names.
+pub spec fn is_host(db: State, user: User, inn_id: Str) -> Bool {
+  db.inns.row(inn_id) is some(inn) and match roles.with_rank(user.role) {
+    :organizer => true
+    :innkeeper => inn.keeper_id == user.id
+    :agent | :newcomer => false
+  }
+}
+
+pub spec fn is_agent_of(user: User, tour: Tour) -> Bool {
+  match roles.with_rank(user.role) {
+    :organizer => true
+    :agent => tour.agent_id == user.id
+    :innkeeper | :newcomer => false
+  }
+}
+
+// Whether this tour stops at one of the user's inns on this date.
+pub spec fn is_guest(db: State, user: User, tour: Tour, date: Date) -> Bool {
+  tour.stops.get(time.days_between(tour.start, date)) is some(stop)
+    and is_host(db, user, stop.inn_id)
 }

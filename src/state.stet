@@ -43,7 +43,8 @@ pub type State {
 
   pub tours: store.Table<Text, Tour, store.InMemory, TourIndexes> = store.Table(),  // by id
 
-  // By the tour's id, and owned by its agent. Only access.party_of can look inside one.
+  // By the tour's id, and owned by its agent. Only access.party_of and access.guest can look inside
+  // one.
   pub parties: store.Table<Text, Private<Party>> = store.Table(),
 }
 
