@@ -49,12 +49,21 @@ pub fn inn_to_change(db: State, user: User, id: Str) -> Inn {
 
 // An inn whose beds and guests the user may see.
 pub fn hosted_inn(db: State, user: User, id: Str) -> Inn {
+  claim succeeds == promises.is_host(db, user, id)
+  claim if succeeds { db.inns.row(id) == result }
+
   permit(user, :host)
   if db.inns.get(id) is some(inn) and hosts(user, inn) { return inn }
   fail calls.not_found("That isn't one of your inns.")
 }
 
 pub fn hosted_inns(db: State, user: User) -> List<(Text, Inn)> {
+  claim if succeeds {
+    every id: Text {
+      promises.is_host(db, user, id) == any entry in result { entry.0 == id }
+    }
+  }
+
   permit(user, :host)
   db.inns_in_order().filter(((_, inn)) => hosts(user, inn))
 }
@@ -98,12 +107,32 @@ fn handles(user: User, saved: Tour) -> Bool {
 
 // The tours that stop at one of the user's inns on a date, with their ids.
 pub fn visits(db: State, user: User, inn_id: Str, date: Date) -> List<(Text, Tour)> {
+  claim if succeeds {
+    every entry in result {
+      db.tours.contents().get(entry.0) == entry.1 and promises.visits(entry.1, inn_id, date)
+    }
+  }
+
+  claim if succeeds {
+    every id: Text {
+      if db.tours.row(id) is some(tour) and promises.visits(tour, inn_id, date) {
+        any entry in result { entry.0 == id }
+      }
+    }
+  }
+
   _ = hosted_inn(db, user, inn_id)
   db.tours.all_with_key(it => it.visits, (inn_id, date)).to_list()
 }
 
 // The first date after this one on which one of the user's inns has guests.
 pub fn next_guests(db: State, user: User, inn_id: Str, after: Date) -> Date? {
+  claim if succeeds and result is some(date) {
+    any id: Text {
+      db.tours.row(id) is some(tour) and promises.is_guest(db, user, tour, date)
+    }
+  }
+
   _ = hosted_inn(db, user, inn_id)
   later = db.tours.all_by(it => it.beds).under(inn_id).after((inn_id, after)).limit(1).values()
   booked = try later.first()

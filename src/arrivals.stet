@@ -5,6 +5,7 @@ import ../share/distance { Km }
 import ./access
 import ./account
 import ./calendar
+import ./promises
 import ./state { Inn, State }
 
 // A canceled arrival is still listed, so that a keeper who was expecting it finds out. It has no
@@ -38,21 +39,108 @@ pub data Fortnight {
 
 // Gives two weeks at one inn, or at all of the user's, from today if there's no date.
 export query fortnight(user: User, db: State, now: Now, from: Date?, inn_id: Text?) -> Fortnight {
+  // Only the user's own guests are sent, each on the date that they come.
+  claim if succeeds {
+    every sent in result.evenings {
+      every arrival in sent.arrivals { may_see(db, user, arrival, sent.date) }
+    }
+  }
+
+  claim if succeeds and result.next is some(date) {
+    any id: Text {
+      db.tours.row(id) is some(tour) and promises.is_guest(db, user, tour, date)
+    }
+  }
+
+  // None of them is left out.
+  claim if succeeds {
+    every id: Text {
+      if promises.is_host(db, user, id) and (inn_id is none or inn_id == id) {
+        every date in result.first.through(result.last) {
+          has_all_guests(db, result.evenings, id, date)
+        }
+      }
+    }
+  }
+
   hosted = access.hosted_inns(db, user)
   shown = hosted.filter(((id, _)) => inn_id is none or inn_id == id)
   today = calendar.today(now)
   (first, last) = calendar.fortnight_from(from else today)
+  evenings = evenings_at(db, user, shown, first.through(last))
+  prove every id: Text {
+    if promises.is_host(db, user, id) and (inn_id is none or inn_id == id) {
+      any entry in shown { entry.0 == id }
+    }
+  }
+
   Fortnight {
     inns: hosted.map(((id, inn)) => InnName { id, name: inn.name }),
     today,
     first,
     last,
-    evenings: first.through(last).filter_map(date => evening(db, user, shown, date)),
+    evenings,
     next: shown.filter_map(((id, _)) => access.next_guests(db, user, id, last)).min(),
   }
 }
 
+// Whether the party stops at one of the user's inns on this date, and the details are its own. A
+// canceled party's phone and note are withheld.
+spec fn may_see(db: State, user: User, arrival: Arrival, date: Date) -> Bool {
+  db.tours.contents().get(arrival.tour_id) is some(tour)
+    and promises.is_guest(db, user, tour, date)
+    and arrival.party_size == tour.party_size
+    and arrival.is_canceled == tour.is_canceled
+    and (not tour.is_canceled or (arrival.phone == "" and arrival.note == ""))
+    and access.guest(db, user, arrival.tour_id, date) returns party
+    and arrival.party == party.name
+    and arrival.phone == party.phone
+    and arrival.note == party.note
+}
+
+spec fn lists(arrivals: [Arrival], tour_id: Str) -> Bool {
+  any arrival in arrivals { arrival.tour_id == tour_id }
+}
+
+spec fn has_all_guests(db: State, evenings: [Evening], inn_id: Str, date: Date) -> Bool {
+  every id: Text {
+    if db.tours.row(id) is some(tour) and promises.visits(tour, inn_id, date) {
+      any sent in evenings { sent.date == date and lists(sent.arrivals, id) }
+    }
+  }
+}
+
+fn evenings_at(db: State, user: User, inns: [(Text, Inn)], dates: [Date]) -> List<Evening> {
+  claim if succeeds {
+    every sent in result {
+      every arrival in sent.arrivals { may_see(db, user, arrival, sent.date) }
+    }
+  }
+
+  claim if succeeds {
+    every entry in inns {
+      every date in dates { has_all_guests(db, result, entry.0, date) }
+    }
+  }
+
+  dates.filter_map(date => evening(db, user, inns, date))
+}
+
 fn evening(db: State, user: User, inns: [(Text, Inn)], date: Date) -> Evening? {
+  claim if succeeds and result is some(sent) {
+    sent.date == date and every arrival in sent.arrivals { may_see(db, user, arrival, date) }
+  }
+
+  claim if succeeds {
+    every id: Text {
+      every entry in inns {
+        if db.tours.row(id) is some(tour) and promises.visits(tour, entry.0, date) {
+          result is some(sent) and lists(sent.arrivals, id)
+        }
+      }
+    }
+  }
+
   arrivals = inns.flat_map(((id, inn)) => arrivals_at(db, user, id, inn, date))
   if arrivals.is_empty() { return none }
   guests = arrivals.sum(arrival => if arrival.is_canceled { 0 } else { arrival.party_size })
@@ -60,6 +148,18 @@ fn evening(db: State, user: User, inns: [(Text, Inn)], date: Date) -> Evening? {
 }
 
 fn arrivals_at(db: State, user: User, inn_id: Str, inn: Inn, date: Date) -> List<Arrival> {
+  claim if succeeds {
+    every arrival in result { may_see(db, user, arrival, date) }
+  }
+
+  claim if succeeds {
+    every id: Text {
+      if db.tours.row(id) is some(tour) and promises.visits(tour, inn_id, date) {
+        lists(result, id)
+      }
+    }
+  }
+
   access.visits(db, user, inn_id, date).map(((tour_id, booked)) => {
     party = access.guest(db, user, tour_id, date)
     Arrival {
