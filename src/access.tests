@@ -6,7 +6,7 @@ import ./account { joined, signed_in }
 import ./arrivals { keeper_of }
 import ./beds { march, offer_beds }
 import ./booking { best_chain, book_best, booking_of }
-import ./inns { add_inn }
+import ./inns { add_inn, find_inn }
 import ./itinerary { Request }
 import ./main { play }
 import ./people { invited }
@@ -128,6 +128,9 @@ fn set_up_users(name: Str) -> Customer {
   offer_beds(keeper, inn_id, march(1), march(9), 20)
   _ = keeper.send(Server.beds.set_night(inn_id, march(9), calls.Edit.of(20, 21)))
   _ = keeper.send(Server.beds.month(inn_id, march(1).year_month()))
+  closing = find_inn(organizer, add_inn(organizer, "Mill", 120))
+  offer_beds(organizer, closing.id, march(1), march(9), 2)
+  organizer.send(Server.inns.remove(calls.Seen.of(closing)))
   request = Request { party_size: 2, start: march(5), nights: 1, daily_limit: 200 }
   _ = book_best(agent, "{name}'s party", request)
   Customer {

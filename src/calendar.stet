@@ -43,6 +43,13 @@ pub fn check_open(date: Date, today: Date, field: Str? = none) {
 // For a refusal, as in "5 March 2027".
 pub fn in_words(date: Date) -> Text { "{date.day} {time.month_names[date.month - 1]} {date.year}" }
 
+test "dates are open from today to the same date in two years" {
+  first = Date { year: 2027, month: 3, day: 1 }
+  last = Date { ..first, year: 2029 }
+  expect is_open(first, first) and not is_open(days_after(first, -1), first)
+  expect is_open(last, first) and not is_open(days_after(last, 1), first)
+}
+
 test "the day changes at Dutch midnight, in winter and in summer" {
   for (moment, date) in [
     ("2027-03-01T22:59:59Z", "2027-03-01"),

@@ -10,6 +10,7 @@ import ./calendar
 import ./chains { Puzzle }
 import ./itinerary { Itinerary, Request }
 import ./promises
+import ./roles
 import ./state { Inn, Route, State }
 import ./tour { DailyLimit, NightCount, PartySize, Stop }
 
@@ -42,6 +43,7 @@ export query plan(
   nights: NightCount,
   daily_limit: DailyLimit,
 ) -> Plan {
+  claim succeeds == (roles.with_rank(user.role) is :agent | :organizer)
   claim if succeeds {
     result.request
       == Request { party_size, start: start else result.request.start, nights, daily_limit }
