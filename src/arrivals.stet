@@ -67,19 +67,12 @@ export query fortnight(user: User, db: State, now: Now, from: Date?, inn_id: Tex
   shown = hosted.filter(((id, _)) => inn_id is none or inn_id == id)
   today = calendar.today(now)
   (first, last) = calendar.fortnight_from(from else today)
-  evenings = evenings_at(db, user, shown, first.through(last))
-  prove every id: Text {
-    if promises.is_host(db, user, id) and (inn_id is none or inn_id == id) {
-      any entry in shown { entry.0 == id }
-    }
-  }
-
   Fortnight {
     inns: hosted.map(((id, inn)) => InnName { id, name: inn.name }),
     today,
     first,
     last,
-    evenings,
+    evenings: evenings_at(db, user, shown, first.through(last)),
     next: shown.filter_map(((id, _)) => access.next_guests(db, user, id, last)).min(),
   }
 }

@@ -1,6 +1,6 @@
-// What the spec's words mean, in terms of the saved rows alone. Only claims use these, and they use
-// no index and none of the server's helpers, so that a slip in the code can't also change what it's
-// held to.
+// What the spec's words mean, in terms of the saved rows alone. Only claims use these. They use no
+// index, and no helper of the server's but the table of roles, so that a slip in the code can't
+// also change what it's held to.
 import time { Date }
 import server/backend { User }
 import ./itinerary { Itinerary, Request }

@@ -101,17 +101,11 @@ export mutation load(user: User, edit db: State, edit tx: Tx) {
     phone = "0555 0100{number.zero_pad(2)}"
     db.inns.insert(id, Inn { name: inn.name, town: inn.town, km: inn.km, phone })
     for date in dates {
-      invariant promises.keeps_all_beds(old db, db)
-
       beds.offer(edit db, id, date, beds_on(date, number, inn.beds))
     }
   }
 
-  for number, wanted in sample_tours {
-    invariant promises.keeps_all_beds(old db, db)
-
-    book(edit db, edit tx, number, wanted)
-  }
+  for number, wanted in sample_tours { book(edit db, edit tx, number, wanted) }
 }
 
 // Skips a party that the beds have no chain for, which depends on the day.

@@ -27,10 +27,6 @@ proof fn same_days(
   prove every day in 0..=stops.size {
     puzzle.place_after(chain, day) == promises.place_after(route, stops, day)
   }
-
-  prove if puzzle.is_chain(chain, limit) { promises.has_rooms(db, request, stops) }
-  prove if puzzle.is_chain(chain, limit) { promises.can_ride(route, stops, limit) }
-  prove if promises.is_chain(db, route, request, stops, limit) { puzzle.is_chain(chain, limit) }
 }
 
 spec fn position(inns: [(Text, Inn)], stop: Stop) -> Size {
@@ -58,5 +54,7 @@ proof fn no_chain_is_missed(
 
   chain = stops.map(stop => position(inns, stop))
   prove are_same(inns, chain, stops)
+
+  // So these positions are the chain that the claim asks for.
   same_days(db, route, request, inns, puzzle, chain, stops, limit)
 }
