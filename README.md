@@ -6,24 +6,33 @@ A planner for cycling holidays along one route, written in Stet. The organizer l
 
 Open http://127.0.0.1:8081 and sign in as that organizer. Describe your route or load the sample, invite agents and innkeepers on the People page, and give each inn its keeper on the Route page. `stet run` prints the mail that it would send. Anyone can also join by themselves, and then waits for a role. An organizer can demote or disable any other.
 
-NOTES.md has the rules, and the questions that the brief left open. Start reading the code at src/chains.stet (the search), src/rules.stet (what every change has to keep) and src/access.stet (who sees what). The page is in site/src/.
+NOTES.md has the rules, and the questions that the brief left open. Start reading the code at src/chains.stet (the search), src/rules.stet (what every change has to keep) and src/access.stet (who sees what). src/promises.stet defines the words that the proofs use. The page is in site/src/.
 
 ## How sure it is
-**Proved,** by `stet prove`:
-- Given the inns' distances and free beds, the search returns a chain that moves forward each day and has enough beds each night. No such chain has a shorter longest day, and it finds one whenever there is one. Reading those beds from the store, turning the answer into a tour, and choosing the most even of equally good chains are only tested.
-- A tour that passes the check on saved tours has no day over its party's limit.
-- No mutation lets anyone but an organizer change the route or its inns, anyone but an inn's keeper or an organizer set its beds, or anyone but a tour's agent or an organizer change it. Only agents and organizers book, each in their own name. No mutation changes a booked tour's inns, dates or size, removes it, or undoes its cancellation.
-- One function alone reads a party's name, phone and note. It gives them only to an organizer, the tour's agent, or the keeper of an inn on that tour. That each screen passes on no more than it should is only tested.
+**Proved,** by `stet prove`. The proofs take the word of Stet's libraries for the store, its indexes and who is signed in. They stop at what the server saves and replies, so they don't cover the page.
+
+Of beds and chains:
+- No mutation gives an inn more guests than beds on a night when it had enough. Guests are counted from every saved tour that isn't canceled. This covers an inn until it's removed.
+- For a start date that's open, the planner offers a chain just when the saved inns and free beds have one within the party's limit. Any chain that it shows has enough beds each night, and no other has a shorter longest day. Which dates are open, and choosing the most even of equally good chains, are only tested.
+- Whichever mutation books a tour, it has a stop for every night, the best chain of the beds that were free, and no day over its party's limit. A mutation that also describes the route for the first time is held to that only if it books through `booking.save`. The sample is the only one, and it does.
+- A booking adds just one tour, with the inns, dates and distances that the agent sent back from their plan. That a valid booking is accepted is only tested.
+- No mutation changes a booked tour's inns, dates or size, removes it, or undoes its cancellation. None books or cancels a tour after its start date. Working out today's date in the Netherlands is only tested.
+
+Of who may do what, by the role that they have now:
+- No mutation lets anyone but an organizer change the route or its inns. Only an organizer or the innkeeper who is named on an inn sets its beds, and only an organizer or the agent who booked a tour changes it. Only agents and organizers book, each in their own name.
+- The arrivals that a keeper is sent are parties that stop at one of their inns on that very date, and none in the dates and inns shown is left out. A canceled party's phone and note are blank. The date of the next guests is one on which they have a party. That it's the first such date, the two weeks shown, each evening's total, and an arrival's inn name, ride and agent are only tested.
+- Just two functions can read a party's name, phone and note. One gives them to an organizer or the tour's agent. The other gives them to the keeper of the inn where the party stops that night, and only the name once it has canceled. For anyone else, neither an answer nor a refusal from those two depends on them. That the other screens give away nothing of a tour's dates or size is only tested.
 
 **Checked on every change,** which isn't saved if it fails:
-- No inn has more guests than beds, and no day is over a party's limit. A tour is one row with a stop for every night, so it's saved whole or not at all.
-- A new tour has the best chain. This check uses the same search, and the same count of free beds, as the planner.
-- A past night's beds stay as they were, no tour is booked or canceled after its start date, and an unfinished tour's inns and finish don't move.
+- Every inn lies between the start and the finish, and a past night's beds stay as they were.
+- An unfinished tour's inns aren't moved or removed, and nor is its finish. This check finds the unfinished tours in the same way as the mutations do.
+- Every tour has a party, and only an organizer sets someone else's name.
+- No inn has more guests than beds, and a new tour has the best chain. These back up the proofs, and use neither the planner's search nor its count of beds. A new release also checks the first of them on the rows that it starts with, which no proof covers.
 
 **Only tested,** by `stet test --scripts`, which needs Node 22.15, Python 3.9 and Chromium:
-- The server agrees with a model that tries every chain, through random offers, bookings and cancellations.
-- Agents race for the last beds, replies are lost, and the server crashes in the middle of a booking.
-- Nothing that an innkeeper is sent changes when a party books other inns.
+- The server agrees with a model that tries every chain. In it five people offer beds, book, cancel, and gain and lose roles and inns, as the days pass. It compares each plan, suggestion and refusal, and their arrivals, tours and beds.
+- Agents race for the last beds, replies are lost, and the server crashes in the middle of a booking. A tour is one row, and it's saved whole and once, or not at all.
+- Nothing that an innkeeper is sent changes when a party books other inns, or when a canceled party's phone and note are edited.
 - The suggestions when there's no chain, and everything on the page.
 
 ## Stet's parts
