@@ -1,6 +1,6 @@
 import calls { Edit, Seen }
 import test_tabs { css }
-import server/scenarios { TestClient }
+import server/scenarios { TestClient, becomes_true }
 import ./beds { march, night_in_march, offer_beds }
 import ./booking { best_chain, book_best }
 import ./inns { change_inn, find_inn }
@@ -97,6 +97,27 @@ test "a keeper who loses the role loses the inn's guests and beds, until they ge
 
     dike.organizer.send(Server.people.set_role(kees_id, :innkeeper))
     expect parties_seen(kees) == ["Visser"] and kees.send(adding_beds) == 9
+  })
+}
+
+test "a keeper who loses the inn that they had chosen isn't told that their other one is empty"
+    with scenarios, test_tabs {
+  play(() => {
+    (dike, (kees, kees_id)) = (set_up_dike(), invited("kees", :innkeeper))
+    for id in [dike.mill, dike.ferry] {
+      change_inn(dike.organizer, id, inn => inn.keeper_id = kees_id)
+    }
+
+    _ = book_best(dike.organizer, "Visser", usual_request())
+    tab = kees.open_tab("/arrivals")
+    tab.type("Inn", "Ferry")
+    change_inn(dike.organizer, dike.ferry, inn => inn.keeper_id = none)
+    expect becomes_true(15s, () => not tab.is_visible("Visser"))
+    expect not tab.is_visible("Nobody is booked in these two weeks.")
+    expect tab.is_visible("That isn't one of your inns.")
+
+    tab.click("Go to the first page")
+    expect tab.is_visible("Mill · Mar 1 to Mar 14, 2027") and tab.is_visible("Visser")
   })
 }
 
