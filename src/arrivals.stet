@@ -52,6 +52,9 @@ export query fortnight(user: User, db: State, now: Now, from: Date?, inn_id: Tex
     }
   }
 
+  // An empty answer reads as "nobody is coming", so there's none for an inn that isn't theirs.
+  claim if succeeds and inn_id is some(chosen) { promises.is_host(db, user, chosen) }
+
   // None of them is left out.
   claim if succeeds {
     every id: Text {
