@@ -67,6 +67,7 @@ export query fortnight(user: User, db: State, now: Now, from: Date?, inn_id: Tex
   }
 
   hosted = access.hosted_inns(db, user)
+  if inn_id is some(chosen) { _ = access.hosted_inn(db, user, chosen) }
   shown = hosted.filter(((id, _)) => inn_id is none or inn_id == id)
   today = calendar.today(now)
   (first, last) = calendar.fortnight_from(from else today)

@@ -68,7 +68,7 @@ test "innkeepers see only their own guests, and only while the inn is theirs" wi
     })
 
     expect parties_seen(kees) == ["Bakker", "Visser"] and parties_seen(tess) == ["Bakker"]
-    expect parties_seen(tess, inn_id: dike.ferry).is_empty()
+    expect parties_seen(tess, inn_id: dike.ferry) fails e and e.kind is :not_found
     expect parties_seen(ann) fails e and e.kind is :forbidden
 
     change_inn(dike.organizer, dike.ferry, inn => inn.keeper_id = none)

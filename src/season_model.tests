@@ -210,8 +210,8 @@ fn refusal_of(call: fn() fails CallError) -> CallErrorKind? {
 fn Model.compare_arrivals(self, who: Int, last: Int, only: Int?) {
   (person, first) = (@people[who], march(last).plus_days(-13))
   asking = Server.arrivals.fortnight(first, only.map(inn => copy @inn_ids[inn]))
-  if person.role is :newcomer | :agent {
-    expect person.client.send(asking) fails e and e.kind is :forbidden
+  if person.role is :newcomer | :agent or (only is some(chosen) and not @hosts(who, chosen)) {
+    expect person.client.send(asking) fails e and e.kind == @refusal(who, :innkeeper)
     return
   }
 
