@@ -70,6 +70,19 @@ test "beds are only offered from today, for two years, and on some night" with s
   })
 }
 
+// Every date is looked up in this list, while everyone else's changes wait.
+test "a season with more than seven days of the week is refused" with scenarios {
+  play(() => {
+    (kees, swan) = set_up_swan()
+    for (count, status) in [(7, 200), (8, 400), (10_000, 400)] {
+      weekdays = List.filled(count, "1").join(",")
+      season: Text = `{"first":"2027-03-01","last":"2029-03-01","beds":8,"weekdays":[`
+      body = `{"inn_id":"` + swan + `","season":` + season + weekdays + "]}}"
+      expect kees.post("/_calls/beds/set_season", body).status() == status
+    }
+  })
+}
+
 test "a night isn't overwritten from a screen that's out of date" with scenarios {
   play(() => {
     (kees, swan) = set_up_swan()
