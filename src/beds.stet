@@ -9,6 +9,7 @@ import ./promises
 import ./state { BedCount, State }
 
 pub type Weekday = Int where 1 <= it <= 7
+pub type Weekdays = List<Weekday> where it.size <= 7, "A week has seven days."
 
 // `is_open` says whether the night's beds can still be changed.
 pub data Night { key date: Date, offered: BedCount, booked: Int, is_open: Bool }
@@ -67,7 +68,7 @@ export mutation set_night(
 }
 
 // The same number of beds, on some days of the week from one date to another.
-pub data Season { first: Date, last: Date, weekdays: List<Weekday>, beds: BedCount }
+pub data Season { first: Date, last: Date, weekdays: Weekdays, beds: BedCount }
 
 // Sets every night of the season or none, and returns how many there are.
 export mutation set_season(
