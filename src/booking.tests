@@ -65,6 +65,25 @@ test "a chain that's still free isn't booked once a better one has opened" with 
   })
 }
 
+test "a plan that's out of date for another reason isn't blamed on the beds" with scenarios {
+  change = each("phone", "name", "place", "finish", "removal")
+  play(() => {
+    Dike { organizer, mill, .. } = set_up_dike()
+    shown = best_chain(organizer, usual_request())
+    match change {
+      "phone" => change_inn(organizer, mill, inn => inn.phone = "0517 42")
+      "name" => change_inn(organizer, mill, inn => inn.name = "New Mill")
+      "place" => change_inn(organizer, mill, inn => inn.km = 71)
+      "finish" => set_length(organizer, 400)
+      else => organizer.send(Server.inns.remove(Seen.of(find_inn(organizer, mill))))
+    }
+
+    expect organizer.send(booking_of(shown)) fails e
+      and e.message.contains("Nothing was booked")
+      and not e.message.contains("beds")
+  })
+}
+
 test "a chain that's too long, forged or past is refused" with scenarios {
   play(() => {
     (dike, (ann, _)) = (set_up_dike(), invited("ann", :agent))
