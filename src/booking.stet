@@ -11,10 +11,11 @@ import ./state { Party, Route, State }
 import ./tour { Stop, Tour }
 import ./tours { PartyDetails }
 
-const none_left =
-  "The free beds have changed, and no chain fits this party any more. Nothing was booked."
+// A plan goes out of date when the beds, an inn or the route change, so these don't say which.
+const none_left = "No chain fits this party any more. Nothing was booked."
 
-const other_chain = "The free beds have changed, and another chain is now the best. Nothing was booked, so look it over and book again."
+const plan_changed =
+  "That plan is out of date. Nothing was booked, so look over the new one and book again."
 
 // The chain is worked out again in the transaction that books it, so the browser's copy is only
 // compared. Returns the tour's id.
@@ -41,7 +42,7 @@ export mutation book(
   stops = planning.best_stops(db, route, request) else fail calls.invalid(none_left)
   best = Itinerary(db, request, route, stops)
   if not best.is_within_limit() { fail calls.invalid(none_left) }
-  seen.check_unchanged(best, message: other_chain)
+  seen.check_unchanged(best, message: plan_changed)
   save(edit db, edit tx, request, route, stops, party.to_row())
 }
 

@@ -48,7 +48,7 @@ test "if one night has gone since the plan was shown, no night is booked" with s
     (dike, (ann, _)) = (set_up_dike(), invited("ann", :agent))
     shown = best_chain(ann, usual_request())
     offer_beds(dike.organizer, dike.ferry, march(11), march(11), 3)
-    expect ann.send(booking_of(shown)) fails e and e.message == other_chain
+    expect ann.send(booking_of(shown)) fails e and e.message == plan_changed
     offer_beds(dike.organizer, dike.tulip, march(11), march(11), 3)
     expect ann.send(booking_of(shown)) fails e and e.message == none_left
     expect booked_on(dike, 10) == [0, 0, 0, 0] and booked_on(dike, 11) == [0, 0, 0, 0]
@@ -61,7 +61,7 @@ test "a chain that's still free isn't booked once a better one has opened" with 
     offer_beds(dike.organizer, dike.ferry, march(11), march(11), 0)
     shown = best_chain(ann, usual_request())
     offer_beds(dike.organizer, dike.ferry, march(11), march(11), 4)
-    expect ann.send(booking_of(shown)) fails e and e.message == other_chain
+    expect ann.send(booking_of(shown)) fails e and e.message == plan_changed
   })
 }
 
@@ -92,7 +92,7 @@ test "a chain that's too long, forged or past is refused" with scenarios {
 
     var forged = best_chain(ann, usual_request())
     forged.days[0].inn_id = dike.swan
-    expect ann.send(booking_of(forged)) fails e and e.message == other_chain
+    expect ann.send(booking_of(forged)) fails e and e.message == plan_changed
 
     todays = best_chain(ann, Request { ..usual_request(), start: march(1) })
     wait(14h)  // It's now past midnight in the Netherlands, though not in UTC.
