@@ -1,12 +1,17 @@
 import server/scenarios { TestClient, wait }
 import ./beds { march }
 import ./booking { book_best, booked_on }
+import ./inns { change_inn }
 import ./main { play }
 import ./people { invited }
-import ./planning { set_up_dike, usual_request }
+import ./planning { Dike, set_up_dike, usual_request }
 
 fn statuses(agent: TestClient, period: Period) -> List<Status> {
   agent.send(Server.tours.list(period)).map(listed => listed.status)
+}
+
+fn towns(agent: TestClient, id: Str) -> List<Text> {
+  agent.send(Server.tours.one(id)).itinerary.days.map(day => day.to)
 }
 
 test "a tour can be canceled up to its start date, and is past after its last day" with scenarios {
@@ -26,6 +31,23 @@ test "a tour can be canceled up to its start date, and is past after its last da
     expect statuses(ann, :current) == [:canceled, :on_the_road] and statuses(ann, :past).is_empty()
     wait(24h)
     expect statuses(ann, :past) == [:canceled, :finished] and statuses(ann, :current).is_empty()
+  })
+}
+
+test "a finished tour keeps its towns when an inn later moves to another" with scenarios {
+  play(() => {
+    Dike { organizer, ferry, .. } = set_up_dike()
+    id = book_best(organizer, "Visser", Request { ..usual_request(), start: march(1) })
+    change_inn(organizer, ferry, inn => inn.town = "Ferryport")
+    expect towns(organizer, id) == ["Milltown", "Ferryport", "Harlingen"]
+
+    wait(72h)
+    change_inn(organizer, ferry, inn => {
+      inn.town = "Edam"
+      inn.km = 20
+    })
+
+    expect towns(organizer, id) == ["Milltown", "Ferrytown", "Harlingen"]
   })
 }
 
