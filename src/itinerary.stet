@@ -30,6 +30,14 @@ pub data Itinerary { request: Request, days: List<Day> }
 pub fn Itinerary.new(db: State, request: Request, route: Route, stops: [Stop]) -> Itinerary {
   claim promises.shows(result, route, request, stops)
 
+  // Each day ends in a town that is, or was when it was booked, at that distance from the start.
+  claim every night, stop in stops {
+    result.days[night].to == stop.town
+      or (db.inns.row(stop.inn_id) is some(inn)
+        and inn.km == stop.km
+        and result.days[night].to == inn.town)
+  }
+
   var days = List<Day>()
   for index, distance in tour.day_lengths(stops, route.length) {
     stop = stops.get(index)
