@@ -26,7 +26,8 @@ pub Day is fields.Fields
 
 pub data Itinerary { request: Request, days: List<Day> }
 
-// An inn that's still listed is shown with the name and the phone number that it has now.
+// An inn that's still listed is shown with the name and the phone number that it has now, and with
+// its town too unless it has moved.
 pub fn Itinerary.new(db: State, request: Request, route: Route, stops: [Stop]) -> Itinerary {
   claim promises.shows(result, route, request, stops)
 
@@ -42,11 +43,12 @@ pub fn Itinerary.new(db: State, request: Request, route: Route, stops: [Stop]) -
   for index, distance in tour.day_lengths(stops, route.length) {
     stop = stops.get(index)
     listed = if stop is some(night) { db.inns.get(night.inn_id) } else { none }
+    town = if listed?.km == stop?.km { listed?.town } else { stop?.town }
     days.push(Day {
       number: index + 1,
       date: calendar.days_after(request.start, index),
       from: days.last()?.to else route.start,
-      to: listed?.town else stop?.town else route.finish,
+      to: town else route.finish,
       distance,
       km: stop?.km else route.length,
       inn_id: stop?.inn_id,
