@@ -42,6 +42,21 @@ pub spec fn keeps_all_beds(before: State, after: State) -> Bool {
   every inn_id: Text { keeps_beds(before, after, inn_id) }
 }
 
+// ## Where the inns are
+
+// Whether the party has yet to ride its last day, or is riding it.
+pub spec fn is_unfinished(tour: Tour, today: Date) -> Bool {
+  not tour.is_canceled and time.days_between(tour.start, today) <= tour.stops.size
+}
+
+// Whether the tour's inns and the finish are still there, at the distances that they had before.
+pub spec fn keeps_places(before: State, after: State, tour: Tour) -> Bool {
+  (before.route is none or after.route?.length == before.route?.length)
+    and every stop in tour.stops {
+      if before.inns.row(stop.inn_id) is some(inn) { after.inns.row(stop.inn_id)?.km == inn.km }
+    }
+}
+
 // ## Chains
 
 // Whether the party can stay at this stop on this night of their tour.

@@ -76,8 +76,9 @@ pub State is saved_state.Stored {
 
     tx.guard_rule("a tour is booked on the best chain", is_best)
 
-    places_stay =
-      is_same_route or after.unfinished_tours(today).all(tour => after.has_places_of(tour))
+    // This goes by the index, so it can't share a mistake with the mutations' `unfinished_tours`.
+    places_stay = is_same_route
+      or tours.all_by(it => it.last_day).from(today).values().all(tour => after.has_places_of(tour))
     tx.guard_rule("an unfinished tour's inns and finish stay where they are", places_stay)
 
     past_is_fixed = offers.all_changes(before.offers, ((inn_id, date), _, _) => {
@@ -93,6 +94,13 @@ pub State is saved_state.Stored {
       // No inn has more guests than beds. A removed inn's offers go with it.
       proved require every inn_id: Text {
         inns.row(inn_id) is none or promises.keeps_beds(before, after, inn_id)
+      }
+
+      // So that no party rides to an inn that has gone, or further than it was told.
+      proved require every id: Text {
+        if before.tours.row(id) is some(tour) and promises.is_unfinished(tour, today) {
+          promises.keeps_places(before, after, tour)
+        }
       }
 
       // A new tour has the best chain of the beds that were free. Only the sample books tours in

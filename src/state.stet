@@ -114,9 +114,17 @@ pub fn State.beds_free(self, inn_id: Str, date: Date) -> Int {
   @beds_offered(inn_id, date) - @beds_booked(inn_id, date)
 }
 
-// The tours that aren't canceled, and haven't ridden their last day yet.
+// The tours that aren't canceled, and haven't ridden their last day yet. This reads every tour,
+// since a proof doesn't know what a range of an index has. Only moving the inns or the finish asks.
 pub fn State.unfinished_tours(self, today: Date) -> List<Tour> {
-  @tours.all_by(it => it.last_day).from(today).values()
+  claim every id: Text {
+    if @tours.row(id) is some(tour) and promises.is_unfinished(tour, today) { result.has(tour) }
+  }
+
+  @tours.all().keys().filter_map(id => {
+    tour = try @tours.get(id)
+    if not tour.is_canceled and today <= tour.last_day() { tour } else { none }
+  })
 }
 
 pub fn State.puzzle(
