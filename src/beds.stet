@@ -92,9 +92,9 @@ export mutation set_season(
   }
 
   for date in dates {
-    // No other inn's beds are touched.
+    // No other inn's beds are touched, and no past night's.
     invariant every key: (Text, Date) {
-      key.0 == inn_id or db.offers.row(key) == (old db).offers.row(key)
+      (key.0 == inn_id and key.1 >= today) or db.offers.row(key) == (old db).offers.row(key)
     }
 
     invariant promises.keeps_all_beds(old db, db)

@@ -1,5 +1,6 @@
 // The inns along the route, which the organizer lists.
 import calls { Edit, Seen }
+import time { Date }
 import server/backend { Tx, User }
 import ../share/distance { in_km, Milestone }
 import ./access
@@ -67,7 +68,13 @@ export mutation remove(user: User, edit db: State, edit tx: Tx, seen: Seen<Liste
   seen.check_unchanged(listed(db, id, saved))
   check_no_tour_needs(db, tx, id, "removed")
   db.inns.remove(id)
-  for key in db.offers.all().under(id).keys() { db.offers.remove(key) }
+  for key in db.offers.all().under(id).keys() {
+    invariant every night: (Text, Date) {
+      night.0 == id or db.offers.row(night) == (old db).offers.row(night)
+    }
+
+    db.offers.remove(key)
+  }
 }
 
 fn check_on_route(db: State, km: Milestone) {

@@ -44,6 +44,13 @@ pub spec fn keeps_all_beds(before: State, after: State) -> Bool {
 
 // ## Where the inns are
 
+// An inn's type puts it after the start.
+pub spec fn are_inns_on_route(db: State) -> Bool {
+  every id: Text {
+    if db.inns.row(id) is some(inn) { db.route is some(route) and inn.km < route.length }
+  }
+}
+
 // Whether the party has yet to ride its last day, or is riding it.
 pub spec fn is_unfinished(tour: Tour, today: Date) -> Bool {
   not tour.is_canceled and time.days_between(tour.start, today) <= tour.stops.size

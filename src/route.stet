@@ -4,6 +4,7 @@ import server/backend { Tx, User }
 import ../share/distance { in_km, Milestone }
 import ./access
 import ./calendar
+import ./promises
 import ./state { Name, Route, State }
 
 pub data RouteDetails { name: Name, start: Name, finish: Name, length: Milestone }
@@ -34,6 +35,12 @@ export mutation describe(
 }
 
 fn check_new_length(db: State, tx: Tx, length: Milestone) {
+  claim if succeeds {
+    every id: Text {
+      if db.tours.row(id) is some(tour) { not promises.is_unfinished(tour, calendar.today(tx.now)) }
+    }
+  }
+
   if db.inns_in_order().last() is some((_, last)) and last.km >= length {
     message = "The finish has to come after {last.name}, which is at {in_km(last.km)}."
     fail calls.invalid(message, field: "length")

@@ -85,7 +85,8 @@ pub State is saved_state.Stored {
       date >= today or not inns.has(inn_id)
     })
 
-    tx.guard_rule("the beds of a past night can't be changed", past_is_fixed)
+    kept_past = tx.keeps_rule("the beds of a past night can't be changed", past_is_fixed)
+    proved require kept_past
 
     // ## What no mutation can do, by the saved rows alone
     // These are proved and never run. Only state.tests skips them, as package.stet ensures.
@@ -95,6 +96,9 @@ pub State is saved_state.Stored {
       proved require every inn_id: Text {
         inns.row(inn_id) is none or promises.keeps_beds(before, after, inn_id)
       }
+
+      // An inn at the finish or beyond it would never be offered.
+      proved require if promises.are_inns_on_route(before) { promises.are_inns_on_route(after) }
 
       // So that no party rides to an inn that has gone, or further than it was told.
       proved require every id: Text {

@@ -93,14 +93,22 @@ export mutation load(user: User, edit db: State, edit tx: Tx) {
   }
 
   db.route = sample_route
-  dates = calendar.dates_from(calendar.today(tx.now), days_with_beds)
+  today = calendar.today(tx.now)
+  dates = calendar.dates_from(today, days_with_beds)
   for number, inn in sample_inns {
     invariant promises.keeps_all_beds(old db, db)
+    invariant every key: (Text, Date) {
+      key.1 >= today or db.offers.row(key) == (old db).offers.row(key)
+    }
 
     id = tx.new_id()
     phone = "0555 0100{number.zero_pad(2)}"
     db.inns.insert(id, Inn { name: inn.name, town: inn.town, km: inn.km, phone })
     for date in dates {
+      invariant every key: (Text, Date) {
+        key.1 >= today or db.offers.row(key) == (old db).offers.row(key)
+      }
+
       beds.offer(edit db, id, date, beds_on(date, number, inn.beds))
     }
   }
