@@ -60,6 +60,12 @@ export mutation set_night(
   date: Date,
   change: Edit<BedCount>,
 ) -> BedCount {
+  // An inn that has closed a night, and was told so, mustn't be booked for it.
+  claim if succeeds {
+    db.offers.row((inn_id, date)) == result
+      and db.offers.differs_only_at((old db).offers, (inn_id, date))
+  }
+
   _ = access.hosted_inn(db, user, inn_id)
   calendar.check_open(date, calendar.today(tx.now))
   beds = change.over(db.beds_offered(inn_id, date))
@@ -70,6 +76,10 @@ export mutation set_night(
 // The same number of beds, on some days of the week from one date to another.
 pub data Season { first: Date, last: Date, weekdays: Weekdays, beds: BedCount }
 
+spec fn Season.has(self, date: Date) -> Bool {
+  @first <= date <= @last and @weekdays.has(date.weekday())
+}
+
 // Sets every night of the season or none, and returns how many there are.
 export mutation set_season(
   user: User,
@@ -78,6 +88,17 @@ export mutation set_season(
   inn_id: Text,
   season: Season,
 ) -> Int {
+  // Just the season's nights are set, so none that was closed is left open, or opened by mistake.
+  claim if succeeds {
+    every key: (Text, Date) {
+      if key.0 == inn_id and season.has(key.1) {
+        db.offers.row(key) == season.beds
+      } else {
+        db.offers.row(key) == (old db).offers.row(key)
+      }
+    }
+  }
+
   _ = access.hosted_inn(db, user, inn_id)
   today = calendar.today(tx.now)
   calendar.check_open(season.first, today, field: "first")
@@ -91,10 +112,13 @@ export mutation set_season(
     fail calls.invalid("None of those dates is on a day that you ticked.")
   }
 
-  for date in dates {
-    // No other inn's beds are touched, and no past night's.
+  for done, date in dates {
     invariant every key: (Text, Date) {
-      (key.0 == inn_id and key.1 >= today) or db.offers.row(key) == (old db).offers.row(key)
+      if key.0 == inn_id and dates[..done].has(key.1) {
+        db.offers.row(key) == season.beds
+      } else {
+        db.offers.row(key) == (old db).offers.row(key)
+      }
     }
 
     invariant promises.keeps_all_beds(old db, db)

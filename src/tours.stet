@@ -9,6 +9,7 @@ import ./access
 import ./account
 import ./calendar
 import ./itinerary { Itinerary, Request }
+import ./promises
 import ./state { Name, Note, Party, Phone, State }
 import ./tour { Tour }
 
@@ -105,6 +106,14 @@ export mutation edit_party(
 
 // Frees every night's beds. This needs no `Seen`, since a tour's inns and dates never change.
 export mutation cancel(user: User, edit db: State, edit tx: Tx, id: Text) {
+  claim succeeds
+    == ((old db).tours.row(id) is some(tour)
+      and promises.is_agent_of(user, tour)
+      and (tour.is_canceled or calendar.today(tx.now) <= tour.start))
+  claim if succeeds {
+    db.tours.row(id)?.is_canceled == true and db.tours.differs_only_at((old db).tours, id)
+  }
+
   booked = access.own_tour(db, user, id)
   if booked.is_canceled { return }
   if not may_cancel(booked, calendar.today(tx.now)) {
