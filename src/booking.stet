@@ -7,6 +7,7 @@ import ./calendar
 import ./itinerary { Itinerary, Request }
 import ./planning
 import ./promises
+import ./roles
 import ./state { Party, Route, State }
 import ./tour { Stop, Tour }
 import ./tours { PartyDetails }
@@ -35,12 +36,33 @@ export mutation book(
       and promises.shows(seen.value, saved.route, promises.request_of(saved), saved.stops)
   }
 
+  // Its party has the details that were sent, and no other party's are touched.
+  claim if succeeds {
+    db.parties.row(result)
+        == Private(tx.user_id, Party { name: party.name, phone: party.phone, note: party.note })
+      and db.parties.differs_only_at((old db).parties, result)
+  }
+
+  // While the party has a chain, the only refusal is that the plan which was sent is out of date.
+  claim if roles.with_rank(user.role) is :agent | :organizer
+      and calendar.is_open(seen.value.request.start, calendar.today(tx.now))
+      and (old db).route is some(described)
+      and promises.has_chain(
+        old db,
+        described,
+        seen.value.request,
+        seen.value.request.daily_limit.units,
+      ) {
+    Seen.check_unchanged called and (succeeds or Seen.check_unchanged never returned _)
+  }
+
   access.permit(user, :plan)
   request = seen.value.request
   calendar.check_open(request.start, calendar.today(tx.now))
   route = db.route else fail calls.invalid(none_left)
   stops = planning.best_stops(db, route, request) else fail calls.invalid(none_left)
   best = Itinerary(db, request, route, stops)
+  prove best.is_within_limit() == promises.can_ride(route, stops, request.daily_limit.units)
   if not best.is_within_limit() { fail calls.invalid(none_left) }
   seen.check_unchanged(best, message: plan_changed)
   save(edit db, edit tx, request, route, stops, party.to_row())
