@@ -55,7 +55,11 @@ export query fortnight(user: User, db: State, now: Now, from: Date?, inn_id: Tex
   // An empty answer reads as "nobody is coming", so there's none for an inn that isn't theirs.
   claim if succeeds and inn_id is some(chosen) { promises.is_host(db, user, chosen) }
 
-  // None of them is left out.
+  // The dates are the two weeks that were asked for, and none of their guests is left out.
+  claim if succeeds {
+    result.first == (from else result.today) and time.days_between(result.first, result.last) == 13
+  }
+
   claim if succeeds {
     every id: Text {
       if promises.is_host(db, user, id) and (inn_id is none or inn_id == id) {
@@ -64,6 +68,11 @@ export query fortnight(user: User, db: State, now: Now, from: Date?, inn_id: Tex
         }
       }
     }
+  }
+
+  // An evening's total is the people who are listed for it and haven't canceled.
+  claim if succeeds {
+    every sent in result.evenings { adds_up(sent) }
   }
 
   hosted = access.hosted_inns(db, user)
@@ -95,6 +104,11 @@ spec fn may_see(db: State, user: User, arrival: Arrival, date: Date) -> Bool {
     and arrival.note == party.note
 }
 
+spec fn adds_up(sent: Evening) -> Bool {
+  sent.guests
+    == sent.arrivals.filter(arrival => not arrival.is_canceled).sum(arrival => arrival.party_size)
+}
+
 spec fn lists(arrivals: [Arrival], tour_id: Str) -> Bool {
   any arrival in arrivals { arrival.tour_id == tour_id }
 }
@@ -120,6 +134,10 @@ fn evenings_at(db: State, user: User, inns: [(Text, Inn)], dates: [Date]) -> Lis
     }
   }
 
+  claim if succeeds {
+    every sent in result { adds_up(sent) }
+  }
+
   dates.filter_map(date => evening(db, user, inns, date))
 }
 
@@ -137,6 +155,8 @@ fn evening(db: State, user: User, inns: [(Text, Inn)], date: Date) -> Evening? {
       }
     }
   }
+
+  claim if succeeds and result is some(sent) { adds_up(sent) }
 
   arrivals = inns.flat_map(((id, inn)) => arrivals_at(db, user, id, inn, date))
   if arrivals.is_empty() { return none }
