@@ -1,8 +1,9 @@
 import calls { Edit, ExportCall }
 import tasks
 import server/scenarios { TestClient, anonymous, kill, start, wait }
+import ./account { signed_in }
 import ./beds { march, night_in_march, offer_beds }
-import ./inns { change_inn, find_inn }
+import ./inns { InnDetails, add_inn, change_inn, find_inn }
 import ./main { play }
 import ./people { invited }
 import ./planning { Dike, plan_for, set_up_dike, usual_request }
@@ -139,6 +140,35 @@ test "when an innkeeper closes as an agent books, just one of them succeeds" wit
       beds = if have_worked[0] { 4 } else { 0 }
       expect have_worked[0] != have_worked[1]
       expect booked_on(dike, 10) == [0, beds, 0, 0] and booked_on(dike, 11) == [0, 0, beds, 0]
+    })
+  })
+}
+
+// The set-up is as short as it can be, so that the simulation has time for more orders.
+test "a booking races another, a removal or a move, and just one of the two succeeds"
+    with scenarios {
+  rival = each("booking", "removal", "move")
+  play(() => {
+    organizer = signed_in("admin")
+    set_length(organizer, 100)
+    swan = find_inn(organizer, add_inn(organizer, "Swan", 50))
+    offer_beds(organizer, swan.id, march(10), march(10), 4)
+    booking = booking_of(best_chain(organizer, Request { ..usual_request(), nights: 1 }))
+    moving = Edit.of(swan.details, InnDetails { ..swan.details, km: 60 })
+    racing = [
+      organizer.new_call(booking),
+      match rival {
+        "booking" => organizer.new_call(booking)
+        "removal" => organizer.new_call(Server.inns.remove(Seen.of(swan)))
+        else => organizer.new_call(Server.inns.update(swan.id, moving))
+      },
+    ]
+
+    simulate(only: [], () => {
+      statuses = tasks.map_index(2, i => racing[i].send().status())
+      expect statuses.sorted() == [200, 400]
+      is_booked = statuses[0] == 200 or rival == "booking"
+      expect organizer.send(Server.tours.list(:current)).size == if is_booked { 1 } else { 0 }
     })
   })
 }

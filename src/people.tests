@@ -1,3 +1,4 @@
+import tasks
 import test_tabs { css, open_tab }
 import server/scenarios { TestClient, anonymous, becomes_true, checkpoint }
 import ./account { join_by_form, mailed_code, signed_in }
@@ -14,7 +15,7 @@ pub fn invited(name: Str, role: Role = :newcomer) -> (TestClient, Text) {
   (signed_in(name), id_of(admin, name))
 }
 
-fn id_of(staff: TestClient, name: Str) -> Text {
+pub fn id_of(staff: TestClient, name: Str) -> Text {
   everyone = staff.send(Server.people.list())
   copy (everyone.first_where(it => it.email == "{name}@example.com") else panic("not listed")).id
 }
@@ -70,5 +71,19 @@ test "an organizer can disable another, even the first, but not themselves" with
     ann.send(Server.people.set_disabled(id_of(ann, "admin"), true))
     expect first.send(Server.people.list()) fails e and e.kind is :signed_out
     expect ann.send(Server.people.set_disabled(ann_id, true)) fails e and e.kind is :forbidden
+  })
+}
+
+test "when two organizers demote each other at once, one of them stays" with scenarios {
+  play(() => {
+    ((ann, ann_id), first) = (invited("ann", :organizer), signed_in("admin"))
+    racing = [
+      ann.new_call(Server.people.set_role(id_of(ann, "admin"), :agent)),
+      first.new_call(Server.people.set_role(ann_id, :agent)),
+    ]
+    simulate(only: [], () => {
+      have_worked = tasks.map_index(2, i => racing[i].send().status() == 200)
+      expect have_worked[0] != have_worked[1]
+    })
   })
 }
