@@ -9,10 +9,12 @@ import ./booking { best_chain, book_best, booking_of }
 import ./inns { add_inn, find_inn }
 import ./itinerary { Request }
 import ./main { play }
-import ./people { invited }
+import ./people { id_of, invited }
 import ./planning { set_up_dike, usual_request }
-import ./route { set_length }
+import ./roles { Role }
+import ./route { dike_route, set_length }
 import ./tours { PartyDetails }
+import ./sample
 
 // This fails if a user can see or change what's another's, or use what's only for the organizer. It
 // finds each export by itself. What the app is meant to share is listed here.
@@ -31,7 +33,23 @@ test "each route keeps users apart" with scenarios {
   ])
 }
 
-// The test above lets a `:shared` route send anything. These play a scene twice, changing only a
+// These calls only work once, so the test above can't try them as everyone while they still would.
+test "only the organizer loads the sample, describes the route or withdraws an invitation"
+    with scenarios {
+  role = each(Role.newcomer, Role.innkeeper, Role.agent)
+  play(() => {
+    (organizer, (other, _)) = (signed_in("admin"), invited("bo", role))
+    organizer.send(Server.people.invite("Cy", "cy@example.com", :newcomer))
+    withdrawing = Server.people.withdraw(id_of(organizer, "cy"))
+    describing = Server.route.describe(calls.Edit.of(none, some(dike_route(200))))
+    expect other.send(Server.sample.load()) fails e and e.kind is :forbidden
+    expect other.send(describing) fails e and e.kind is :forbidden
+    expect other.send(withdrawing) fails e and e.kind is :forbidden
+    expect organizer.send(describing) succeeds and organizer.send(withdrawing) succeeds
+  })
+}
+
+// The first test lets a `:shared` route send anything. These play a scene twice, changing only a
 // secret, and fail if any route then sends an outsider something different.
 test "an innkeeper can't tell that a party is staying at other inns" with scenarios {
   set_time_limit(5m)
@@ -87,13 +105,16 @@ test "an agent can't tell who is in another agent's party" with scenarios {
 test "only the organizer can tell what a member's email address is" with scenarios {
   set_time_limit(5m)
   two_worlds.run(play, worlds => {
-    (admin, (bo, _)) = (signed_in("admin"), invited("bo", :agent))
+    (dike, (bo, _)) = (set_up_dike(), invited("bo", :agent))
+    (admin, kees) = (copy dike.organizer, keeper_of(dike, dike.ferry, "kees"))
     _ = worlds.secretly_either(
       owner: admin,
-      outsiders: [bo, anonymous()],
+      outsiders: [bo, kees, anonymous()],
       () => admin.post_call(Server.people.invite("Ann", "ann@example.com", :agent)),
       () => admin.post_call(Server.people.invite("Ann", "amy@example.com", :agent)),
     )
+    _ = book_best(bo, "Smit", usual_request())
+    _ = kees.post_call(Server.beds.month(dike.ferry, march(1).year_month()))
   })
 }
 
