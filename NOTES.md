@@ -8,6 +8,20 @@
   moves forward, and the whole party sleeps under one roof.
 - **What if the organizer corrects a distance after a tour was booked?** That could put a day over the
   party's limit, so it's refused until the tours that it affects have finished or are canceled.
+- **Are an inn's earlier guests its new keeper's own?** We take it that they are. Whoever keeps an inn
+  now can page back through every party that ever stayed there, with its phone and note. The
+  alternative is to show only the nights since they took over, or to hide those details after a stay.
+- **What happens to an inn whose keeper is disabled or loses the role?** It stays open for booking and
+  the Route page still names them, though only organizers see who is coming. If they get the role
+  back, even for another inn, they have this one again. The alternative is to take them off their inns.
+- **Until when on its start date can a tour be canceled?** Until midnight, so even after the party has
+  reached its first inn, and its beds are then sold again. The alternative is the day before.
+- **Should "Set many nights" ask before it replaces someone else's newer number?** It doesn't, so it can
+  reopen a night that the organizer has just closed. Changing a single night does ask.
+- **Is there a limit on what one agent may book or ask?** There's none, and canceled tours are kept and
+  listed. An agent's script that books and cancels 30,000 tours, in under two minutes, makes the
+  organizer's Arrivals too large to load for those dates. The alternative is a daily limit for each
+  agent, for which we'd need to know the busiest one's day.
 
 ## Rules that always hold
 Who may see and do what:
@@ -38,10 +52,14 @@ Tours and beds:
 - A night's date is that of its evening. The first night is on the start date.
 - "Today" is the date in the Netherlands, wherever the reader is.
 - An inn offers no beds on a date until some are entered. The number entered includes the booked ones.
-- Beds can be offered, and a tour can start, up to two years ahead.
+- Beds can be offered, and a tour can start, up to two years ahead, which is counted as 731 days.
 - A tour can be canceled up to and including its start date.
 - An innkeeper still sees a canceled party's name, marked as canceled, but not its phone or note.
 - Someone who gets their role back has their inns or tours again, if those still name them.
+- Asking for the arrivals at an inn that isn't yours, or has been removed, is refused.
+- A tour shows each inn's current name and phone, and its current town unless the inn has moved. It
+  keeps the names that the route's start and finish had when it was booked.
+- A booking is refused if anything in its plan has changed since it was shown, even an inn's phone.
 - When there's no chain, the planner suggests the nearest start dates within two weeks, the nearest
   number of nights, and the lowest daily limit that would have one.
 - Setting many nights at once changes all of them or none.

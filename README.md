@@ -12,26 +12,27 @@ NOTES.md has the rules, and the questions that the brief left open. Start readin
 **Proved,** by `stet prove`. The proofs take the word of Stet's libraries for the store, its indexes and who is signed in. They stop at what the server saves and replies, so they don't cover the page.
 
 Of beds and chains:
-- No mutation gives an inn more guests than beds on a night when it had enough. Guests are counted from every saved tour that isn't canceled. This covers an inn until it's removed.
+- No mutation gives an inn more guests than beds on a night when it had enough. Guests are counted from every saved tour that isn't canceled. A removed inn's beds go with it.
+- No mutation moves or removes an inn of an unfinished tour, or moves the finish while there is one. None puts an inn at or past the finish, or changes a past night's beds at an inn that's still listed.
+- Setting a season saves its number on just its nights, and setting one night saves the number that it replies with. That this is the number that was typed, and that valid beds are accepted, are only tested.
 - For a start date that's open, the planner offers a chain just when the saved inns and free beds have one within the party's limit. Any chain that it shows has enough beds each night, and no other has a shorter longest day. Which dates are open, and choosing the most even of equally good chains, are only tested.
 - Whichever mutation books a tour, it has a stop for every night, the best chain of the beds that were free, and no day over its party's limit. A mutation that also describes the route for the first time is held to that only if it books through `booking.save`. The sample is the only one, and it does.
-- A booking adds just one tour, with the inns, dates and distances that the agent sent back from their plan. That a valid booking is accepted is only tested.
-- No mutation changes a booked tour's inns, dates or size, removes it, or undoes its cancellation. None books or cancels a tour after its start date. Working out today's date in the Netherlands is only tested.
+- A booking adds just one tour, with the inns, dates and distances that the agent sent back from their plan, and the party's details as they were sent. While the date is open and the party has a chain, an agent is only refused if their plan is out of date. That a plan which was just shown counts as up to date is only tested.
+- Each stop of a plan or a tour is shown in a town that is, or was when it was booked, at that distance.
+- No mutation changes a booked tour's inns, dates or size, removes it, or undoes its cancellation. None books or cancels a tour after its start date, and until then its agent or an organizer can always cancel it. Working out today's date in the Netherlands is only tested.
 
 Of who may do what, by the role that they have now:
-- No mutation lets anyone but an organizer change the route or its inns. Only an organizer or the innkeeper who is named on an inn sets its beds, and only an organizer or the agent who booked a tour changes it. Only agents and organizers book, each in their own name.
-- The arrivals that a keeper is sent are parties that stop at one of their inns on that very date, and none in the dates and inns shown is left out. A canceled party's phone and note are blank. The date of the next guests is one on which they have a party. That it's the first such date, the two weeks shown, each evening's total, and an arrival's inn name, ride and agent are only tested.
-- Just two functions can read a party's name, phone and note. One gives them to an organizer or the tour's agent. The other gives them to the keeper of the inn where the party stops that night, and only the name once it has canceled. For anyone else, neither an answer nor a refusal from those two depends on them. That the other screens give away nothing of a tour's dates or size is only tested.
+- No mutation lets anyone but an organizer change the route or its inns. Only an organizer or the innkeeper who is named on an inn sets its beds, and only an organizer or the agent who booked a tour changes it. Only agents and organizers book, each in their own name. That only an organizer gives out roles is only tested.
+- The arrivals that a keeper is sent are parties that stop at one of their inns on that very date, and none in the two weeks and the inns that they asked for is left out. An inn that isn't theirs is refused, and not shown as empty. A canceled party's phone and note are blank, and an evening's total is that of the other parties listed. The date of the next guests is one on which they have a party. That it's the first such date, that no party is listed twice, and an arrival's inn name, ride and agent are only tested.
+- Just two functions can read a party's name, phone and note. One gives them to an organizer or the tour's agent. The other gives them to the keeper of the inn where the party stops that night, and only the name once it has canceled. For anyone else, neither an answer nor a refusal from those two depends on them. That they give the details just as they were saved, and that the other screens give away nothing of a tour's dates or size, are only tested.
 
 **Checked on every change,** which isn't saved if it fails:
-- Every inn lies between the start and the finish, and a past night's beds stay as they were.
-- An unfinished tour's inns aren't moved or removed, and nor is its finish. This check finds the unfinished tours in the same way as the mutations do.
 - Every tour has a party, and only an organizer sets someone else's name.
-- No inn has more guests than beds, and a new tour has the best chain. These back up the proofs, and use neither the planner's search nor its count of beds. A new release also checks the first of them on the rows that it starts with, which no proof covers.
+- No inn has more guests than beds, every inn lies on the route, a new tour has the best chain, and an unfinished tour's places stay put. These back up the proofs, and don't use the mutations' search, count of beds or list of unfinished tours. A new release also checks the first two on the rows that it starts with, which no proof covers.
 
 **Only tested,** by `stet test --scripts`, which needs Node 22.15, Python 3.9 and Chromium:
 - The server agrees with a model that tries every chain. In it five people offer beds, book, cancel, and gain and lose roles and inns, as the days pass. It compares each plan, suggestion and refusal, and their arrivals, tours and beds.
-- Agents race for the last beds, replies are lost, and the server crashes in the middle of a booking. A tour is one row, and it's saved whole and once, or not at all.
+- Agents race for the last beds and against an inn's removal, replies are lost, and the server crashes in the middle of a booking. A tour is one row, and it's saved whole and once, or not at all.
 - Nothing that an innkeeper is sent changes when a party books other inns, or when a canceled party's phone and note are edited.
 - The suggestions when there's no chain, and everything on the page.
 
