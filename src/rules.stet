@@ -53,6 +53,13 @@ pub State is saved_state.Stored {
     )
     proved require kept_own_tours
 
+    // ## Who keeps an inn
+
+    names_innkeepers =
+      inns.all_new_values(before.inns, inn => inn.keeper_id, id => is_valid_keeper(tx.members, id))
+    kept_naming = tx.keeps_rule("only an enabled innkeeper is named on an inn", names_innkeepers)
+    proved require kept_naming
+
     // ## What may happen to tours and beds
 
     is_only_canceled = tours.all_changes(before.tours, (_, old_tour, new_tour) => {
@@ -126,6 +133,12 @@ pub State is saved_state.Stored {
     checks.guard_rule("no inn has more guests than beds", guests_have_beds(before, after))
     checks.guard_rule("every tour has a party, which its agent owns", parties_match(before, after))
   }
+}
+
+// An inn needn't have a keeper. This is apart from the mutations' own test, so that it checks that.
+fn is_valid_keeper(accounts: members.Members, keeper_id: Text?) -> Bool {
+  id = keeper_id else return true
+  accounts.get(id) is some(member) and member.role == Role.innkeeper.rank() and not member.disabled
 }
 
 fn inns_are_on_route(before: State, after: State) -> Bool {

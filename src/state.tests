@@ -27,9 +27,9 @@ fn add_tour(edit db: State, id: Str, booked: Tour) {
 }
 
 // The Swan makes the better chain, and Ann has booked 4 of its 6 beds.
-fn sample_state() -> State {
+fn sample_state(keeper_id: Text?) -> State {
   var sample = State { route: route_of(100) }
-  sample.inns.insert("swan", Inn { name: "De Zwaan", town: "Edam", km: 40, keeper_id: "kees" })
+  sample.inns.insert("swan", Inn { name: "De Zwaan", town: "Edam", km: 40, keeper_id })
   sample.inns.insert("ferry", Inn { name: "Het Veer", town: "Hoorn", km: 70 })
   for inn_id in ["swan", "ferry"] {
     for day in [9, 20] { sample.offers.put((inn_id, march(day)), 6) }
@@ -43,10 +43,38 @@ fn cancel(edit db: State) {
   _ = db.tours.update("first", booked => { booked.is_canceled = true })
 }
 
-// Returns the name of the rule that this edit of the sample breaks on March 10, if any.
+fn change_by(user_id: Str, role: Role) -> saved_state.Tx {
+  saved_state.fake_tx(user_id, march(10).start_of_day(), role.rank())
+}
+
+// Returns accounts that have only Kees's, and his id.
+fn accounts_with_kees(role: Role, is_disabled: Bool = false) -> (members.Members, Text) {
+  var tx = change_by("olga", :organizer)
+  id = members.add_account(edit tx, "kees", members.no_password(), database).id
+  members.set_role(edit tx, id, role.rank(), members.allowed_by_app(), database)
+  if is_disabled {
+    members.disable(edit tx, id, members.allowed_by_app(), database)
+  }
+
+  (tx.members, id)
+}
+
+// Returns the name of the rule that this edit of the sample breaks on March 10, if any. Kees keeps
+// the Swan.
 fn broken_by(user_id: Str, role: Role, make_edit: fn(edit State)) -> Text? {
-  before = sample_state()
-  var after = copy before, tx = saved_state.fake_tx(user_id, march(10).start_of_day(), role.rank())
+  (accounts, kees) = accounts_with_kees(:innkeeper)
+  tx = change_by(if user_id == "kees" { kees[..] } else { user_id }, role)
+  broken_rule(sample_state(kees), accounts, tx, make_edit)
+}
+
+fn broken_rule(
+  before: State,
+  accounts: members.Members,
+  take tx: saved_state.Tx,
+  make_edit: fn(edit State),
+) -> Text? {
+  var after = copy before
+  tx.members = copy accounts
   make_edit(edit after)
   saved_state.run_rules(before, after, edit tx)
   tx.broken_rule.map(rule => Text(rule.text()))
@@ -67,6 +95,18 @@ test "only the organizer changes the route" {
   expect broken_by("bo", role, db => db.inns.put("mill", mill)) == rule
   expect broken_by("bo", role, db => db.inns.remove("ferry")) == rule
   expect broken_by("bo", role, db => db.route = route_of(120)) == rule
+}
+
+test "only an enabled innkeeper is named on an inn" {
+  rule = "only an enabled innkeeper is named on an inn"
+  (role, is_disabled) = (each(Role.all), each(false, true))
+  (accounts, kees) = accounts_with_kees(role, is_disabled: is_disabled)
+  mill = Inn { name: "De Molen", town: "Hoorn", km: 70, keeper_id: kees }
+  for id in ["mill", "ferry"] {
+    tx = change_by("olga", :organizer)
+    expect broken_rule(sample_state(none), accounts, tx, db => db.inns.put(id, mill))
+      == if role is :innkeeper and not is_disabled { none } else { some(rule) }
+  }
 }
 
 test "every inn lies between the start and the finish" {
