@@ -56,6 +56,7 @@ Tours and beds:
 - A tour can be canceled up to and including its start date.
 - An innkeeper still sees a canceled party's name, marked as canceled, but not its phone or note.
 - Someone who gets their role back has their inns or tours again, if those still name them.
+- A disabled innkeeper can't be named on an inn. One who is invited and hasn't accepted yet can.
 - Asking for the arrivals at an inn that isn't yours, or has been removed, is refused.
 - A tour shows each inn's current name and phone, and its current town unless the inn has moved. It
   keeps the names that the route's start and finish had when it was booked.

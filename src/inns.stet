@@ -95,6 +95,13 @@ fn check_no_tour_needs(db: State, tx: Tx, id: Str, verb: Str) {
 
 fn check_keeper(tx: Tx, keeper_id: Text?) {
   id = keeper_id else return
-  if tx.members.get(id) is some(member) and roles.with_rank(member.role) is :innkeeper { return }
+  if tx.members.get(id) is some(member) and roles.with_rank(member.role) is :innkeeper {
+    if member.disabled {
+      fail calls.invalid("That innkeeper is disabled.", field: "keeper_id")
+    }
+
+    return
+  }
+
   fail calls.invalid("That person isn't an innkeeper.", field: "keeper_id")
 }
