@@ -1,5 +1,6 @@
 // What happens when an inn changes hands.
 import calls { Seen }
+import test_tabs { css }
 import time { Date }
 import server/scenarios { TestClient }
 import ./account { signed_in }
@@ -8,12 +9,15 @@ import ./booking { best_chain }
 import ./inns { add_inn, change_inn }
 import ./itinerary { Request }
 import ./main { play }
-import ./people { invited }
+import ./people { id_of, invited }
+import ./planning { plan_for }
+import ./roles { Role }
 import ./route { set_length }
 import ./tours { PartyDetails }
 import ./tour
+import ./arrivals
 
-fn june(day: Int) -> Date { Date.of(2027, 6, day) else panic("not in June") }
+pub fn june(day: Int) -> Date { Date.of(2027, 6, day) else panic("not in June") }
 
 // It's June 1, on a route of 150 km. Aad keeps Molen at 50 km and Bep keeps Brug at 100 km, each
 // with 6 beds. The agent has booked 4 people from June 3, whose last day of riding is June 5.
@@ -55,6 +59,28 @@ fn June.keepers(self) -> List<Text> {
   })
 }
 
+fn June.give_role(self, id: Str, role: Role) { @organizer.send(Server.people.set_role(id, role)) }
+
+fn June.name_keeper(self, inn_id: Str, id: Str) {
+  change_inn(@organizer, inn_id, inn => inn.keeper_id = id)
+}
+
+pub fn inns_of(keeper: TestClient) -> List<Text> {
+  keeper.send(Server.arrivals.fortnight(none, none)).inns.map(inn => inn.name)
+}
+
+fn evenings_of(host: TestClient, inn_id: Text? = none) -> List<arrivals.Evening> {
+  host.send(Server.arrivals.fortnight(june(1), inn_id)).evenings
+}
+
+fn saved_beds_and_tours() -> List<scenarios.StoredRow> {
+  rows = scenarios.stored_rows().filter(row => row.table is "offers" | "tours" | "parties")
+  expect rows.size == 60 + 1 + 1
+  rows
+}
+
+// ## Naming a keeper
+
 test "a disabled innkeeper can't be named on a new inn or an old one" with scenarios {
   play(() => {
     at = set_up_june()
@@ -69,5 +95,82 @@ test "a disabled innkeeper can't be named on a new inn or an old one" with scena
     }) fails e and e.message == "That innkeeper is disabled."
 
     expect at.keepers() == ["Molen: aad", "Brug: bep"]
+  })
+}
+
+// ## Losing an inn
+
+test "an inn whose keeper is made an agent has none, and keeps its beds and tours"
+    with scenarios, test_tabs {
+  play(() => {
+    at = set_up_june()
+    (saved, tab) = (saved_beds_and_tours(), at.organizer.open_tab("/people"))
+    tab.click("Change aad@example.com")
+    tab.click("Make agent")
+    tab.click("Route")
+    expect tab.texts(css("tbody .keeper")) == ["None", "bep"]
+    expect saved_beds_and_tours() == saved
+
+    [evening] = evenings_of(at.organizer, inn_id: at.molen) else panic("one party comes")
+    expect evening.date == june(3) and evening.arrivals.map(it => it.party) == ["Visser"]
+    expect plan_for(at.agent, party_of(3)).outcome is :no_room(_)
+    chain = best_chain(at.agent, party_of(2))
+    expect chain.days.filter_map(day => day.inn) == ["Molen", "Brug"]
+    expect at.agent.send(Server.booking.book(Seen.of(chain), vissers)) succeeds
+  })
+}
+
+test "a former keeper has their inn back only once they're named on it again" with scenarios {
+  play(() => {
+    at = set_up_june()
+    at.give_role(at.aad_id, :agent)
+    at.give_role(at.aad_id, :innkeeper)
+    _ = add_inn(at.organizer, "Haven", 120, keeper_id: at.aad_id)
+    expect inns_of(at.aad) == ["Haven"] and evenings_of(at.aad).is_empty()
+    expect evenings_of(at.aad, inn_id: at.molen) fails e and e.kind is :not_found
+    expect offer_beds(at.aad, at.molen, june(9), june(9), 2) fails e and e.kind is :not_found
+
+    at.name_keeper(at.molen, at.aad_id)
+    [evening] = evenings_of(at.aad) else panic("one party comes")
+    expect evening.date == june(3)
+    expect evening.arrivals[0].phone == vissers.phone and evening.arrivals[0].note == vissers.note
+  })
+}
+
+test "a disabled keeper comes off their inn, and has none when they're enabled" with scenarios {
+  play(() => {
+    at = set_up_june()
+    at.organizer.send(Server.people.set_disabled(at.bep_id, true))
+    expect at.keepers() == ["Molen: aad", "Brug: nobody"]
+    expect add_inn(at.organizer, "Haven", 120, keeper_id: at.bep_id) fails e and e.kind is :invalid
+    expect at.name_keeper(at.molen, at.bep_id) fails e and e.kind is :invalid
+    expect at.keepers() == ["Molen: aad", "Brug: nobody"]
+
+    at.organizer.send(Server.people.set_disabled(at.bep_id, false))
+    expect inns_of(signed_in("bep")).is_empty()
+  })
+}
+
+test "a keeper who is given their own role stays, and one who is promoted doesn't" with scenarios {
+  play(() => {
+    at = set_up_june()
+    at.give_role(at.aad_id, :innkeeper)
+    at.organizer.send(Server.people.set_disabled(at.aad_id, false))
+    expect inns_of(at.aad) == ["Molen"]
+    at.give_role(at.aad_id, :organizer)
+    at.give_role(at.aad_id, :innkeeper)
+    expect inns_of(at.aad).is_empty()
+  })
+}
+
+test "an invited keeper who is invited again stays only as an innkeeper" with scenarios {
+  play(() => {
+    at = set_up_june()
+    at.organizer.send(Server.people.invite("cor", "cor@example.com", :innkeeper))
+    at.name_keeper(at.brug, id_of(at.organizer, "cor"))
+    at.organizer.send(Server.people.invite("cor", "cor@example.com", :innkeeper))
+    expect at.keepers() == ["Molen: aad", "Brug: cor"]
+    at.organizer.send(Server.people.invite("cor", "cor@example.com", :agent))
+    expect at.keepers() == ["Molen: aad", "Brug: nobody"]
   })
 }

@@ -3,8 +3,11 @@ import test_tabs { BrowserTab, css }
 import server/scenarios
 import ./account { joined }  // so that stet eval has it
 
-// Starts the server and runs a scene. Put any settings that the server needs here, as in "LIMIT=5".
-pub fn play(scene: fn()) {
+// Starts the server and runs a scene.
+pub fn play(scene: fn()) { play_with(scenarios.no_other_programs, scene) }
+
+// The scene can run `other_programs` too. Put the server's settings here, as in "LIMIT=5".
+pub fn play_with(other_programs: concurrent fn(Str) -> u8, scene: fn()) {
   settings: [Str] = [
     "ADMIN_EMAIL=admin@example.com",
     "ADMIN_PASSWORD=a-password",
@@ -13,7 +16,7 @@ pub fn play(scene: fn()) {
     "SITE_URL=https://app.example",
   ]
 
-  scenarios.run(main, settings: settings, scene)
+  scenarios.run(main, settings: settings, other_programs: other_programs, scene)
 }
 
 // Reads back the table that has this label, with " | " between each row's cells.
