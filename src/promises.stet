@@ -3,9 +3,10 @@
 // also change what it's held to.
 import time { Date }
 import server/backend { User }
+import server/members { Members }
 import ./itinerary { Itinerary, Request }
 import ./roles
-import ./state { Route, State }
+import ./state { Inn, Route, State }
 import ./tour { Stop, Tour }
 
 // ## Guests and beds
@@ -62,6 +63,26 @@ pub spec fn keeps_places(before: State, after: State, tour: Tour) -> Bool {
     and every stop in tour.stops {
       if before.inns.row(stop.inn_id) is some(inn) { after.inns.row(stop.inn_id)?.km == inn.km }
     }
+}
+
+// ## Who keeps an inn
+
+pub spec fn has_former_keeper(inn: Inn, accounts: Members) -> Bool {
+  inn.keeper_id is some(id)
+    and not (accounts.get(id) is some(member)
+      and roles.with_rank(member.role) is :innkeeper
+      and not member.disabled)
+}
+
+// Whether the inns of former keepers now have none, and nothing else about any inn has changed.
+pub spec fn drops_former_keepers(before: State, after: State, accounts: Members) -> Bool {
+  every id: Text {
+    if before.inns.row(id) is some(inn) and has_former_keeper(inn, accounts) {
+      after.inns.row(id) == Inn { ..inn, keeper_id: none }
+    } else {
+      after.inns.row(id) == before.inns.row(id)
+    }
+  }
 }
 
 // ## Chains

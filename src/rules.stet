@@ -60,6 +60,10 @@ pub State is saved_state.Stored {
     kept_naming = tx.keeps_rule("only an enabled innkeeper is named on an inn", names_innkeepers)
     proved require kept_naming
 
+    // This reads every inn, since a rule isn't told whose account has changed.
+    keepers_stay_valid = inns.all().values().all(inn => is_valid_keeper(tx.members, inn.keeper_id))
+    tx.guard_rule("no inn is left with a former keeper", keepers_stay_valid)
+
     // ## What may happen to tours and beds
 
     is_only_canceled = tours.all_changes(before.tours, (_, old_tour, new_tour) => {

@@ -38,7 +38,8 @@ data Party {
   is_canceled: Bool = false,
 }
 
-// The first person is the organizer. `keepers` has a person's number for each inn.
+// The first person is the organizer. `keepers` has a person's number for each inn, which is the
+// organizer's if it has no keeper.
 data Model {
   people: List<Person>,
   inn_ids: List<Text> = [],
@@ -191,12 +192,37 @@ fn Model.cancel(edit self, who: Int, number: Int) {
 fn Model.set_role(edit self, who: Int, role: Role) {
   @people[0].client.send(Server.people.set_role(@people[who].id, role))
   @people[who].role = role
+  if role is not :innkeeper { @lose_inns(who) }
+}
+
+// While they're disabled, the organizer tries to give them an inn.
+fn Model.disable_and_enable(edit self, who: Int, inn: Int) {
+  (office, id) = (copy @people[0].client, copy @people[who].id)
+  office.send(Server.people.set_disabled(id, true))
+  @lose_inns(who)
+  expect change_inn(office, @inn_ids[inn], details => details.keeper_id = id) fails e
+    and e.kind is :invalid
+  office.send(Server.people.set_disabled(id, false))
+  @people[who].client = signed_in(@people[who].name)
+}
+
+fn Model.lose_inns(edit self, who: Int) {
+  for edit keeper in @keepers {
+    if keeper == who { keeper = 0 }
+  }
 }
 
 fn Model.set_keeper(edit self, inn: Int, who: Int) {
-  if @people[who].role is not :innkeeper { return }
-  change_inn(@people[0].client, @inn_ids[inn], details => details.keeper_id = @people[who].id)
-  @keepers[inn] = who
+  refusal = refusal_of(() => {
+    change_inn(@people[0].client, @inn_ids[inn], details => details.keeper_id = @people[who].id)
+  })
+
+  if @people[who].role is :innkeeper {
+    expect refusal is none
+    @keepers[inn] = who
+  } else {
+    expect refusal is some(:invalid)
+  }
 }
 
 fn refusal_of(call: fn() fails CallError) -> CallErrorKind? {
@@ -265,6 +291,13 @@ fn Model.compare_tours(self, who: Int) {
       .map(party => (copy party.id, party.is_canceled))
 }
 
+fn Model.compare_keepers(self) {
+  for listed in @people[0].client.send(Server.inns.list()) {
+    who = @keepers[@inn_ids.find(listed.id) else panic("not added")]
+    expect listed.keeper == if who == 0 { none } else { some(copy @people[who].name) }
+  }
+}
+
 fn Model.compare_beds(self) {
   shown = @people[0].client.send(Server.beds.occupancy(march(1))).inns
   for inn, id in @inn_ids {
@@ -324,7 +357,7 @@ fn Model.draw_request(self, edit rng: random.Rng) -> Request {
 fn Model.take_step(edit self, edit rng: random.Rng) {
   (anyone, inn) = (rng.below(@people.size), rng.below(places.size))
   stranger: Int? = if rng.below(3) == 0 { anyone } else { none }
-  match rng.below(16) {
+  match rng.below(20) {
     0..=2 => @offer(stranger else @keepers[inn], inn, 1 + rng.below(last_day), rng.below(9))
     3 | 4 if not @parties.is_empty() => {
       number = rng.below(@parties.size)
@@ -335,7 +368,8 @@ fn Model.take_step(edit self, edit rng: random.Rng) {
       other = [Role.newcomer, Role.innkeeper, Role.agent][rng.below(3)]
       @set_role(anyone, if @people[anyone].role == usual { other } else { usual })
     }
-    7 => @set_keeper(inn, anyone)
+    7..=9 => @set_keeper(inn, stranger else (1 + rng.below(2)))
+    10 if anyone > 0 => @disable_and_enable(anyone, inn)
     else => @plan(stranger else (3 + rng.below(2)), @draw_request(edit rng))
   }
 }
@@ -346,13 +380,14 @@ test "the server agrees with a plain model through a busy week" with scenarios {
   play(() => {
     var rng = random.new(u64(seed))
     var model = set_up_week(edit rng)
-    for step in 1..=120 {
+    for step in 1..=160 {
       model.take_step(edit rng)
       who = rng.below(model.people.size)
       only: Int? = if rng.below(3) == 0 { rng.below(places.size) } else { none }
       model.compare_arrivals(who, 1 + rng.below(last_day), only)
       model.compare_tours(who)
-      if step % 30 == 0 {
+      model.compare_keepers()
+      if step % 40 == 0 {
         model.compare_beds()
         wait(24h)
         model.today += 1

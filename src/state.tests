@@ -109,6 +109,15 @@ test "only an enabled innkeeper is named on an inn" {
   }
 }
 
+test "no inn is left with a former keeper" {
+  rule = "no inn is left with a former keeper"
+  (role, is_disabled) = (each(Role.all), each(false, true))
+  (accounts, kees) = accounts_with_kees(role, is_disabled: is_disabled)
+  expect broken_rule(sample_state(kees), accounts, change_by("olga", :organizer), _ => {})
+    == if role is :innkeeper and not is_disabled { none } else { some(rule) }
+  expect broken_rule(sample_state("gone"), accounts, change_by("olga", :organizer), _ => {}) == rule
+}
+
 test "every inn lies between the start and the finish" {
   rule = "every inn lies between the start and the finish"
   far = Inn { name: "De Molen", town: "Hoorn", km: 100 }
