@@ -32,7 +32,9 @@ Who may see and do what:
 - An **innkeeper** enters the beds of their own inns. Innkeepers see only their own guests, and only
   while the inn is theirs.
 - A **newcomer** has joined and has no role yet. They see nothing until the organizer gives them one.
-- Whoever loses a role loses all that it allowed, even where an inn or a tour still names them.
+- Whoever loses a role loses all that it allowed, even where a tour still names them.
+- An inn's keeper is always an enabled innkeeper, and nobody has an inn back unless the organizer names
+  them on it again.
 
 Tours and beds:
 - When a tour is booked, no other chain of inns with enough free beds has a shorter longest day.
@@ -55,7 +57,12 @@ Tours and beds:
 - Beds can be offered, and a tour can start, up to two years ahead, which is counted as 731 days.
 - A tour can be canceled up to and including its start date.
 - An innkeeper still sees a canceled party's name, marked as canceled, but not its phone or note.
-- Someone who gets their role back has their inns or tours again, if those still name them.
+- An agent who gets their role back has their tours again.
+- An innkeeper who gets any other role, is disabled, or whose invitation is withdrawn comes off all their
+  inns in that step. Giving them the role that they have, or inviting them to it again, changes nothing.
+- An inn with no keeper keeps its beds and tours, and can still be booked.
+- In data from an earlier release, an inn that names someone who is disabled or isn't an innkeeper loses
+  them when the server starts.
 - A disabled innkeeper can't be named on an inn. One who is invited and hasn't accepted yet can.
 - Asking for the arrivals at an inn that isn't yours, or has been removed, is refused.
 - A tour shows each inn's current name and phone, and its current town unless the inn has moved. It

@@ -76,7 +76,7 @@ test "innkeepers see only their own guests, and only while the inn is theirs" wi
   })
 }
 
-test "a keeper who loses the role loses the inn's guests and beds, until they get it back"
+test "a keeper who loses the role loses the inn's guests and beds, until they're named again"
     with scenarios {
   role = each(Role.newcomer, Role.agent)
   play(() => {
@@ -86,7 +86,7 @@ test "a keeper who loses the role loses the inn's guests and beds, until they ge
     adding_beds = Server.beds.set_night(dike.ferry, march(11), Edit.of(6, 9))
 
     dike.organizer.send(Server.people.set_role(kees_id, role))
-    expect find_inn(dike.organizer, dike.ferry).details.keeper_id == kees_id
+    expect find_inn(dike.organizer, dike.ferry).details.keeper_id is none
     expect parties_seen(kees) fails e and e.kind is :forbidden
     expect kees.send(Server.tours.one(id)) fails e
       and e.kind == if role is :agent { :not_found } else { :forbidden }
@@ -96,6 +96,9 @@ test "a keeper who loses the role loses the inn's guests and beds, until they ge
     expect offer_beds(kees, dike.ferry, march(11), march(12), 9) fails e and e.kind is :forbidden
 
     dike.organizer.send(Server.people.set_role(kees_id, :innkeeper))
+    expect parties_seen(kees).is_empty()
+    expect kees.send(adding_beds) fails e and e.kind is :not_found
+    change_inn(dike.organizer, dike.ferry, inn => inn.keeper_id = kees_id)
     expect parties_seen(kees) == ["Visser"] and kees.send(adding_beds) == 9
   })
 }

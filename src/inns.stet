@@ -5,7 +5,7 @@ import server/backend { Tx, User }
 import ../share/distance { in_km, Milestone }
 import ./access
 import ./calendar
-import ./roles
+import ./keepers { check_keeper }
 import ./state { Inn, Name, Phone, State }
 
 pub data InnDetails {
@@ -28,7 +28,6 @@ fn InnDetails.to_row(self) -> Inn {
 }
 
 fn listed(db: State, id: Str, inn: Inn) -> ListedInn {
-  // A keeper whose invitation was withdrawn has no name any more, and the inn is shown with none.
   keeper = if inn.keeper_id is some(keeper_id) { db.names.get(keeper_id) } else { none }
   ListedInn { id, details: InnDetails(inn), keeper }
 }
@@ -91,17 +90,4 @@ fn check_no_tour_needs(db: State, tx: Tx, id: Str, verb: Str) {
     stopping = count.with_noun("unfinished tour stops", "unfinished tours stop")
     fail calls.invalid("This inn can't be {verb} while {stopping} there.")
   }
-}
-
-fn check_keeper(tx: Tx, keeper_id: Text?) {
-  id = keeper_id else return
-  if tx.members.get(id) is some(member) and roles.with_rank(member.role) is :innkeeper {
-    if member.disabled {
-      fail calls.invalid("That innkeeper is disabled.", field: "keeper_id")
-    }
-
-    return
-  }
-
-  fail calls.invalid("That person isn't an innkeeper.", field: "keeper_id")
 }

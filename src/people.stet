@@ -10,6 +10,7 @@ import server/password_reset
 import ./account
 import ./account { UserName }
 import ./account_mail
+import ./keepers
 import ./promises
 import ./roles
 import ./roles { Role }
@@ -68,6 +69,7 @@ Invitation is backend.Change {
     member = password_reset.invite(edit tx, @email, members.as_staff(staff), database)
     members.set_role(edit tx, member.id, @role.rank(), members.as_staff(staff), database)
     db.names.put(member.id, @name)
+    keepers.drop_former(edit db, tx.members)
   }
 }
 
@@ -77,15 +79,17 @@ export mutation withdraw(staff: Staff, edit db: State, edit tx: Tx, id: Text) {
 
   members.withdraw_invitation(edit tx, id, members.as_staff(staff), database)
   db.names.remove(id)
+  keepers.drop_former(edit db, tx.members)
 }
 
 export mutation set_role(staff: Staff, edit db: State, edit tx: Tx, id: Text, role: Role) {
   claim if succeeds { promises.drops_former_keepers(old db, db, tx.members) }
 
   members.set_role(edit tx, id, role.rank(), members.as_staff(staff), database)
+  keepers.drop_former(edit db, tx.members)
 }
 
-// For someone who has left. They're signed out and can't sign in, and their rows stay.
+// For someone who has left. They're signed out and can't sign in, and their tours stay.
 export mutation set_disabled(
   staff: Staff,
   edit db: State,
@@ -100,4 +104,6 @@ export mutation set_disabled(
   } else {
     members.enable(edit tx, id, members.as_staff(staff), database)
   }
+
+  keepers.drop_former(edit db, tx.members)
 }

@@ -18,12 +18,17 @@ pub State is saved_state.Stored {
     only_own_name = names.all_changes(before.names, (member_id, _, _) => member_id == tx.user_id)
     tx.guard_rule("only the organizer sets someone else's name", is_organizer or only_own_name)
 
-    is_same_route = route == before.route and inns.all_changes(before.inns, (_, _, _) => false)
+    // Taking a former keeper off an inn doesn't count, since the server does that as it starts.
+    is_same_route = route == before.route
+      and inns.all_changes(before.inns, (_, old_inn, new_inn) => {
+        inn = old_inn else return false
+        not is_valid_keeper(tx.members, inn.keeper_id) and new_inn == Inn { ..inn, keeper_id: none }
+      })
+
     kept_route =
       tx.keeps_rule("only the organizer changes the route", is_organizer or is_same_route)
     proved require kept_route
 
-    // Someone who loses their role is still named on their inns and tours, so an id isn't enough.
     only_own_beds = offers.all_changes(before.offers, ((inn_id, _), _, _) => {
       is_innkeeper and inns.get(inn_id)?.keeper_id == tx.user_id
     })
@@ -43,6 +48,7 @@ pub State is saved_state.Stored {
       tx.keeps_rule("only agents book tours, each in their own name", is_booked_by_agent)
     proved require kept_agents
 
+    // Someone who loses their role is still named on their tours, so an id isn't enough.
     only_own_tours = tours.all_old_rows(
       before.tours,
       tour => is_agent and tour.agent_id == tx.user_id,

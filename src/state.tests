@@ -95,6 +95,18 @@ test "only the organizer changes the route" {
   expect broken_by("bo", role, db => db.inns.put("mill", mill)) == rule
   expect broken_by("bo", role, db => db.inns.remove("ferry")) == rule
   expect broken_by("bo", role, db => db.route = route_of(120)) == rule
+  expect broken_by("bo", role, db => db.inns.put("swan", swan_with_no_keeper)) == rule
+}
+
+const swan_with_no_keeper = Inn { name: "De Zwaan", town: "Edam", km: 40 }
+
+test "a start may take a former keeper off an inn, and change nothing else about it" {
+  (accounts, kees) = accounts_with_kees(:agent)
+  for (phone, broken) in [("", none), ("0299 1", some("only the organizer changes the route"))] {
+    swan = Inn { ..swan_with_no_keeper, phone }
+    tx = change_by("", :newcomer)
+    expect broken_rule(sample_state(kees), accounts, tx, db => db.inns.put("swan", swan)) == broken
+  }
 }
 
 test "only an enabled innkeeper is named on an inn" {
