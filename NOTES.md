@@ -60,6 +60,7 @@ Tours and beds:
 - An agent who gets their role back has their tours again.
 - An innkeeper who gets any other role, is disabled, or whose invitation is withdrawn comes off all their
   inns in that step. Giving them the role that they have, or inviting them to it again, changes nothing.
+- The People page names the inns that a change left without a keeper, until that notice is dismissed.
 - An inn with no keeper keeps its beds and tours, and can still be booked.
 - In data from an earlier release, an inn that names someone who is disabled or isn't an innkeeper loses
   them when the server starts.

@@ -39,7 +39,7 @@ test "only the organizer loads the sample, describes the route or withdraws an i
   role = each(Role.newcomer, Role.innkeeper, Role.agent)
   play(() => {
     (organizer, (other, _)) = (signed_in("admin"), invited("bo", role))
-    organizer.send(Server.people.invite("Cy", "cy@example.com", :newcomer))
+    _ = organizer.send(Server.people.invite("Cy", "cy@example.com", :newcomer))
     withdrawing = Server.people.withdraw(id_of(organizer, "cy"))
     describing = Server.route.describe(calls.Edit.of(none, some(dike_route(200))))
     expect other.send(Server.sample.load()) fails e and e.kind is :forbidden

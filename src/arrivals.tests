@@ -85,7 +85,7 @@ test "a keeper who loses the role loses the inn's guests and beds, until they're
     id = book_best(dike.organizer, "Visser", usual_request())
     adding_beds = Server.beds.set_night(dike.ferry, march(11), Edit.of(6, 9))
 
-    dike.organizer.send(Server.people.set_role(kees_id, role))
+    _ = dike.organizer.send(Server.people.set_role(kees_id, role))
     expect find_inn(dike.organizer, dike.ferry).details.keeper_id is none
     expect parties_seen(kees) fails e and e.kind is :forbidden
     expect kees.send(Server.tours.one(id)) fails e
@@ -95,7 +95,7 @@ test "a keeper who loses the role loses the inn's guests and beds, until they're
     expect kees.send(adding_beds) fails e and e.kind is :forbidden
     expect offer_beds(kees, dike.ferry, march(11), march(12), 9) fails e and e.kind is :forbidden
 
-    dike.organizer.send(Server.people.set_role(kees_id, :innkeeper))
+    _ = dike.organizer.send(Server.people.set_role(kees_id, :innkeeper))
     expect parties_seen(kees).is_empty()
     expect kees.send(adding_beds) fails e and e.kind is :not_found
     change_inn(dike.organizer, dike.ferry, inn => inn.keeper_id = kees_id)

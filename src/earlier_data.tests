@@ -112,8 +112,8 @@ test "saved inns that name a former keeper have none, and don't go back to them"
     expect listed.map(inn => inn.keeper) == [none, none, some("cor"), none]
     expect listed.count(inn => inn.details.keeper_id is none) == 3
 
-    organizer.send(Server.people.set_role(id_of(organizer, "aad"), :innkeeper))
-    organizer.send(Server.people.set_disabled(id_of(organizer, "bep"), false))
+    _ = organizer.send(Server.people.set_role(id_of(organizer, "aad"), :innkeeper))
+    _ = organizer.send(Server.people.set_disabled(id_of(organizer, "bep"), false))
     expect organizer.send(Server.inns.list()) == listed
     for name in ["aad", "bep"] { expect inns_of(signed_in(name)).is_empty() }
 

@@ -94,12 +94,12 @@ test "an inn has no keeper once their invitation is withdrawn" with scenarios {
   play(() => {
     organizer = signed_in("admin")
     set_length(organizer, 200)
-    organizer.send(Server.people.invite("Kees", "kees@example.com", :innkeeper))
+    _ = organizer.send(Server.people.invite("Kees", "kees@example.com", :innkeeper))
     kees = organizer.send(Server.people.list()).first_where(person => person.is_invited)?.id
       else panic("not listed")
     swan = add_inn(organizer, "Swan", 40, keeper_id: kees)
     expect find_inn(organizer, swan).keeper == "Kees"
-    organizer.send(Server.people.withdraw(kees))
+    _ = organizer.send(Server.people.withdraw(kees))
     expect find_inn(organizer, swan).keeper is none
   })
 }

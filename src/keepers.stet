@@ -22,8 +22,9 @@ pub fn check_keeper(tx: Tx, keeper_id: Text?) {
   }
 }
 
-// Takes everyone who can no longer keep an inn off theirs. Call it after changing an account.
-pub fn drop_former(edit db: State, accounts: Members) {
+// Takes everyone who can no longer keep an inn off theirs, and returns those inns' names in the
+// route's order. Call it after changing an account.
+pub fn drop_former(edit db: State, accounts: Members) -> List<Text> {
   claim promises.drops_former_keepers(old db, db, accounts)
 
   left = db.inns_in_order().filter(((_, inn)) => {
@@ -42,9 +43,11 @@ pub fn drop_former(edit db: State, accounts: Members) {
 
     db.inns.put(id, Inn { ..inn, keeper_id: none })
   }
+
+  left.map(((_, inn)) => Text(inn.name))
 }
 
 // Data from an earlier release may name former keepers, and no other change is saved while it does.
 pub fn mend_saved_inns() {
-  database.change(rules.no_caller(), (db, tx) => drop_former(edit db, tx.members))
+  _ = database.change(rules.no_caller(), (db, tx) => drop_former(edit db, tx.members))
 }

@@ -59,7 +59,9 @@ fn June.keepers(self) -> List<Text> {
   })
 }
 
-fn June.give_role(self, id: Str, role: Role) { @organizer.send(Server.people.set_role(id, role)) }
+fn June.give_role(self, id: Str, role: Role) {
+  _ = @organizer.send(Server.people.set_role(id, role))
+}
 
 fn June.name_keeper(self, inn_id: Str, id: Str) {
   change_inn(@organizer, inn_id, inn => inn.keeper_id = id)
@@ -85,7 +87,7 @@ test "a disabled innkeeper can't be named on a new inn or an old one" with scena
   play(() => {
     at = set_up_june()
     (_, cor_id) = invited("cor", :innkeeper)
-    at.organizer.send(Server.people.set_disabled(cor_id, true))
+    _ = at.organizer.send(Server.people.set_disabled(cor_id, true))
     expect add_inn(at.organizer, "Haven", 120, keeper_id: cor_id) fails e
       and e.message == "That innkeeper is disabled."
       and e.field == "keeper_id"
@@ -100,6 +102,8 @@ test "a disabled innkeeper can't be named on a new inn or an old one" with scena
 
 // ## Losing an inn
 
+const left_unkept = "left without a keeper. You can name one on the Route page."
+
 test "an inn whose keeper is made an agent has none, and keeps its beds and tours"
     with scenarios, test_tabs {
   play(() => {
@@ -107,6 +111,7 @@ test "an inn whose keeper is made an agent has none, and keeps its beds and tour
     (saved, tab) = (saved_beds_and_tours(), at.organizer.open_tab("/people"))
     tab.click("Change aad@example.com")
     tab.click("Make agent")
+    expect tab.is_visible("Molen was {left_unkept}")
     tab.click("Route")
     expect tab.texts(css("tbody .keeper")) == ["None", "bep"]
     expect saved_beds_and_tours() == saved
@@ -140,13 +145,13 @@ test "a former keeper has their inn back only once they're named on it again" wi
 test "a disabled keeper comes off their inn, and has none when they're enabled" with scenarios {
   play(() => {
     at = set_up_june()
-    at.organizer.send(Server.people.set_disabled(at.bep_id, true))
+    _ = at.organizer.send(Server.people.set_disabled(at.bep_id, true))
     expect at.keepers() == ["Molen: aad", "Brug: nobody"]
     expect add_inn(at.organizer, "Haven", 120, keeper_id: at.bep_id) fails e and e.kind is :invalid
     expect at.name_keeper(at.molen, at.bep_id) fails e and e.kind is :invalid
     expect at.keepers() == ["Molen: aad", "Brug: nobody"]
 
-    at.organizer.send(Server.people.set_disabled(at.bep_id, false))
+    _ = at.organizer.send(Server.people.set_disabled(at.bep_id, false))
     expect inns_of(signed_in("bep")).is_empty()
   })
 }
@@ -155,7 +160,7 @@ test "a keeper who is given their own role stays, and one who is promoted doesn'
   play(() => {
     at = set_up_june()
     at.give_role(at.aad_id, :innkeeper)
-    at.organizer.send(Server.people.set_disabled(at.aad_id, false))
+    _ = at.organizer.send(Server.people.set_disabled(at.aad_id, false))
     expect inns_of(at.aad) == ["Molen"]
     at.give_role(at.aad_id, :organizer)
     at.give_role(at.aad_id, :innkeeper)
@@ -166,11 +171,43 @@ test "a keeper who is given their own role stays, and one who is promoted doesn'
 test "an invited keeper who is invited again stays only as an innkeeper" with scenarios {
   play(() => {
     at = set_up_june()
-    at.organizer.send(Server.people.invite("cor", "cor@example.com", :innkeeper))
+    _ = at.organizer.send(Server.people.invite("cor", "cor@example.com", :innkeeper))
     at.name_keeper(at.brug, id_of(at.organizer, "cor"))
-    at.organizer.send(Server.people.invite("cor", "cor@example.com", :innkeeper))
+    _ = at.organizer.send(Server.people.invite("cor", "cor@example.com", :innkeeper))
     expect at.keepers() == ["Molen: aad", "Brug: cor"]
-    at.organizer.send(Server.people.invite("cor", "cor@example.com", :agent))
+    _ = at.organizer.send(Server.people.invite("cor", "cor@example.com", :agent))
     expect at.keepers() == ["Molen: aad", "Brug: nobody"]
+  })
+}
+
+test "the People page names just the inns that were left, however that happened"
+    with scenarios, test_tabs {
+  way = each("Make organizer", "Disable", "Withdraw the invitation", "Invite someone")
+  play(() => {
+    at = set_up_june()
+    _ = at.organizer.send(Server.people.invite("cor", "cor@example.com", :innkeeper))
+    cor_id = id_of(at.organizer, "cor")
+    at.name_keeper(at.brug, cor_id)
+    _ = add_inn(at.organizer, "Sluis", 20, keeper_id: cor_id)
+    _ = add_inn(at.organizer, "Haven", 120)
+    tab = at.organizer.open_tab("/people")
+    tab.click("Change ann@example.com")
+    tab.click("Disable")
+    expect not tab.screen().contains(left_unkept)
+
+    if way == "Invite someone" {
+      tab.click(way)
+      tab.type("Their name", "cor")
+      tab.type("Their email", "cor@example.com")
+      tab.type("Their role", "agent")
+      tab.click("Invite")
+    } else {
+      tab.click("Change cor@example.com")
+      tab.click(way)
+    }
+
+    scenarios.wait(1m)
+    expect tab.is_visible("Sluis and Brug were {left_unkept}")
+    expect at.keepers() == ["Sluis: nobody", "Molen: aad", "Brug: nobody", "Haven: nobody"]
   })
 }

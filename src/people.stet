@@ -1,5 +1,6 @@
 // What organizers do to other people's accounts, including each other's. Nobody can change their
-// own, so an organizer is always left.
+// own, so an organizer is always left. Each mutation returns the names of the inns that it has left
+// without a keeper.
 //
 // Nothing here sets a password or an address, since whoever can do that can sign in as anyone, and
 // read what's private to them. People choose their own passwords, by a link that's mailed to them.
@@ -55,7 +56,12 @@ export query list(staff: Staff) -> List<Person> {
 // Adds a member, and mails them a link. Until they've used it, inviting them again sends a new one.
 // Checking the mail settings needs a port, which a transaction can't use. So this returns `After`,
 // and Invitation's `save` is the transaction.
-export mutation invite(_: Staff, name: UserName, email: Text, role: Role) -> After<Invitation, ()> {
+export mutation invite(
+  _: Staff,
+  name: UserName,
+  email: Text,
+  role: Role,
+) -> After<Invitation, List<Text>> {
   account_mail.check_can_send()
   After(Invitation { name, email, role })
 }
@@ -63,7 +69,7 @@ export mutation invite(_: Staff, name: UserName, email: Text, role: Role) -> Aft
 data Invitation { name: UserName, email: Text, role: Role }
 
 Invitation is backend.Change {
-  fn save(self, staff: Staff, edit db: State, edit tx: Tx) {
+  fn save(self, staff: Staff, edit db: State, edit tx: Tx) -> List<Text> {
     claim if succeeds { promises.drops_former_keepers(old db, db, tx.members) }
 
     member = password_reset.invite(edit tx, @email, members.as_staff(staff), database)
@@ -74,7 +80,7 @@ Invitation is backend.Change {
 }
 
 // Removes someone who hasn't accepted, which ends their link and frees their address.
-export mutation withdraw(staff: Staff, edit db: State, edit tx: Tx, id: Text) {
+export mutation withdraw(staff: Staff, edit db: State, edit tx: Tx, id: Text) -> List<Text> {
   claim if succeeds { promises.drops_former_keepers(old db, db, tx.members) }
 
   members.withdraw_invitation(edit tx, id, members.as_staff(staff), database)
@@ -82,7 +88,13 @@ export mutation withdraw(staff: Staff, edit db: State, edit tx: Tx, id: Text) {
   keepers.drop_former(edit db, tx.members)
 }
 
-export mutation set_role(staff: Staff, edit db: State, edit tx: Tx, id: Text, role: Role) {
+export mutation set_role(
+  staff: Staff,
+  edit db: State,
+  edit tx: Tx,
+  id: Text,
+  role: Role,
+) -> List<Text> {
   claim if succeeds { promises.drops_former_keepers(old db, db, tx.members) }
 
   members.set_role(edit tx, id, role.rank(), members.as_staff(staff), database)
@@ -96,7 +108,7 @@ export mutation set_disabled(
   edit tx: Tx,
   id: Text,
   is_disabled: Bool,
-) {
+) -> List<Text> {
   claim if succeeds { promises.drops_former_keepers(old db, db, tx.members) }
 
   if is_disabled {

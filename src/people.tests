@@ -10,7 +10,7 @@ import ./roles { Role }
 // Returns someone whom the organizer has invited, and their account's id.
 pub fn invited(name: Str, role: Role = :newcomer) -> (TestClient, Text) {
   (admin, since) = (signed_in("admin"), checkpoint())
-  admin.send(Server.people.invite(name, "{name}@example.com", role))
+  _ = admin.send(Server.people.invite(name, "{name}@example.com", role))
   anonymous().send(Server.reset.set_password(mailed_code(name, since), "a-password"))
   (signed_in(name), id_of(admin, name))
 }
@@ -50,7 +50,7 @@ test "a newcomer waits until the organizer gives them a role" with scenarios, te
     expect tab.is_visible("Welcome, ann") and tab.count(css("nav a")) == 0
 
     organizer = signed_in("admin")
-    organizer.send(Server.people.set_role(id_of(organizer, "ann"), :agent))
+    _ = organizer.send(Server.people.set_role(id_of(organizer, "ann"), :agent))
     expect becomes_true(15s, () => tab.count(css("nav a")) > 0)
   })
 }
@@ -68,7 +68,7 @@ test "only an organizer can give a role, or see who has an account" with scenari
 test "an organizer can disable another, even the first, but not themselves" with scenarios {
   play(() => {
     ((ann, ann_id), first) = (invited("ann", :organizer), signed_in("admin"))
-    ann.send(Server.people.set_disabled(id_of(ann, "admin"), true))
+    _ = ann.send(Server.people.set_disabled(id_of(ann, "admin"), true))
     expect first.send(Server.people.list()) fails e and e.kind is :signed_out
     expect ann.send(Server.people.set_disabled(ann_id, true)) fails e and e.kind is :forbidden
   })

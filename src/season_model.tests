@@ -190,26 +190,31 @@ fn Model.cancel(edit self, who: Int, number: Int) {
 }
 
 fn Model.set_role(edit self, who: Int, role: Role) {
-  @people[0].client.send(Server.people.set_role(@people[who].id, role))
+  left = @people[0].client.send(Server.people.set_role(@people[who].id, role))
   @people[who].role = role
-  if role is not :innkeeper { @lose_inns(who) }
+  if role is :innkeeper { expect left.is_empty() } else { @lose_inns(who, left) }
 }
 
 // While they're disabled, the organizer tries to give them an inn.
 fn Model.disable_and_enable(edit self, who: Int, inn: Int) {
   (office, id) = (copy @people[0].client, copy @people[who].id)
-  office.send(Server.people.set_disabled(id, true))
-  @lose_inns(who)
+  @lose_inns(who, office.send(Server.people.set_disabled(id, true)))
   expect change_inn(office, @inn_ids[inn], details => details.keeper_id = id) fails e
     and e.kind is :invalid
-  office.send(Server.people.set_disabled(id, false))
+  expect office.send(Server.people.set_disabled(id, false)).is_empty()
   @people[who].client = signed_in(@people[who].name)
 }
 
-fn Model.lose_inns(edit self, who: Int) {
-  for edit keeper in @keepers {
-    if keeper == who { keeper = 0 }
+// `left` has the inns that the organizer was told of.
+fn Model.lose_inns(edit self, who: Int, left: [Text]) {
+  var lost = List<Text>()
+  for inn in 0..places.size {
+    if @keepers[inn] != who { continue }
+    @keepers[inn] = 0
+    lost.push("Inn {inn}")
   }
+
+  expect left.sorted() == lost
 }
 
 fn Model.set_keeper(edit self, inn: Int, who: Int) {

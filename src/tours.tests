@@ -73,7 +73,7 @@ test "a tour is closed to other agents, and to its own once they're no longer on
     expect bo.send(Server.tours.cancel(id)) fails e and e.kind is :not_found
     expect bo.send(renaming) fails e and e.kind is :not_found
 
-    dike.organizer.send(Server.people.set_role(ann_id, :innkeeper))
+    _ = dike.organizer.send(Server.people.set_role(ann_id, :innkeeper))
     expect ann.send(Server.tours.one(id)) fails e and e.kind is :forbidden
     expect ann.send(Server.tours.cancel(id)) fails e and e.kind is :forbidden
     _ = dike.organizer.send(renaming)

@@ -1,6 +1,7 @@
 // The organizer's list of accounts. For anyone else the query is refused, and they get the error
 // page.
 import icons { Icon }
+import locale
 import extra/data_table { DataTable }
 import widgets/dialog
 import widgets/menus
@@ -59,19 +60,29 @@ view RoleBadges(person: Person) {
   </span>
 }
 
+// This stays until it's dismissed, so that it's still there on the Route page.
+fn warn_of_unkept(inns: [Text]) {
+  if inns.is_empty() { return }
+  were = if inns.size == 1 { "was" } else { "were" }
+  message = "{locale.list(inns)} {were} left without a keeper. You can name one on the Route page."
+  toasts.show(message, kind: :warning, duration: 0s)
+}
+
 view PersonMenu(person: Person) {
   <menus.Menu class="ghost icon small" aria-label="Change {person.email}">
     view label() { <Icon name={icons.ellipsis}/> }
     for role in Role.all if role != person.role and role != :newcomer {
-      <menus.MenuItem on.click={await Server.people.set_role(person.id, role)}>
+      <menus.MenuItem on.click={warn_of_unkept(await Server.people.set_role(person.id, role))}>
         "Make {role.name}"
       </menus.MenuItem>
     }
-    <menus.MenuItem on.click={await Server.people.set_disabled(person.id, not person.is_disabled)}>
+    <menus.MenuItem
+      on.click={warn_of_unkept(await Server.people.set_disabled(person.id, not person.is_disabled))}
+    >
       if person.is_disabled { "Enable" } else { "Disable" }
     </menus.MenuItem>
     if person.is_invited {
-      <menus.MenuItem on.click={await Server.people.withdraw(person.id)}>
+      <menus.MenuItem on.click={warn_of_unkept(await Server.people.withdraw(person.id))}>
         "Withdraw the invitation"
       </menus.MenuItem>
     }
@@ -83,7 +94,7 @@ view InviteDialog(on.close) {
     <h2>"Invite someone"</h2>
     <form
       on.submit={
-        await Server.people.invite(form)
+        warn_of_unkept(await Server.people.invite(form))
         toasts.show("The invitation is on its way.", kind: :success)
         on.close()
       }
