@@ -35,6 +35,7 @@ Who may see and do what:
 - Whoever loses a role loses all that it allowed, even where a tour still names them.
 - An inn's keeper is always an enabled innkeeper, and nobody has an inn back unless the organizer names
   them on it again.
+- A change of keeper changes no beds and no tour.
 
 Tours and beds:
 - When a tour is booked, no other chain of inns with enough free beds has a shorter longest day.

@@ -70,6 +70,19 @@ pub State is saved_state.Stored {
     keepers_stay_valid = inns.all().values().all(inn => is_valid_keeper(tx.members, inn.keeper_id))
     tx.guard_rule("no inn is left with a former keeper", keepers_stay_valid)
 
+    has_same_keepers = inns.all_changes(before.inns, (_, old_inn, new_inn) => {
+      old_inn is none or new_inn is none or old_inn?.keeper_id == new_inn?.keeper_id
+    })
+
+    has_same_beds_and_tours = offers.all_changes(before.offers, (_, _, _) => false)
+      and tours.all_changes(before.tours, (_, _, _) => false)
+      and parties.all_changes(before.parties, (_, _, _) => false)
+    kept_handover = tx.keeps_rule(
+      "a change of keeper changes no beds and no tour",
+      has_same_keepers or has_same_beds_and_tours,
+    )
+    proved require kept_handover
+
     // ## What may happen to tours and beds
 
     is_only_canceled = tours.all_changes(before.tours, (_, old_tour, new_tour) => {

@@ -130,6 +130,21 @@ test "no inn is left with a former keeper" {
   expect broken_rule(sample_state("gone"), accounts, change_by("olga", :organizer), _ => {}) == rule
 }
 
+test "a change of keeper changes no beds and no tour" {
+  also = each("nothing", "beds", "tour", "party")
+  broken = broken_by("olga", :organizer, db => {
+    db.inns.put("swan", swan_with_no_keeper)
+    if also == "beds" { db.offers.put(("swan", march(20)), 9) }
+    if also == "tour" { cancel(edit db) }
+    if also == "party" {
+      db.parties.put("first", Private("ann", Party { name: "Bakker" }))
+    }
+  })
+
+  rule = "a change of keeper changes no beds and no tour"
+  expect broken == if also == "nothing" { none } else { some(rule) }
+}
+
 test "every inn lies between the start and the finish" {
   rule = "every inn lies between the start and the finish"
   far = Inn { name: "De Molen", town: "Hoorn", km: 100 }
