@@ -1,12 +1,13 @@
 // What happens when an inn changes hands.
-import calls { Seen }
+import calls { Edit, Seen }
+import tasks
 import test_tabs { css }
 import time { Date }
 import server/scenarios { TestClient }
 import ./account { signed_in }
 import ./beds { offer_beds }
 import ./booking { best_chain }
-import ./inns { add_inn, change_inn }
+import ./inns { add_inn, change_inn, find_inn, InnDetails }
 import ./itinerary { Request }
 import ./main { play }
 import ./people { id_of, invited }
@@ -209,5 +210,37 @@ test "the People page names just the inns that were left, however that happened"
     scenarios.wait(1m)
     expect tab.is_visible("Sluis and Brug were {left_unkept}")
     expect at.keepers() == ["Sluis: nobody", "Molen: aad", "Brug: nobody", "Haven: nobody"]
+  })
+}
+
+test "a form that was opened before a keeper lost the inn doesn't give it back" with scenarios {
+  play(() => {
+    at = set_up_june()
+    shown = find_inn(at.organizer, at.molen).details
+    at.give_role(at.aad_id, :agent)
+    at.give_role(at.aad_id, :innkeeper)
+    saving = Server.inns.update(at.molen, Edit.of(shown, InnDetails { ..shown, phone: "0299 1" }))
+    expect at.organizer.send(saving) fails e and e.code == "changed_elsewhere"
+    expect inns_of(at.aad).is_empty()
+  })
+}
+
+test "someone who is named on an inn just as they're disabled ends up with none" with scenarios {
+  play(() => {
+    (first, (second, _), (_, id)) =
+      (signed_in("admin"), invited("olga", :organizer), invited("aad", :innkeeper))
+    set_length(first, 150)
+    molen = InnDetails { name: "Molen", town: "Edam", km: 50, keeper_id: id }
+    racing = [
+      first.new_call(Server.inns.add(molen)),
+      second.new_call(Server.people.set_disabled(id, true)),
+    ]
+    simulate(only: [], () => {
+      replies = tasks.map_index(2, i => racing[i].send())
+      listed = first.send(Server.inns.list())
+      expect replies[1].status() == 200 and listed.all(inn => inn.details.keeper_id is none)
+      expect replies[0].contains("That innkeeper is disabled.") == listed.is_empty()
+      expect replies[1].contains("Molen") != listed.is_empty()
+    })
   })
 }
