@@ -5,6 +5,7 @@ import test_tabs { css }
 import time { Date }
 import server/scenarios { TestClient }
 import ./account { signed_in }
+import ./arrivals { Arrival, Evening }
 import ./beds { offer_beds }
 import ./booking { best_chain }
 import ./inns { add_inn, change_inn, find_inn, InnDetails }
@@ -16,7 +17,6 @@ import ./roles { Role }
 import ./route { set_length }
 import ./tours { PartyDetails }
 import ./tour
-import ./arrivals
 
 pub fn june(day: Int) -> Date { Date.of(2027, 6, day) else panic("not in June") }
 
@@ -72,7 +72,7 @@ pub fn inns_of(keeper: TestClient) -> List<Text> {
   keeper.send(Server.arrivals.fortnight(none, none)).inns.map(inn => inn.name)
 }
 
-fn evenings_of(host: TestClient, inn_id: Text? = none) -> List<arrivals.Evening> {
+fn evenings_of(host: TestClient, inn_id: Text? = none) -> List<Evening> {
   host.send(Server.arrivals.fortnight(june(1), inn_id)).evenings
 }
 
@@ -242,5 +242,48 @@ test "someone who is named on an inn just as they're disabled ends up with none"
       expect replies[0].contains("That innkeeper is disabled.") == listed.is_empty()
       expect replies[1].contains("Molen") != listed.is_empty()
     })
+  })
+}
+
+// ## Past guests
+
+fn set_clock(moment: Str) {
+  wanted = time.parse(moment) else panic("not a time")
+  scenarios.move_clock(Duration.from_ms(wanted.ms() - scenarios.checkpoint().at))
+}
+
+test "from the day after a tour's last, no innkeeper is sent its phone or note"
+    with scenarios, test_tabs {
+  play(() => {
+    at = set_up_june()
+    arrival = Arrival {
+      tour_id: at.tour_id,
+      inn: "Molen",
+      party: "Visser",
+      party_size: 4,
+      ride: 50,
+      agent: "ann",
+      phone: vissers.phone,
+      note: vissers.note,
+      is_canceled: false,
+    }
+
+    in_full = Evening { date: june(3), guests: 4, arrivals: [arrival] }
+    withheld = Evening { ..in_full, arrivals: [Arrival { ..arrival, phone: "", note: "" }] }
+
+    set_clock("2027-06-05T23:59:00+02:00")
+    expect evenings_of(at.aad) == [in_full]
+    set_clock("2027-06-06T00:00:00+02:00")
+    expect evenings_of(at.aad) == [withheld]
+    at.name_keeper(at.molen, at.bep_id)
+    expect evenings_of(at.bep, inn_id: at.molen) == [withheld]
+    expect evenings_of(at.organizer, inn_id: at.molen) == [in_full]
+    expect at.agent.send(Server.tours.one(at.tour_id)).party == vissers
+
+    tab = at.bep.open_tab("/arrivals?from=2027-06-03&inn={at.molen}")
+    expect tab.is_visible("Visser") and tab.is_visible("4 people") and tab.is_visible("4 guests")
+    expect tab.texts(css(".facts li")) == ["Riding 50 km", "Booked by ann"]
+    expect not tab.received_text().contains(vissers.phone)
+    expect not tab.received_text().contains(vissers.note)
   })
 }
