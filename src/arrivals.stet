@@ -46,6 +46,17 @@ export query fortnight(user: User, db: State, now: Now, from: Date?, inn_id: Tex
     }
   }
 
+  // No innkeeper is sent the phone or note of a tour that's finished or canceled.
+  claim if succeeds {
+    every sent in result.evenings {
+      every arrival in sent.arrivals {
+        (arrival.phone == "" and arrival.note == "")
+          or (db.tours.contents().get(arrival.tour_id) is some(tour)
+            and promises.may_contact(user, tour, calendar.today(now)))
+      }
+    }
+  }
+
   claim if succeeds and result.next is some(date) {
     any id: Text {
       db.tours.row(id) is some(tour) and promises.is_guest(db, user, tour, date)

@@ -196,3 +196,8 @@ pub spec fn is_guest(db: State, user: User, tour: Tour, date: Date) -> Bool {
   tour.stops.get(time.days_between(tour.start, date)) is some(stop)
     and is_host(db, user, stop.inn_id)
 }
+
+// Whether a host of this tour may have its phone and note.
+pub spec fn may_contact(user: User, tour: Tour, today: Date) -> Bool {
+  is_unfinished(tour, today) or (roles.with_rank(user.role) is :organizer and not tour.is_canceled)
+}

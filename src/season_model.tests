@@ -265,6 +265,8 @@ fn Model.evening(self, who: Int, day: Int, only: Int?) -> arrivals.Evening {
     inn = party.inn_on(day) else continue
     if not @hosts(who, inn) or (only else inn) != inn { continue }
     if not party.is_canceled { evening.guests += party.size }
+    is_finished = @today > party.first_day + party.inns.size
+    is_withheld = party.is_canceled or (is_finished and who != 0)
     evening.arrivals.push(arrivals.Arrival {
       tour_id: party.id,
       inn: "Inn {inn}",
@@ -272,8 +274,8 @@ fn Model.evening(self, who: Int, day: Int, only: Int?) -> arrivals.Evening {
       party_size: party.size,
       ride: party.ride_on(day),
       agent: @people[party.agent].name,
-      phone: if party.is_canceled { "" } else { "06 {number}" },
-      note: if party.is_canceled { "" } else { "Diet {number}" },
+      phone: if is_withheld { "" } else { "06 {number}" },
+      note: if is_withheld { "" } else { "Diet {number}" },
       is_canceled: party.is_canceled,
     })
   }
@@ -397,6 +399,13 @@ test "the server agrees with a plain model through a busy week" with scenarios {
         wait(24h)
         model.today += 1
       }
+    }
+
+    // Then the tours finish, one after another.
+    while model.today <= last_day + 1 {
+      wait(24h)
+      model.today += 1
+      for who in 0..model.people.size { model.compare_arrivals(who, last_day, none) }
     }
 
     expect model.parties.count(party => not party.is_canceled) >= 3
