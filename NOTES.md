@@ -31,6 +31,7 @@ Who may see and do what:
   their own. Of another agent's tour they see nothing but that its beds aren't free.
 - An **innkeeper** enters the beds of their own inns. Innkeepers see only their own guests, and only
   while the inn is theirs.
+- No innkeeper is sent the phone or note of a tour that's finished or canceled.
 - A **newcomer** has joined and has no role yet. They see nothing until the organizer gives them one.
 - Whoever loses a role loses all that it allowed, even where a tour still names them.
 - An inn's keeper is always an enabled innkeeper, and nobody has an inn back unless the organizer names
@@ -58,6 +59,8 @@ Tours and beds:
 - Beds can be offered, and a tour can start, up to two years ahead, which is counted as 731 days.
 - A tour can be canceled up to and including its start date.
 - An innkeeper still sees a canceled party's name, marked as canceled, but not its phone or note.
+- A tour is finished from the day after its last day of riding. Whoever keeps an inn now still sees its
+  past parties' names, sizes, rides and agents. The organizer sees their phones and notes on Arrivals too.
 - An agent who gets their role back has their tours again.
 - An innkeeper who gets any other role, is disabled, or whose invitation is withdrawn comes off all their
   inns in that step. Giving them the role that they have, or inviting them to it again, changes nothing.

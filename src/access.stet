@@ -139,11 +139,13 @@ pub fn next_guests(db: State, user: User, inn_id: Str, after: Date) -> Date? {
   booked.date_of(try booked.stops.find_where(stop => stop.inn_id == inn_id))
 }
 
-// What the keeper of the inn where a party stops on this date may know of it.
-pub fn guest(db: State, user: User, tour_id: Str, date: Date) -> Party {
+// What the keeper of the inn where a party stops on this date may know of it today.
+pub fn guest(db: State, user: User, today: Date, tour_id: Str, date: Date) -> Party {
   claim succeeds
     == (db.tours.row(tour_id) is some(its_tour) and promises.is_guest(db, user, its_tour, date))
-  claim if succeeds and db.tours.row(tour_id)?.is_canceled == true {
+  claim if succeeds
+      and db.tours.row(tour_id) is some(tour)
+      and not promises.may_contact(user, tour, today) {
     result.phone == "" and result.note == ""
   }
 
@@ -151,7 +153,13 @@ pub fn guest(db: State, user: User, tour_id: Str, date: Date) -> Party {
   stop = saved.stops.get(time.days_between(saved.start, date)) else fail calls.not_found()
   _ = hosted_inn(db, user, stop.inn_id)
   party = saved_party(db, tour_id, saved)
-  if saved.is_canceled { Party { name: party.name } } else { party }
+  if may_contact(user, saved, today) { party } else { Party { name: party.name } }
+}
+
+fn may_contact(user: User, saved: Tour, today: Date) -> Bool {
+  claim result == promises.may_contact(user, saved, today)
+
+  not saved.is_canceled and (today <= saved.last_day() or roles.with_rank(user.role) is :organizer)
 }
 
 fn saved_party(db: State, tour_id: Str, saved: Tour) -> Party {

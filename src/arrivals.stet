@@ -9,7 +9,8 @@ import ./promises
 import ./state { Inn, State }
 
 // A canceled arrival is still listed, so that a keeper who was expecting it finds out. It has no
-// phone or note. `ride` is how far the party rides that day.
+// phone or note, and for an innkeeper nor has one whose tour has finished. `ride` is how far the
+// party rides that day.
 pub data Arrival {
   key tour_id: Text,
   inn: Text,
@@ -42,7 +43,7 @@ export query fortnight(user: User, db: State, now: Now, from: Date?, inn_id: Tex
   // Only the user's own guests are sent, each on the date that they come.
   claim if succeeds {
     every sent in result.evenings {
-      every arrival in sent.arrivals { may_see(db, user, arrival, sent.date) }
+      every arrival in sent.arrivals { may_see(db, user, calendar.today(now), arrival, sent.date) }
     }
   }
 
@@ -96,20 +97,30 @@ export query fortnight(user: User, db: State, now: Now, from: Date?, inn_id: Tex
     today,
     first,
     last,
-    evenings: evenings_at(db, user, shown, first.through(last)),
-    next: shown.filter_map(((id, _)) => access.next_guests(db, user, id, last)).min(),
+    evenings: evenings_at(db, user, today, shown, first.through(last)),
+    next: next_guests_at(db, user, shown, last),
   }
 }
 
-// Whether the party stops at one of the user's inns on this date, and the details are its own. A
-// canceled party's phone and note are withheld.
-spec fn may_see(db: State, user: User, arrival: Arrival, date: Date) -> Bool {
+fn next_guests_at(db: State, user: User, inns: [(Text, Inn)], after: Date) -> Date? {
+  claim if succeeds and result is some(date) {
+    any id: Text {
+      db.tours.row(id) is some(tour) and promises.is_guest(db, user, tour, date)
+    }
+  }
+
+  inns.filter_map(((id, _)) => access.next_guests(db, user, id, after)).min()
+}
+
+// Whether the party stops at one of the user's inns on this date, and the details are its own,
+// apart from a phone and note that are withheld.
+spec fn may_see(db: State, user: User, today: Date, arrival: Arrival, date: Date) -> Bool {
   db.tours.contents().get(arrival.tour_id) is some(tour)
     and promises.is_guest(db, user, tour, date)
     and arrival.party_size == tour.party_size
     and arrival.is_canceled == tour.is_canceled
-    and (not tour.is_canceled or (arrival.phone == "" and arrival.note == ""))
-    and access.guest(db, user, arrival.tour_id, date) returns party
+    and (promises.may_contact(user, tour, today) or (arrival.phone == "" and arrival.note == ""))
+    and access.guest(db, user, today, arrival.tour_id, date) returns party
     and arrival.party == party.name
     and arrival.phone == party.phone
     and arrival.note == party.note
@@ -132,10 +143,16 @@ spec fn has_all_guests(db: State, evenings: [Evening], inn_id: Str, date: Date) 
   }
 }
 
-fn evenings_at(db: State, user: User, inns: [(Text, Inn)], dates: [Date]) -> List<Evening> {
+fn evenings_at(
+  db: State,
+  user: User,
+  today: Date,
+  inns: [(Text, Inn)],
+  dates: [Date],
+) -> List<Evening> {
   claim if succeeds {
     every sent in result {
-      every arrival in sent.arrivals { may_see(db, user, arrival, sent.date) }
+      every arrival in sent.arrivals { may_see(db, user, today, arrival, sent.date) }
     }
   }
 
@@ -149,12 +166,12 @@ fn evenings_at(db: State, user: User, inns: [(Text, Inn)], dates: [Date]) -> Lis
     every sent in result { adds_up(sent) }
   }
 
-  dates.filter_map(date => evening(db, user, inns, date))
+  dates.filter_map(date => evening(db, user, today, inns, date))
 }
 
-fn evening(db: State, user: User, inns: [(Text, Inn)], date: Date) -> Evening? {
+fn evening(db: State, user: User, today: Date, inns: [(Text, Inn)], date: Date) -> Evening? {
   claim if succeeds and result is some(sent) {
-    sent.date == date and every arrival in sent.arrivals { may_see(db, user, arrival, date) }
+    sent.date == date and every arrival in sent.arrivals { may_see(db, user, today, arrival, date) }
   }
 
   claim if succeeds {
@@ -169,15 +186,22 @@ fn evening(db: State, user: User, inns: [(Text, Inn)], date: Date) -> Evening? {
 
   claim if succeeds and result is some(sent) { adds_up(sent) }
 
-  arrivals = inns.flat_map(((id, inn)) => arrivals_at(db, user, id, inn, date))
+  arrivals = inns.flat_map(((id, inn)) => arrivals_at(db, user, today, id, inn, date))
   if arrivals.is_empty() { return none }
   guests = arrivals.sum(arrival => if arrival.is_canceled { 0 } else { arrival.party_size })
   Evening { date, guests, arrivals: arrivals.sorted_by(arrival => arrival.is_canceled) }
 }
 
-fn arrivals_at(db: State, user: User, inn_id: Str, inn: Inn, date: Date) -> List<Arrival> {
+fn arrivals_at(
+  db: State,
+  user: User,
+  today: Date,
+  inn_id: Str,
+  inn: Inn,
+  date: Date,
+) -> List<Arrival> {
   claim if succeeds {
-    every arrival in result { may_see(db, user, arrival, date) }
+    every arrival in result { may_see(db, user, today, arrival, date) }
   }
 
   claim if succeeds {
@@ -189,7 +213,7 @@ fn arrivals_at(db: State, user: User, inn_id: Str, inn: Inn, date: Date) -> List
   }
 
   access.visits(db, user, inn_id, date).map(((tour_id, booked)) => {
-    party = access.guest(db, user, tour_id, date)
+    party = access.guest(db, user, today, tour_id, date)
     Arrival {
       tour_id,
       inn: inn.name,

@@ -12,12 +12,12 @@ pub type Question = as_agent(tour_id: Text) | as_keeper(tour_id: Text, date: Dat
 
 type Answer = given(Party) | refused(CallError)
 
-fn answer(db: State, user: User, question: Question) -> Answer {
+fn answer(db: State, user: User, today: Date, question: Question) -> Answer {
   party = match question {
     :as_agent(tour_id) => access.party_of(db, user, tour_id) catch refusal {
       return :refused(refusal)
     }
-    :as_keeper(tour_id, date) => access.guest(db, user, tour_id, date) catch refusal {
+    :as_keeper(tour_id, date) => access.guest(db, user, today, tour_id, date) catch refusal {
       return :refused(refusal)
     }
   }
@@ -26,10 +26,11 @@ fn answer(db: State, user: User, question: Question) -> Answer {
 }
 
 // Someone who isn't a tour's agent learns nothing of its party unless it's their guest. Even then,
-// they learn only its name once it has canceled.
+// they learn only its name once it has canceled or finished.
 pub fn hidden_details_change_no_answer(
   edit db: State,
   user: User,
+  today: Date,
   question: Question,
   tour_id: Text,
   one: Party,
@@ -40,11 +41,11 @@ pub fn hidden_details_change_no_answer(
   tour = db.tours.get(tour_id) else return proof_only(true)
   spec is_host = any stop in tour.stops { promises.is_host(db, user, stop.inn_id) }
   spec may_differ = promises.is_agent_of(user, tour)
-    or (is_host and (not tour.is_canceled or one.name != other.name))
+    or (is_host and (promises.may_contact(user, tour, today) or one.name != other.name))
 
   db.parties.put(tour_id, Private(tour.agent_id, one))
-  first = answer(db, user, question)
+  first = answer(db, user, today, question)
   db.parties.put(tour_id, Private(tour.agent_id, other))
-  second = answer(db, user, question)
+  second = answer(db, user, today, question)
   proof_only(may_differ or identical(first, second))
 }
