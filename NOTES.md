@@ -1,27 +1,7 @@
 # Notes
 
 ## Open questions about the spec
-- **Does every tour ride the whole route?** The brief gives a number of nights and no destination. We
-  take it that every party rides from the start to the finish, so 5 nights make 6 days of riding, and
-  the ride from the last inn to the finish counts as a day.
-- **May a party stay two nights at one inn, or split over two?** We take it that it may not. Each day
-  moves forward, and the whole party sleeps under one roof.
-- **What if the organizer corrects a distance after a tour was booked?** That could put a day over the
-  party's limit, so it's refused until the tours that it affects have finished or are canceled.
-- **Are an inn's earlier guests its new keeper's own?** We take it that they are. Whoever keeps an inn
-  now can page back through every party that ever stayed there, with its phone and note. The
-  alternative is to show only the nights since they took over, or to hide those details after a stay.
-- **What happens to an inn whose keeper is disabled or loses the role?** It stays open for booking and
-  the Route page still names them, though only organizers see who is coming. If they get the role
-  back, even for another inn, they have this one again. The alternative is to take them off their inns.
-- **Until when on its start date can a tour be canceled?** Until midnight, so even after the party has
-  reached its first inn, and its beds are then sold again. The alternative is the day before.
-- **Should "Set many nights" ask before it replaces someone else's newer number?** It doesn't, so it can
-  reopen a night that the organizer has just closed. Changing a single night does ask.
-- **Is there a limit on what one agent may book or ask?** There's none, and canceled tours are kept and
-  listed. An agent's script that books and cancels 30,000 tours, in under two minutes, makes the
-  organizer's Arrivals too large to load for those dates. The alternative is a daily limit for each
-  agent, for which we'd need to know the busiest one's day.
+There are none.
 
 ## Rules that always hold
 Who may see and do what:
@@ -39,6 +19,8 @@ Who may see and do what:
 - A change of keeper changes no beds and no tour.
 
 Tours and beds:
+- A tour rides the whole route, so N nights make N+1 days.
+- A party sleeps under one roof, and moves on each day.
 - When a tour is booked, no other chain of inns with enough free beds has a shorter longest day.
 - If there's a chain within the party's limit, the planner finds one.
 - No day of a tour is longer than the party's limit.
@@ -57,7 +39,7 @@ Tours and beds:
 - "Today" is the date in the Netherlands, wherever the reader is.
 - An inn offers no beds on a date until some are entered. The number entered includes the booked ones.
 - Beds can be offered, and a tour can start, up to two years ahead, which is counted as 731 days.
-- A tour can be canceled up to and including its start date.
+- A tour can be canceled until the end of its start date, since a no-show is only known that evening.
 - An innkeeper still sees a canceled party's name, marked as canceled, but not its phone or note.
 - A tour is finished from the day after its last day of riding. Whoever keeps an inn now still sees its
   past parties' names, sizes, rides and agents. The organizer sees their phones and notes on Arrivals too.
@@ -75,6 +57,7 @@ Tours and beds:
 - A booking is refused if anything in its plan has changed since it was shown, even an inn's phone.
 - When there's no chain, the planner suggests the nearest start dates within two weeks, the nearest
   number of nights, and the lowest daily limit that would have one.
-- Setting many nights at once changes all of them or none.
+- "Set many nights" changes all of them or none, and replaces their numbers without asking.
+- Agents have no quota, since the organizer chooses them and can disable them.
 - The sample can only be loaded while there's no route, and can't be unloaded.
 - A party has 1 to 60 people, and stays 1 to 21 nights. Distances are in kilometers, to one decimal.

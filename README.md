@@ -6,7 +6,9 @@ A planner for cycling holidays along one route, written in Stet. The organizer l
 
 Open http://127.0.0.1:8081 and sign in as that organizer. Describe your route or load the sample, invite agents and innkeepers on the People page, and give each inn its keeper on the Route page. `stet run` prints the mail that it would send. Anyone can also join by themselves, and then waits for a role. An organizer can demote or disable any other.
 
-NOTES.md has the rules, and the questions that the brief left open. Start reading the code at src/chains.stet (the search), src/rules.stet (what every change has to keep) and src/access.stet (who sees what). src/promises.stet defines the words that the proofs use. The page is in site/src/.
+Agents have no quota, since the organizer chooses them and can disable them. Some 30,000 tours in one fortnight, canceled ones included, are too many for Arrivals.
+
+NOTES.md has the rules. Start reading the code at src/chains.stet (the search), src/rules.stet (what every change has to keep) and src/access.stet (who sees what). src/promises.stet defines the words that the proofs use. The page is in site/src/.
 
 ## How sure it is
 **Proved,** by `stet prove`. The proofs take the word of Stet's libraries for the store, its indexes and who is signed in. They stop at what the server saves and replies, so they don't cover the page.
@@ -22,18 +24,20 @@ Of beds and chains:
 - No mutation changes a booked tour's inns, dates or size, removes it, or undoes its cancellation. None books or cancels a tour after its start date, and until then its agent or an organizer can always cancel it. Working out today's date in the Netherlands is only tested.
 
 Of who may do what, by the role that they have now:
-- No mutation lets anyone but an organizer change the route or its inns. Only an organizer or the innkeeper who is named on an inn sets its beds, and only an organizer or the agent who booked a tour changes it. Only agents and organizers book, each in their own name. That only an organizer gives out roles is only tested.
-- The arrivals that a keeper is sent are parties that stop at one of their inns on that very date, and none in the two weeks and the inns that they asked for is left out. An inn that isn't theirs is refused, and not shown as empty. A canceled party's phone and note are blank, and an evening's total is that of the other parties listed. The date of the next guests is one on which they have a party. That it's the first such date, that no party is listed twice, and an arrival's inn name, ride and agent are only tested.
-- Just two functions can read a party's name, phone and note. One gives them to an organizer or the tour's agent. The other gives them to the keeper of the inn where the party stops that night, and only the name once it has canceled. For anyone else, neither an answer nor a refusal from those two depends on them. That they give the details just as they were saved, and that the other screens give away nothing of a tour's dates or size, are only tested.
+- No mutation lets anyone but an organizer change the route or its inns, apart from taking a former keeper off an inn, which the server does to older data as it starts. Only an organizer or the innkeeper who is named on an inn sets its beds, and only an organizer or the agent who booked a tour changes it. Only agents and organizers book, each in their own name. That only an organizer gives out roles is only tested.
+- No mutation names anyone but an enabled innkeeper on an inn, and none that changes an inn's keeper changes any beds or tour. Giving a role, inviting, withdrawing an invitation, disabling and enabling each take everyone who isn't an enabled innkeeper off their inns, and change no other inn, so none gives an inn back. Which inns the organizer is told of, and the mending of older data, are only tested.
+- The arrivals that a keeper is sent are parties that stop at one of their inns on that very date, and none in the two weeks and the inns that they asked for is left out. An inn that isn't theirs is refused, and not shown as empty. A canceled tour's phone and note are blank, and for an innkeeper so are a finished one's. An evening's total is that of the listed parties that haven't canceled. The date of the next guests is one on which they have a party. That it's the first such date, that no party is listed twice, and an arrival's inn name, ride and agent are only tested.
+- Just two functions can read a party's name, phone and note. One gives them to an organizer or the tour's agent. The other gives them to the keeper of the inn where the party stops that night, and only the name once its tour is canceled or finished. For anyone else, neither an answer nor a refusal from those two depends on them. That they give the details just as they were saved, and that the other screens give away nothing of a tour's dates or size, are only tested.
 
 **Checked on every change,** which isn't saved if it fails:
+- Every inn's keeper is an enabled innkeeper, whatever code changed an account.
 - Every tour has a party, and only an organizer sets someone else's name.
 - No inn has more guests than beds, every inn lies on the route, a new tour has the best chain, and an unfinished tour's places stay put. These back up the proofs, and don't use the mutations' search, count of beds or list of unfinished tours. A new release also checks the first two on the rows that it starts with, which no proof covers.
 
 **Only tested,** by `stet test --scripts`, which needs Node 22.15, Python 3.9 and Chromium:
-- The server agrees with a model that tries every chain. In it five people offer beds, book, cancel, and gain and lose roles and inns, as the days pass. It compares each plan, suggestion and refusal, and their arrivals, tours and beds.
+- The server agrees with a model that tries every chain. In it five people offer beds, book, cancel, are disabled, and gain and lose roles and inns, as the days pass. It compares each plan, suggestion and refusal, and their arrivals, inns, tours and beds.
 - Agents race for the last beds and against an inn's removal, replies are lost, and the server crashes in the middle of a booking. A tour is one row, and it's saved whole and once, or not at all.
-- Nothing that an innkeeper is sent changes when a party books other inns, or when a canceled party's phone and note are edited.
+- Nothing that an innkeeper is sent changes when a party books other inns, or when a canceled or finished party's phone and note are edited.
 - The suggestions when there's no chain, and everything on the page.
 
 ## Stet's parts
