@@ -6,19 +6,24 @@ figcaption h2 { margin: 0; margin-inline-end: auto; color: var(--foreground) }
 .key .limit { width: 1.25rem }
 
 .scroller { overflow-x: auto }
-.chart { display: grid; grid-auto-flow: column; grid-auto-columns: minmax(2.75rem, 1fr); margin: 0; padding: 1.6rem 0 0; list-style: none }
-.chart li { display: grid; grid-template-columns: minmax(0, 1fr); margin: 0; text-align: center }
-.plot { position: relative; display: flex; align-items: end; justify-content: center; height: 11rem; margin-bottom: .4rem; border-bottom: 1px solid var(--input) }
+.chart { display: grid; grid-auto-flow: column; grid-auto-columns: minmax(min-content, 1fr); margin: 0; padding: .5rem 0 0; list-style: none }
+.chart li { display: grid; grid-template-rows: auto 1fr auto; min-width: 2.75rem; margin: 0; text-align: center }
+.plot { position: relative; display: flex; align-items: end; justify-content: center; height: 11rem; margin-bottom: 1.6rem; border-bottom: 1px solid var(--input) }
 .limit { border-top: 2px dashed var(--muted-foreground); opacity: .6 }
 .plot .limit { position: absolute; inset-inline: 0 }
 
-.bar { position: relative; width: min(68%, 5rem); min-height: 2px; border-radius: 6px 6px 0 0; background: var(--chart-1); transition: height .25s }
-.bar span { position: absolute; bottom: calc(100% + 2px); left: 50%; translate: -50%; padding-inline: .25rem; border-radius: 4px; background: var(--card); font-weight: 650; line-height: 1.3; font-variant-numeric: tabular-nums }
+.bar { width: min(68%, 5rem); min-height: 2px; border-radius: 6px 6px 0 0; background: var(--chart-1); transition: height .25s }
+/* A figure is under the plot, where the limit's line can't reach it. */
+.bar span { position: absolute; top: calc(100% + .35rem); inset-inline: 0; font-weight: 650; line-height: 1.3; font-variant-numeric: tabular-nums }
 .longest { background: var(--longest) }
 .over { background: repeating-linear-gradient(135deg, var(--destructive-fill) 0 6px, var(--destructive-hover) 6px 12px) }
-.place { overflow: hidden; padding-inline: 2px; font-size: .85rem; text-overflow: ellipsis; white-space: nowrap }
+.place { padding-inline: .25rem; font-size: .85rem }
 small { color: var(--muted-foreground); font-size: .75rem; white-space: nowrap }
 
+/* The names are turned on their side, so that a week still fits on a phone. */
+@media (max-width: 40rem) {
+  .place { justify-self: center; max-height: 12rem; writing-mode: vertical-rl; rotate: 180deg; line-height: 1.15; text-align: end; overflow-wrap: anywhere }
+}
 @media (prefers-reduced-motion) {
   .bar { transition: none }
 }
