@@ -60,7 +60,7 @@ view DayTable(days: List<Day>) {
         </span>
         "to" => <span class="ride">"{day.from} → {day.to}"</span>
         "distance" => <span class="distance">{in_km(day.distance)}</span>
-        "phone" => <span class="phone muted">{day.phone}</span>
+        "phone" => if not day.phone.is_blank() { <span class="phone muted">{day.phone}</span> }
         else => if day.inn is some(inn) {
           <strong>{inn}</strong>
         } else {
