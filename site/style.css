@@ -40,6 +40,9 @@ fieldset[name=code] { display: contents }
 .bed-grid :is(th, td):not(:first-child) { padding-inline: 3px; text-align: center }
 .bed-grid td { padding-block: 3px }
 
+/* The signs in a night of the calendar. */
+.night .sign svg { width: .8rem; height: .8rem }
+
 @media print {
   .shell > header > .row { display: none }
 }

@@ -30,5 +30,9 @@
 }
 @media (max-width: 40rem) {
   .month { gap: .2rem }
-  .night { min-height: 4.2rem; padding: .25rem .35rem }
+  .night { min-height: 4.2rem; padding: .25rem .2rem }
+  .day { color: var(--foreground); font-size: 1em; font-weight: 650 }
+  .count, .booked { display: flex; flex-wrap: wrap; align-items: center; justify-content: space-between; font-size: .85em; font-weight: 400 }
+  .sign { line-height: 0 }
+  .legend > span { display: inline-flex; align-items: center; gap: .35rem; margin-inline-end: 1rem }
 }

@@ -41,8 +41,9 @@ view InnBeds(id: Text, month: YearMonth? = none) at "/beds/{id}" in Shell {
           <NightTile night={night} today={@inn.today} on.open={@open_date = night.date}/>
         }
       </div>
-      <small class="muted narrow-only">
-        "Each night has its beds above the line, and the booked ones below."
+      <small class="legend muted narrow-only">
+        <span><Icon name={icons.bed_double}/>"Beds on offer"</span>
+        <span><Icon name={icons.user}/>"Booked"</span>
       </small>
     </div>
     <SeasonForm inn_id={id} first={max(@inn.today, @inn.month.first_day())}/>
@@ -67,12 +68,14 @@ view NightTile(night: Night, today: Date, on.open) {
     <span class="day">{night.date.day}</span>
     if night.offered > 0 {
       <span class="count">
+        <span class="sign narrow-only"><Icon name={icons.bed_double}/></span>
         {night.offered} <span class="wide-only">
           {if night.offered == 1 { " bed" } else { " beds" }}
         </span>
       </span>
       <span class="meter"><span style.width="{100 * night.booked / night.offered}%"></span></span>
       <span class="booked" class.some={night.booked > 0}>
+        <span class="sign narrow-only"><Icon name={icons.user}/></span>
         {night.booked} <span class="wide-only">" booked"</span>
       </span>
     }
