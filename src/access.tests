@@ -68,20 +68,39 @@ test "an innkeeper can't tell that a party is staying at other inns" with scenar
   })
 }
 
-test "an innkeeper can't tell what a canceled or finished party's phone and note are"
-    with scenarios {
+test "an innkeeper can't tell what a canceled party's phone and note are" with scenarios {
   set_time_limit(5m)
-  is_canceled = each(true, false)
   two_worlds.run(play, worlds => {
     (dike, (ann, _)) = (set_up_dike(), invited("ann", :agent))
     (kees, id) = (keeper_of(dike, dike.ferry, "kees"), book_best(ann, "Visser", usual_request()))
-    if is_canceled { ann.send(Server.tours.cancel(id)) } else { scenarios.move_clock(24h * 12) }
+    ann.send(Server.tours.cancel(id))
     booked = PartyDetails { name: "Visser" }
     edited = PartyDetails { ..booked, phone: "06 1234", note: "One wheelchair" }
     _ = worlds.secretly(
       owner: ann,
       outsiders: [kees],
       () => ann.post_call(Server.tours.edit_party(id, calls.Edit.of(booked, edited))),
+    )
+    expect kees.post_call(Server.arrivals.fortnight(none, none)).contains("Visser")
+    _ = kees.post_call(Server.beds.month(dike.ferry, march(1).year_month()))
+  })
+}
+
+// Both worlds make an edit, so that they draw the same random numbers for later sessions.
+test "an innkeeper can't tell what a finished party's phone and note are" with scenarios {
+  set_time_limit(5m)
+  two_worlds.run(play, worlds => {
+    (dike, (ann, _)) = (set_up_dike(), invited("ann", :agent))
+    (kees, id) = (keeper_of(dike, dike.ferry, "kees"), book_best(ann, "Visser", usual_request()))
+    scenarios.move_clock(24h * 12)
+    booked = PartyDetails { name: "Visser" }
+    one = PartyDetails { ..booked, phone: "06 1234", note: "One wheelchair" }
+    other = PartyDetails { ..booked, phone: "06 98", note: "Two vegans" }
+    _ = worlds.secretly_either(
+      owner: ann,
+      outsiders: [kees],
+      () => ann.post_call(Server.tours.edit_party(id, calls.Edit.of(booked, one))),
+      () => ann.post_call(Server.tours.edit_party(id, calls.Edit.of(booked, other))),
     )
     expect kees.post_call(Server.arrivals.fortnight(march(1), none)).contains("Visser")
     _ = kees.post_call(Server.beds.month(dike.ferry, march(1).year_month()))
