@@ -6,8 +6,9 @@ pub type Hectometers = Int where 0 <= it <= longest_route
 
 const longest_route = 100_000
 
-// `free_beds` has a number for each night of the tour.
-pub data Lodging { at: Hectometers, free_beds: List<Int> }
+// `free_beds` has a number for each night of the tour. A party that's changing its tour may be
+// booked here already, and a chain that stops here on `held_night` keeps that night.
+pub data Lodging { at: Hectometers, free_beds: List<Int>, held_night: Int? = none }
 
 // The inns may be in any order, and several may be at the same distance.
 pub data Puzzle { inns: List<Lodging>, finish: Hectometers, nights: Size, party_size: Int }
@@ -66,18 +67,19 @@ pub fn Puzzle.solve(self) -> Solution? {
   best
 }
 
-// The first nights of a chain. `strain` adds up the squares of the days, so of two ways to a place,
-// the one with the more even days has less.
-data Way { chain: List<Size>, at: Hectometers, strain: Int }
+// The first nights of a chain, of which `kept` are held already. `strain` adds up the squares of
+// the days, so of two ways to a place, the one with the more even days has less.
+data Way { chain: List<Size>, at: Hectometers, kept: Int, strain: Int }
 
-// Returns the chain with the most even days, of those that have no day over `limit`.
+// Of the chains that have no day over `limit`, returns the one that keeps the most nights, and then
+// has the most even days.
 pub fn Puzzle.chain_within(self, limit: Int) -> List<Size>? {
   claim if result is some(chain) { @is_chain(chain, limit) }
   claim if result is none {
     every rival: List<Size> { not @is_chain(rival, limit) }
   }
 
-  var ways: List<Way> = [Way { chain: [], at: 0, strain: 0 }]
+  var ways: List<Way> = [Way { chain: [], at: 0, kept: 0, strain: 0 }]
   for night in 0..@nights {
     // Keeping one way to each inn loses no chain, since what comes next only depends on the place.
     invariant @are_all_ways(ways, night, limit)
@@ -121,7 +123,8 @@ fn Puzzle.ride_on(self, ways: [Way], night: Size, limit: Int) -> List<Way> {
     beds = inn.free_beds.get(night) else continue
     if beds < @party_size { continue }
     (easiest, strain) = easiest_to(inn.at, ways, limit) else continue
-    further.push(Way { chain: ways[easiest].chain + [index], at: inn.at, strain })
+    kept = ways[easiest].kept + if inn.held_night == night { 1 } else { 0 }
+    further.push(Way { chain: ways[easiest].chain + [index], at: inn.at, kept, strain })
   }
 
   further
@@ -139,7 +142,12 @@ fn easiest_to(goal: Hectometers, ways: [Way], limit: Int) -> (Size, Int)? {
     day = goal - way.at
     if day <= 0 or day > limit { continue }
     strain = way.strain + day * day
-    if easiest is some((_, least)) and least <= strain { continue }
+    if easiest is some((best, least)) {
+      if way.kept < ways[best].kept or (way.kept == ways[best].kept and least <= strain) {
+        continue
+      }
+    }
+
     easiest = (index, strain)
   }
 

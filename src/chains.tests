@@ -27,6 +27,19 @@ test "of the chains with the same longest day, the most even is chosen" {
   expect puzzle.solve() == Solution { chain: [1, 3], longest_day: 100 }
 }
 
+test "a night is kept at the cost of even days, but not of a longer day" {
+  var puzzle = open_puzzle([5, 30, 55, 60], finish: 160, nights: 2)
+  puzzle.inns[0].held_night = 0
+  puzzle.inns[2].held_night = 1
+  expect puzzle.solve() == Solution { chain: [0, 3], longest_day: 100 }
+}
+
+test "the same inn on another night isn't kept" {
+  var puzzle = open_puzzle([5, 30, 55, 60], finish: 160, nights: 2)
+  puzzle.inns[0].held_night = 1
+  expect puzzle.solve() == Solution { chain: [1, 3], longest_day: 100 }
+}
+
 test "every day moves forward" {
   expect open_puzzle([], finish: 100, nights: 1).solve() is none
   expect open_puzzle([50], finish: 100, nights: 2).solve() is none
@@ -39,7 +52,7 @@ type Place = Int where 1 <= it <= 30
 type FewBeds = Int where 0 <= it <= 4
 type FewNights = Int where 1 <= it <= 4
 
-data DrawnInn { at: Place, free_beds: [FewBeds; 4] }
+data DrawnInn { at: Place, free_beds: [FewBeds; 4], held_night: FewNights? }
 
 fn every_chain(inn_count: Size, nights: Int) -> List<List<Size>> {
   if nights == 0 { return [[]] }
@@ -51,26 +64,29 @@ fn every_chain(inn_count: Size, nights: Int) -> List<List<Size>> {
   chains
 }
 
-// Returns a chain's longest day and its strain, or none if the party can't ride it.
-fn score(puzzle: Puzzle, chain: [Size]) -> (Int, Int)? {
-  var places: List<Int> = [0], days = List<Int>()
+// Returns a chain's longest day, its new nights and its strain, or none if the party can't ride it.
+fn score(puzzle: Puzzle, chain: [Size]) -> (Int, Int, Int)? {
+  var places: List<Int> = [0], days = List<Int>(), new_nights = 0
   for night, index in chain {
     if puzzle.inns[index].free_beds[night] < puzzle.party_size { return none }
+    if puzzle.inns[index].held_night != night { new_nights += 1 }
     places.push(puzzle.inns[index].at)
   }
 
   places.push(puzzle.finish)
   for i in 1..places.size { days.push(places[i] - places[i - 1]) }
   if days.any(day => day <= 0) { return none }
-  (try days.max(), days.sum(day => day * day))
+  (try days.max(), new_nights, days.sum(day => day * day))
 }
 
-test "no chain has a shorter longest day, or more even days with the same" (
+test "no chain has a shorter longest day, or then keeps more nights, or then has more even days" (
   drawn: List<DrawnInn>,
   nights: FewNights,
+  is_change: Bool,
 ) {
   inns = drawn[..min(drawn.size, 7)].map(inn => {
-    Lodging { at: inn.at, free_beds: inn.free_beds.map(beds => Int(beds)) }
+    held_night = if is_change { inn.held_night.map(number => number - 1) } else { none }
+    Lodging { at: inn.at, free_beds: inn.free_beds.map(beds => Int(beds)), held_night }
   })
 
   puzzle = Puzzle { inns, finish: 31, nights, party_size: 2 }
