@@ -152,7 +152,7 @@ const not_for_newcomers = """
 
 const not_for_agents = """
   {not_for_newcomers} /_calls/inns/list /_calls/route/details
-  /_calls/planning/* /_calls/booking/* /_calls/tours/*
+  /_calls/planning/* /_calls/booking/* /_calls/changes/* /_calls/tours/*
   """
 
 const not_for_innkeepers = "{not_for_newcomers} /_calls/arrivals/* /_calls/beds/*"

@@ -7,7 +7,7 @@ import ./calendar
 import ./chains { Lodging, Puzzle }
 import ./itinerary { Request }
 import ./state { Route, State }
-import ./tour { DailyLimit, NightCount }
+import ./tour { DailyLimit, NightCount, Tour }
 
 const days_to_try = 14
 
@@ -15,12 +15,12 @@ const days_to_try = 14
 // beds are counted just once.
 data Stretch { first: Date, puzzle: Puzzle }
 
-pub fn for_request(db: State, route: Route, request: Request, today: Date) -> List<Request> {
+pub fn for_request(db: State, route: Route, request: Request, today: Date, own: Tour?) -> List<Request> {
   first = calendar.days_after(request.start, -days_to_try)
   nights = days_to_try + max(days_to_try + request.nights, most_nights)
   stretch = Stretch {
     first,
-    puzzle: db.puzzle(db.inns_in_order(), route, first, nights, request.party_size),
+    puzzle: db.puzzle(db.inns_in_order(), route, first, nights, request.party_size, own),
   }
 
   options: List<Request?> = [

@@ -52,6 +52,7 @@ export mutation book(
         described,
         seen.value.request,
         seen.value.request.daily_limit.units,
+        own: none,
       ) {
     Seen.check_unchanged called and (succeeds or Seen.check_unchanged never returned _)
   }
@@ -60,7 +61,7 @@ export mutation book(
   request = seen.value.request
   calendar.check_open(request.start, calendar.today(tx.now))
   route = db.route else fail calls.invalid(none_left)
-  stops = planning.best_stops(db, route, request) else fail calls.invalid(none_left)
+  stops = planning.best_stops(db, route, request, own: none) else fail calls.invalid(none_left)
   best = Itinerary(db, request, route, stops)
   prove best.is_within_limit() == promises.can_ride(route, stops, request.daily_limit.units)
   if not best.is_within_limit() { fail calls.invalid(none_left) }
@@ -76,7 +77,7 @@ pub fn save(
   stops: List<Stop>,
   party: Party,
 ) -> Text {
-  proved require db.route == route and promises.is_best_chain(db, route, request, stops)
+  proved require db.route == route and promises.is_best_chain(db, route, request, stops, own: none)
   proved require promises.can_ride(route, stops, request.daily_limit.units)
   claim promises.keeps_all_beds(old db, db)
 

@@ -5,7 +5,7 @@ import ../share/distance { Km }
 import ./calendar
 import ./promises
 import ./state { Route, State }
-import ./tour { DailyLimit, NightCount, PartySize, Stop }
+import ./tour { DailyLimit, NightCount, PartySize, Stop, Tour }
 
 pub data Request { party_size: PartySize, start: Date, nights: NightCount, daily_limit: DailyLimit }
 
@@ -60,6 +60,28 @@ pub fn Itinerary.new(db: State, request: Request, route: Route, stops: [Stop]) -
   Itinerary { request, days }
 }
 
+pub fn Itinerary.of(db: State, booked: Tour) -> Itinerary {
+  Itinerary(db, booked.request(), booked.route, booked.stops)
+}
+
 pub fn Itinerary.is_within_limit(self) -> Bool {
   @days.all(day => day.distance <= @request.daily_limit)
+}
+
+pub data Night { key date: Date, inn_id: Text, inn: Text }
+
+// What a change does to a tour's nights. One is kept when it's at the same inn on the same date.
+pub data Difference { kept: List<Night>, gained: List<Night>, given_up: List<Night> }
+
+pub fn Difference.between(before: Itinerary, after: Itinerary) -> Difference {
+  (old_nights, new_nights) = (before.nights(), after.nights())
+  Difference {
+    kept: new_nights.filter(night => old_nights.has(night)),
+    gained: new_nights.filter(night => not old_nights.has(night)),
+    given_up: old_nights.filter(night => not new_nights.has(night)),
+  }
+}
+
+fn Itinerary.nights(self) -> List<Night> {
+  @days.filter_map(day => Night { date: day.date, inn_id: try day.inn_id, inn: try day.inn })
 }

@@ -29,6 +29,12 @@ pub spec fn beds(db: State, inn_id: Str, date: Date) -> Int {
   db.offers.row((inn_id, date)) else 0
 }
 
+// Here and below, `own` is the tour that's being changed, if one is. Its beds count as free.
+pub spec fn free_beds(db: State, inn_id: Str, date: Date, own: Tour?) -> Int {
+  own_beds = if own is some(tour) { beds_taken(tour, inn_id, date) } else { 0 }
+  beds(db, inn_id, date) - guests(db, inn_id, date) + own_beds
+}
+
 // Whether the inn still has a bed for every guest, on each night that it had one before. An inn
 // starts out with no guests, so one that every change keeps this for is never overbooked.
 pub spec fn keeps_beds(before: State, after: State, inn_id: Str) -> Bool {
@@ -88,10 +94,10 @@ pub spec fn drops_former_keepers(before: State, after: State, accounts: Members)
 // ## Chains
 
 // Whether the party can stay at this stop on this night of their tour.
-pub spec fn has_room(db: State, request: Request, night: Int, stop: Stop) -> Bool {
+pub spec fn has_room(db: State, request: Request, night: Int, stop: Stop, own: Tour?) -> Bool {
   db.inns.row(stop.inn_id)?.km == stop.km
     and request.start.plus_days(night) is some(date)
-    and guests(db, stop.inn_id, date) + request.party_size <= beds(db, stop.inn_id, date)
+    and request.party_size <= free_beds(db, stop.inn_id, date, own)
 }
 
 // Where a party is after some days, in hundreds of meters from the start.
@@ -112,25 +118,25 @@ pub spec fn can_ride(route: Route, stops: [Stop], limit: Int) -> Bool {
   }
 }
 
-pub spec fn has_rooms(db: State, request: Request, stops: [Stop]) -> Bool {
-  stops.size == request.nights and every night, stop in stops { has_room(db, request, night, stop) }
+pub spec fn has_rooms(db: State, request: Request, stops: [Stop], own: Tour?) -> Bool {
+  stops.size == request.nights and every night, stop in stops { has_room(db, request, night, stop, own) }
 }
 
-pub spec fn is_chain(db: State, route: Route, request: Request, stops: [Stop], limit: Int) -> Bool {
-  has_rooms(db, request, stops) and can_ride(route, stops, limit)
+pub spec fn is_chain(db: State, route: Route, request: Request, stops: [Stop], limit: Int, own: Tour?) -> Bool {
+  has_rooms(db, request, stops, own) and can_ride(route, stops, limit)
 }
 
 // Whatever limit some chain keeps to, this one keeps to as well.
-pub spec fn is_best_chain(db: State, route: Route, request: Request, stops: [Stop]) -> Bool {
-  is_chain(db, route, request, stops, route.length.units) and every rival: List<Stop> {
+pub spec fn is_best_chain(db: State, route: Route, request: Request, stops: [Stop], own: Tour?) -> Bool {
+  is_chain(db, route, request, stops, route.length.units, own) and every rival: List<Stop> {
     every limit: Int {
-      if is_chain(db, route, request, rival, limit) { can_ride(route, stops, limit) }
+      if is_chain(db, route, request, rival, limit, own) { can_ride(route, stops, limit) }
     }
   }
 }
 
-pub spec fn has_chain(db: State, route: Route, request: Request, limit: Int) -> Bool {
-  any stops: List<Stop> { is_chain(db, route, request, stops, limit) }
+pub spec fn has_chain(db: State, route: Route, request: Request, limit: Int, own: Tour?) -> Bool {
+  any stops: List<Stop> { is_chain(db, route, request, stops, limit, own) }
 }
 
 // ## What an agent is shown
@@ -148,9 +154,9 @@ pub spec fn shows(shown: Itinerary, route: Route, request: Request, stops: [Stop
     }
 }
 
-pub spec fn shows_best_chain(db: State, route: Route, request: Request, shown: Itinerary) -> Bool {
+pub spec fn shows_best_chain(db: State, route: Route, request: Request, shown: Itinerary, own: Tour?) -> Bool {
   any stops: List<Stop> {
-    is_best_chain(db, route, request, stops) and shows(shown, route, request, stops)
+    is_best_chain(db, route, request, stops, own) and shows(shown, route, request, stops)
   }
 }
 
@@ -166,9 +172,9 @@ pub spec fn request_of(tour: Tour) -> Request {
 }
 
 // Whether the tour rides the saved route by the best chain that these beds allow, within its limit.
-pub spec fn is_best_tour(db: State, tour: Tour) -> Bool {
+pub spec fn is_best_tour(db: State, tour: Tour, own: Tour?) -> Bool {
   db.route == tour.route
-    and is_best_chain(db, tour.route, request_of(tour), tour.stops)
+    and is_best_chain(db, tour.route, request_of(tour), tour.stops, own)
     and can_ride(tour.route, tour.stops, tour.daily_limit.units)
 }
 
@@ -189,6 +195,10 @@ pub spec fn is_agent_of(user: User, tour: Tour) -> Bool {
     :agent => tour.agent_id == user.id
     :innkeeper | :newcomer => false
   }
+}
+
+pub spec fn may_change(user: User, tour: Tour, today: Date) -> Bool {
+  is_agent_of(user, tour) and not tour.is_canceled and today <= tour.start
 }
 
 // Whether this tour stops at one of the user's inns on this date.

@@ -6,6 +6,7 @@ import ./account_mail
 import ./arrivals
 import ./beds
 import ./booking
+import ./changes
 import ./inns
 import ./people
 import ./planning
@@ -28,6 +29,7 @@ pub fn add(edit router: backend.Router) {
   arrivals.add_routes(edit router)
   beds.add_routes(edit router)
   booking.add_routes(edit router)
+  changes.add_routes(edit router)
   inns.add_routes(edit router)
   people.add_routes(edit router)
   planning.add_routes(edit router)

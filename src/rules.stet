@@ -141,7 +141,7 @@ pub State is saved_state.Stored {
       // the change that describes the route, and `booking.save` asks the same of each of those.
       proved require before.route is none or every id: Text {
         if before.tours.row(id) is none and tours.row(id) is some(tour) {
-          promises.is_best_tour(before, tour)
+          promises.is_best_tour(before, tour, own: none)
         }
       }
     }

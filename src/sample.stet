@@ -122,7 +122,7 @@ fn book(edit db: State, edit tx: Tx, number: Int, wanted: SampleTour) {
 
   start = calendar.days_after(calendar.today(tx.now), wanted.days_ahead)
   request = Request { party_size: wanted.size, start, nights: wanted.nights, daily_limit: 90 }
-  stops = planning.best_stops(db, sample_route, request) else return
+  stops = planning.best_stops(db, sample_route, request, own: none) else return
   if not Itinerary(db, request, sample_route, stops).is_within_limit() { return }
   party = Party { name: wanted.party, phone: "06 5550 01{number.zero_pad(2)}", note: wanted.note }
   _ = booking.save(edit db, edit tx, request, sample_route, stops, party)

@@ -108,10 +108,16 @@ pub fn State.beds_booked(self, inn_id: Str, date: Date) -> Int {
   booked
 }
 
-pub fn State.beds_free(self, inn_id: Str, date: Date) -> Int {
-  claim result == promises.beds(self, inn_id, date) - promises.guests(self, inn_id, date)
+// `own` is the tour that's being changed, if one is, and its beds count as free.
+pub fn State.beds_free(self, inn_id: Str, date: Date, own: Tour?) -> Int {
+  claim result == promises.free_beds(self, inn_id, date, own)
 
-  @beds_offered(inn_id, date) - @beds_booked(inn_id, date)
+  free = @beds_offered(inn_id, date) - @beds_booked(inn_id, date)
+  if own is some(tour) and not tour.is_canceled and tour.has_night(inn_id, date) {
+    free + tour.party_size
+  } else {
+    free
+  }
 }
 
 // The tours that aren't canceled, and haven't ridden their last day yet. This reads every tour,
@@ -134,12 +140,17 @@ pub fn State.puzzle(
   start: Date,
   nights: Size,
   party_size: Int,
+  own: Tour?,
 ) -> Puzzle {
-  claim @is_posed_as(result, inns, route, start, nights, party_size)
+  claim @is_posed_as(result, inns, route, start, nights, party_size, own)
 
   dates = calendar.dates_from(start, nights)
   lodgings = inns.map(((id, inn)) => {
-    Lodging { at: inn.km.units, free_beds: dates.map(date => @beds_free(id, date)) }
+    Lodging {
+      at: inn.km.units,
+      free_beds: dates.map(date => @beds_free(id, date, own)),
+      held_night: if own is some(tour) { dates.find_where(date => tour.has_night(id, date)) } else { none },
+    }
   })
 
   Puzzle { inns: lodgings, finish: route.length.units, nights, party_size }
@@ -153,6 +164,7 @@ pub spec fn State.is_posed_as(
   start: Date,
   nights: Size,
   party_size: Int,
+  own: Tour?,
 ) -> Bool {
   puzzle.finish == route.length.units
     and puzzle.nights == nights
@@ -162,7 +174,7 @@ pub spec fn State.is_posed_as(
       puzzle.inns[index].at == inn.km.units and every night in 0..nights {
         start.plus_days(night) is some(date)
           and puzzle.inns[index].free_beds.get(night) is some(free)
-          and free == promises.beds(self, id, date) - promises.guests(self, id, date)
+          and free == promises.free_beds(self, id, date, own)
       }
     }
 }

@@ -4,6 +4,7 @@ import server/store
 import ../share/distance { Km, Milestone }
 import ../share/limits { most_nights }
 import ./calendar
+import ./itinerary { Request }
 import ./promises
 import ./state { Name, Route }
 
@@ -42,11 +43,22 @@ pub fn Tour.date_of(self, night: Int) -> Date { calendar.days_after(@start, nigh
 
 pub fn Tour.last_day(self) -> Date { @date_of(@nights) }
 
+pub fn Tour.request(self) -> Request {
+  Request { party_size: @party_size, start: @start, nights: @nights, daily_limit: @daily_limit }
+}
+
 pub fn Tour.days(self) -> List<Km> { day_lengths(@stops, @route.length) }
 
 pub fn Tour.longest_day(self) -> Km { @days().max() else panic("there's a day") }
 
 pub fn Tour.stops_at(self, inn_id: Str) -> Bool { @stops.any(stop => stop.inn_id == inn_id) }
+
+// Whether the party sleeps at this inn on this date, or would have if it hadn't canceled.
+pub fn Tour.has_night(self, inn_id: Str, date: Date) -> Bool {
+  claim result == promises.visits(self, inn_id, date)
+
+  @stops.get(time.days_between(@start, date)) is some(stop) and stop.inn_id == inn_id
+}
 
 // `visits` and `beds` are by inn and date. `beds` and `last_day` leave out the canceled tours.
 pub data TourIndexes {

@@ -8,7 +8,7 @@ import ../share/distance { Km }
 import ./access
 import ./account
 import ./calendar
-import ./itinerary { Itinerary, Request }
+import ./itinerary { Itinerary }
 import ./promises
 import ./state { Name, Note, Party, Phone, State }
 import ./tour { Tour }
@@ -45,18 +45,12 @@ pub data BookedTour {
 export query one(user: User, db: State, now: Now, id: Text) -> BookedTour {
   booked = access.own_tour(db, user, id)
   today = calendar.today(now)
-  Tour { party_size, start, nights, daily_limit, .. } = booked
   BookedTour {
     party: PartyDetails(access.party_of(db, user, id)),
     agent: account.name_of(db, booked.agent_id),
     status: status_of(booked, today),
     may_cancel: may_cancel(booked, today),
-    itinerary: Itinerary(
-      db,
-      Request { party_size, start, nights, daily_limit },
-      booked.route,
-      booked.stops,
-    ),
+    itinerary: Itinerary.of(db, booked),
   }
 }
 

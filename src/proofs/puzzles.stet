@@ -18,11 +18,12 @@ proof fn same_days(
   chain: [Size],
   stops: [Stop],
   limit: Int,
+  own: Tour?,
 ) {
   require db.is_listed_as(inns)
-    and db.is_posed_as(puzzle, inns, route, request.start, request.nights, request.party_size)
+    and db.is_posed_as(puzzle, inns, route, request.start, request.nights, request.party_size, own)
   require are_same(inns, chain, stops)
-  claim puzzle.is_chain(chain, limit) == promises.is_chain(db, route, request, stops, limit)
+  claim puzzle.is_chain(chain, limit) == promises.is_chain(db, route, request, stops, limit, own)
 
   prove every day in 0..=stops.size {
     puzzle.place_after(chain, day) == promises.place_after(route, stops, day)
@@ -45,16 +46,17 @@ proof fn no_chain_is_missed(
   puzzle: Puzzle,
   stops: [Stop],
   limit: Int,
+  own: Tour?,
 ) {
   require db.is_listed_as(inns)
-    and db.is_posed_as(puzzle, inns, route, request.start, request.nights, request.party_size)
+    and db.is_posed_as(puzzle, inns, route, request.start, request.nights, request.party_size, own)
   require inns.size <= Size.max_items() and stops.size <= Size.max_items()
-  require promises.is_chain(db, route, request, stops, limit)
+  require promises.is_chain(db, route, request, stops, limit, own)
   claim any chain: List<Size> { puzzle.is_chain(chain, limit) }
 
   chain = stops.map(stop => position(inns, stop))
   prove are_same(inns, chain, stops)
 
   // So these positions are the chain that the claim asks for.
-  same_days(db, route, request, inns, puzzle, chain, stops, limit)
+  same_days(db, route, request, inns, puzzle, chain, stops, limit, own)
 }
