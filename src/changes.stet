@@ -1,18 +1,29 @@
 // Changes a booked tour's size, dates or limit, without letting go of its beds in between.
-import calls
+import calls { Seen }
 import time { Date }
-import server/backend { Now, User }
+import server/backend { Now, Tx, User }
 import ./access
 import ./calendar
 import ./itinerary { Difference, Itinerary, Request }
 import ./planning { Plan }
 import ./promises
 import ./state { State }
-import ./tour { DailyLimit, NightCount, PartySize, Tour }
+import ./tour { Change, DailyLimit, NightCount, PartySize, Tour }
+
+const none_left = "No chain fits this change any more. The tour is as it was."
+
+const plan_changed =
+  "That plan is out of date. The tour is as it was, so look over the new plan and confirm again."
+
+const tour_changed =
+  "This tour has been changed since that plan was shown, so the plan wasn't saved."
+
+const nothing_to_change = "The tour already has those values and that chain."
 
 // `booked` is the tour as it is. `nights` compares that with the plan's chain, if it has one.
 pub data ChangePlan {
   party: Text,
+  revision: Int,
   booked: Itinerary,
   plan: Plan,
   nights: Difference?,
@@ -64,11 +75,73 @@ export query plan(
 
   ChangePlan {
     party: access.party_of(db, user, id).name,
+    revision: saved.revision,
     nights: chain.map(best => Difference.between(booked, best)),
-    changes_nothing: chain is some(best) and is_same(booked, best),
+    changes_nothing: chain is some(best) and is_same(saved, best),
     booked,
     plan: found,
   }
+}
+
+// The chain that an agent was shown for a tour, and the revision that the tour had then.
+pub data Proposal { tour_id: Text, revision: Int, chain: Itinerary }
+
+// As for a booking, the chain is worked out again here, and the browser's copy is only compared.
+export mutation confirm(user: User, edit db: State, edit tx: Tx, seen: Seen<Proposal>) {
+  // It changes just that tour, from the revision that the agent was shown to the chain that they
+  // were.
+  claim if succeeds {
+    db.tours.differs_only_at((old db).tours, seen.value.tour_id)
+      and (old db).tours.row(seen.value.tour_id) is some(was)
+      and was.revision == seen.value.revision
+      and db.tours.row(seen.value.tour_id) is some(saved)
+      and saved.revision == was.revision + 1
+      and promises.shows(seen.value.chain, saved.route, promises.request_of(saved), saved.stops)
+  }
+
+  // No party's details and no inn's offers are touched.
+  claim identical(db.parties, (old db).parties) and identical(db.offers, (old db).offers)
+
+  // While the change has a chain, the only refusals are that the plan which was sent is out of
+  // date, and that it changes nothing.
+  claim if (old db).tours.row(seen.value.tour_id) is some(was)
+      and promises.may_change(user, was, calendar.today(tx.now))
+      and was.revision == seen.value.revision
+      and calendar.is_open(seen.value.chain.request.start, calendar.today(tx.now))
+      and (old db).route is some(described)
+      and promises.has_chain(
+        old db,
+        described,
+        seen.value.chain.request,
+        seen.value.chain.request.daily_limit.units,
+        own: was,
+      ) {
+    Seen.check_unchanged called
+      and (succeeds
+        or Seen.check_unchanged never returned _
+        or promises.shows_same_tour(seen.value.chain, was))
+  }
+
+  (id, request, today) = (seen.value.tour_id, seen.value.chain.request, calendar.today(tx.now))
+  booked = tour_to_change(db, user, today, id)
+  if booked.revision != seen.value.revision { fail calls.invalid(tour_changed) }
+  calendar.check_open(request.start, today)
+  route = db.route else fail calls.invalid(none_left)
+  stops = planning.best_stops(db, route, request, own: booked) else fail calls.invalid(none_left)
+  best = Itinerary(db, request, route, stops)
+  if not best.is_within_limit() { fail calls.invalid(none_left) }
+  seen.check_unchanged(Proposal { ..seen.value, chain: best }, message: plan_changed)
+  if is_same(booked, best) { fail calls.invalid(nothing_to_change) }
+  save(edit db, tx, id, booked, booked.changed(request, route, stops))
+}
+
+// The new beds are taken and the old ones freed by the one row, since guests are counted from it.
+fn save(edit db: State, tx: Tx, id: Str, before: Tour, after: Tour) {
+  proved require db.tours.row(id) == before and promises.is_best_tour(db, after, own: before)
+  claim promises.keeps_all_beds(old db, db)
+
+  db.tours.put(id, after)
+  db.changes.insert((id, after.revision), Change { at: tx.now, user_id: tx.user_id, before, after })
 }
 
 fn tour_to_change(db: State, user: User, today: Date, id: Str) -> Tour {
@@ -90,7 +163,10 @@ fn tour_to_change(db: State, user: User, today: Date, id: Str) -> Tour {
 }
 
 // A new name for the route's start or finish doesn't make a change.
-fn is_same(booked: Itinerary, chain: Itinerary) -> Bool {
-  booked.request == chain.request
-    and booked.days.map(day => day.inn_id) == chain.days.map(day => day.inn_id)
+fn is_same(booked: Tour, chain: Itinerary) -> Bool {
+  claim result == promises.shows_same_tour(chain, booked)
+
+  chain.request == booked.request()
+    and booked.stops.map(stop => some(copy stop.inn_id)) + [none]
+      == chain.days.map(day => day.inn_id)
 }

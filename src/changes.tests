@@ -1,17 +1,17 @@
-import calls { Seen }
+import calls { ExportCall }
 import server/scenarios { TestClient }
 import ../share/distance
 import ./account { signed_in }
 import ./beds { offer_beds }
-import ./booking { best_chain }
-import ./inns { add_inn }
+import ./booking { best_chain, book_best }
+import ./inns { add_inn, change_inn, find_inn }
 import ./itinerary { Night }
 import ./keepers { june }
 import ./main { play }
 import ./people { invited }
 import ./planning { plan_for }
 import ./route { set_length }
-import ./tours { PartyDetails }
+import ./tours { BookedTour, PartyDetails }
 
 pub data KeptInn { id: Text, keeper: TestClient }
 
@@ -74,6 +74,28 @@ pub fn plan_change(agent: TestClient, id: Str, request: Request) -> ChangePlan {
 }
 
 fn Summer.plan(self, request: Request) -> ChangePlan { plan_change(@ann, @visser, request) }
+
+// The call that confirms the chain that was shown, even if that's over the limit.
+pub fn confirming(id: Str, shown: ChangePlan) -> ExportCall<()> {
+  match shown.plan.outcome {
+    :fits(chain) | :too_long(chain) =>
+      Server.changes.confirm(Seen.of(Proposal { tour_id: id, revision: shown.revision, chain }))
+    else => panic("there's no chain")
+  }
+}
+
+// Plans a change of Visser now, and returns the call that would confirm it.
+pub fn Summer.proposal(self, request: Request) -> ExportCall<()> {
+  confirming(@visser, @plan(request))
+}
+
+pub fn Summer.change(self, request: Request) { @ann.send(@proposal(request)) }
+
+pub fn Summer.tour(self) -> BookedTour { @ann.send(Server.tours.one(@visser)) }
+
+pub fn Summer.remove(self, inn: KeptInn) {
+  @organizer.send(Server.inns.remove(Seen.of(find_inn(@organizer, inn.id))))
+}
 
 // Returns "Molen 40, Brug 60, finish 60".
 fn rides(chain: Itinerary) -> Text {
@@ -138,5 +160,137 @@ test "a change's reasons and suggestions count its own beds as free" with scenar
 
     earlier = at.plan(wish(start: 2)).plan
     expect earlier.outcome == :no_room([june(2)]) and earlier.alternatives == [wish()]
+  })
+}
+
+// ## Confirming it
+
+test "a changed tour is the same tour, with its new beds and none of its old" with scenarios {
+  play(() => {
+    at = set_up_summer()
+    at.change(wish(people: 6))
+    expect at.booked() == ["Molen 3: 6", "Brug 4: 6"]
+    expect at.ann.send(Server.tours.list(:current)).map(listed => listed.id) == [at.visser]
+    expect at.tour().party == vissers and at.tour().itinerary.request == wish(people: 6)
+
+    at.change(wish(start: 4))
+    expect at.booked() == ["Molen 4: 4", "Brug 5: 4"]
+    expect plan_for(at.ann, wish(people: 6)).outcome is :fits(_)
+  })
+}
+
+test "the same four values are saved only if they give a better chain" with scenarios {
+  play(() => {
+    at = set_up_summer()
+    at.veer.open()
+    expect at.change(wish()) fails e and e.message == nothing_to_change
+    expect at.plan(wish()).revision == 0
+
+    at.haven.open()
+    at.change(wish())
+    expect at.booked() == ["Veer 3: 4", "Haven 4: 4"]
+    offer_beds(at.brug.keeper, at.brug.id, june(4), june(4), 0)
+    at.remove(at.molen)
+    expect at.remove(at.veer) fails e and e.message.contains("can't be removed")
+    expect change_inn(at.organizer, at.haven.id, inn => inn.km = 110) fails e
+      and e.message.contains("can't be moved")
+  })
+}
+
+test "a chain that's too long, forged or out of date is refused, and the tour stays as it was"
+    with scenarios {
+  play(() => {
+    at = set_up_summer()
+    as_booked = at.tour()
+    expect at.change(wish(nights: 1)) fails e and e.message == none_left
+
+    var forged = at.plan(wish(people: 5))
+    if edit forged.plan.outcome is :fits(chain) { chain.days[0].inn_id = at.veer.id }
+    expect at.ann.send(confirming(at.visser, forged)) fails e and e.message == plan_changed
+
+    (later, larger) = (at.proposal(wish(start: 10)), at.proposal(wish(people: 5)))
+    offer_beds(at.brug.keeper, at.brug.id, june(11), june(11), 3)
+    expect at.ann.send(later) fails e and e.message == none_left
+    at.veer.open()
+    at.haven.open()
+    expect at.ann.send(larger) fails e and e.message == plan_changed
+    expect at.tour() == as_booked and at.booked() == ["Molen 3: 4", "Brug 4: 4"]
+  })
+}
+
+test "a plan is refused once its tour has been changed, changed back or canceled" with scenarios {
+  play(() => {
+    at = set_up_summer()
+    smaller = at.proposal(wish(people: 3))
+    for request in [wish(people: 5), wish()] {
+      at.change(request)
+      expect at.ann.send(smaller) fails e and e.message == tour_changed
+      expect at.tour().itinerary.request == request
+    }
+
+    larger = at.proposal(wish(people: 6))
+    at.ann.send(Server.tours.cancel(at.visser))
+    expect at.ann.send(larger) fails e
+      and e.message == "This tour is canceled, so it can't be changed."
+    expect at.plan(wish()) fails e and e.kind is :invalid
+    expect at.booked().is_empty()
+  })
+}
+
+test "only a tour's agent and the organizer can plan or confirm its change" with scenarios {
+  play(() => {
+    (at, (bo, _)) = (set_up_summer(), invited("bo", :agent))
+    shown = at.plan(wish(people: 3))
+    not_yours = "That isn't one of your tours."
+    for id in [at.visser, "no-such-tour"] {
+      expect plan_change(bo, id, wish()) fails e and e.kind is :not_found and e.message == not_yours
+      expect bo.send(confirming(id, shown)) fails e
+        and e.kind is :not_found
+        and e.message == not_yours
+      expect plan_change(at.molen.keeper, id, wish()) fails e and e.kind is :forbidden
+      expect at.molen.keeper.send(confirming(id, shown)) fails e and e.kind is :forbidden
+    }
+
+    at.organizer.send(confirming(at.visser, plan_change(at.organizer, at.visser, wish(people: 3))))
+    expect at.tour().agent == "ann" and at.booked() == ["Molen 3: 3", "Brug 4: 3"]
+  })
+}
+
+// Moves the clock to a time of day in the Netherlands, which is two hours ahead of UTC in June.
+pub fn move_to(day: Int, time_of_day: Duration) {
+  scenarios.move_clock(june(day).start_of_day() + time_of_day - 2h - Clock.now())
+}
+
+test "a tour can be changed until the end of its start date, and then goes by its new one"
+    with scenarios {
+  is_in_time = each(true, false)
+  play(() => {
+    at = set_up_summer()
+    move_to(3, 23h + 59m)
+    expect at.plan(wish(start: 2)).plan.outcome is :closed_date
+    moving = at.proposal(wish(start: 10))
+    if not is_in_time {
+      move_to(4, 0s)
+      expect at.ann.send(moving) fails e
+        and e.message == "This tour started on 3 June 2027, so it can't be changed."
+      expect at.booked() == ["Molen 3: 4", "Brug 4: 4"]
+      return
+    }
+
+    at.ann.send(moving)
+    expect at.tour().status is :upcoming
+    move_to(10, 12h)
+    expect at.remove(at.molen) fails e and e.message.contains("can't be removed")
+    at.change(wish(people: 2, start: 10))
+    at.ann.send(Server.tours.cancel(at.visser))
+  })
+}
+
+test "a move to a date that has passed since it was shown is refused" with scenarios {
+  play(() => {
+    at = set_up_summer()
+    earlier = at.proposal(wish(start: 1))
+    move_to(2, 0s)
+    expect at.ann.send(earlier) fails e and e.message == "That date has passed."
   })
 }

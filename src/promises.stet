@@ -160,6 +160,13 @@ pub spec fn shows_best_chain(db: State, route: Route, request: Request, shown: I
   }
 }
 
+// Whether the itinerary has the tour's own values and inns.
+pub spec fn shows_same_tour(shown: Itinerary, tour: Tour) -> Bool {
+  shown.request == request_of(tour)
+    and shown.days.size == tour.stops.size + 1
+    and every index, day in shown.days { day.inn_id == tour.stops.get(index)?.inn_id }
+}
+
 // ## Booking
 
 pub spec fn request_of(tour: Tour) -> Request {

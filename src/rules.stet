@@ -8,7 +8,7 @@ pub State is saved_state.Stored {
   staff_role = Role.organizer.rank()  // The lowest rank for an export that takes `Staff`.
 
   fn rules(before: State, after: State, edit tx: saved_state.Tx) {
-    State { names, route, inns, offers, tours, parties } = after
+    State { names, route, inns, offers, tours, changes, parties } = after
     is_organizer = tx.role >= Role.organizer.rank()
     is_agent = tx.role == Role.agent.rank()
     is_innkeeper = tx.role == Role.innkeeper.rank()
@@ -85,26 +85,50 @@ pub State is saved_state.Stored {
 
     // ## What may happen to tours and beds
 
-    is_only_canceled = tours.all_changes(before.tours, (_, old_tour, new_tour) => {
+    is_canceled_or_changed = tours.all_changes(before.tours, (id, old_tour, new_tour) => {
       booked = old_tour else return true
-      new_tour == Tour { ..booked, is_canceled: true }
+      tour = new_tour else return false
+      tour == Tour { ..booked, is_canceled: true }
+        or (is_next_revision(booked, tour)
+          and changes.get((id, tour.revision))
+            == Change { at: tx.now, user_id: tx.user_id, before: booked, after: tour })
     })
 
-    kept_tours =
-      tx.keeps_rule("all that can happen to a booked tour is that it's canceled", is_only_canceled)
+    kept_tours = tx.keeps_rule(
+      "all that can happen to a booked tour is that it's canceled, or changed on record",
+      is_canceled_or_changed,
+    )
     proved require kept_tours
 
+    history_is_true = changes.all_changes(before.changes, ((id, revision), old_change, change) => {
+      old_change is none
+        and change is some(added)
+        and before.tours.get(id) == added.before
+        and tours.get(id) == added.after
+        and is_next_revision(added.before, added.after)
+        and revision == added.after.revision
+    })
+
+    kept_history =
+      tx.keeps_rule("a tour's history only gains the changes that are made", history_is_true)
+    proved require kept_history
+
     today = calendar.today(tx.now)
-    is_in_time = tours.all_changes(before.tours, (_, _, tour) => (tour?.start else today) >= today)
-    kept_in_time = tx.keeps_rule("a tour isn't booked or canceled after its start date", is_in_time)
+    is_in_time = tours.all_changes(before.tours, (_, old_tour, new_tour) => {
+      (old_tour?.start else today) >= today and (new_tour?.start else today) >= today
+    })
+
+    kept_in_time =
+      tx.keeps_rule("a tour isn't booked, changed or canceled after its start date", is_in_time)
     proved require kept_in_time
 
     is_best = tours.all_changes(before.tours, (_, old_tour, new_tour) => {
       tour = new_tour else return true
-      old_tour is not none or (after.has_places_of(tour) and not after.has_better_chain(tour))
+      (old_tour is not none and tour.is_canceled)
+        or (after.has_places_of(tour) and not after.has_better_chain(tour))
     })
 
-    tx.guard_rule("a tour is booked on the best chain", is_best)
+    tx.guard_rule("a tour is booked or changed to the best chain", is_best)
 
     // This goes by the index, so it can't share a mistake with the mutations' `unfinished_tours`.
     places_stay = is_same_route
@@ -144,6 +168,16 @@ pub State is saved_state.Stored {
           promises.is_best_tour(before, tour, own: none)
         }
       }
+
+      // A changed tour has the best chain of the free beds and its own.
+      proved require every id: Text {
+        if before.tours.row(id) is some(booked)
+            and tours.row(id) is some(tour)
+            and tour != booked
+            and not tour.is_canceled {
+          promises.is_best_tour(before, tour, own: booked)
+        }
+      }
     }
   }
 
@@ -158,6 +192,14 @@ pub State is saved_state.Stored {
   }
 }
 
+// A change neither cancels a tour nor brings one back, and leaves it with its agent.
+fn is_next_revision(booked: Tour, changed: Tour) -> Bool {
+  changed.revision == booked.revision + 1
+    and changed.agent_id == booked.agent_id
+    and not booked.is_canceled
+    and not changed.is_canceled
+}
+
 // An inn needn't have a keeper. This is apart from the mutations' own test, so that it checks that.
 fn is_valid_keeper(accounts: members.Members, keeper_id: Text?) -> Bool {
   id = keeper_id else return true
@@ -170,7 +212,7 @@ fn inns_are_on_route(before: State, after: State) -> Bool {
   after.inns.all_new_values(before.inns, inn => inn.km, km => km < length)
 }
 
-// An inn could be overbooked by a new tour, or by a lower offer.
+// An inn could be overbooked by a new or a changed tour, or by a lower offer.
 fn guests_have_beds(before: State, after: State) -> Bool {
   tours_fit = after.tours.all_changes(before.tours, (_, _, changed) => {
     tour = changed else return true

@@ -13,7 +13,7 @@ import ./calendar
 import ./chains { Lodging, Puzzle }
 import ./promises
 import ./roles { Role }
-import ./tour { Tour, TourIndexes }
+import ./tour { Change, Tour, TourIndexes }
 
 // A form shows the message that follows each `where`.
 pub type Name = Text
@@ -42,6 +42,9 @@ pub type State {
   pub offers: store.Table<(Text, Date), BedCount> = store.Table(),
 
   pub tours: store.Table<Text, Tour, store.InMemory, TourIndexes> = store.Table(),  // by id
+
+  // By the tour's id, and the revision that the change gave it.
+  pub changes: store.Table<(Text, Int), Change> = store.Table(),
 
   // By the tour's id, and owned by its agent. Only access.party_of and access.guest can look inside
   // one.
@@ -149,7 +152,11 @@ pub fn State.puzzle(
     Lodging {
       at: inn.km.units,
       free_beds: dates.map(date => @beds_free(id, date, own)),
-      held_night: if own is some(tour) { dates.find_where(date => tour.has_night(id, date)) } else { none },
+      held_night: if own is some(tour) {
+        dates.find_where(date => tour.has_night(id, date))
+      } else {
+        none
+      },
     }
   })
 

@@ -43,6 +43,15 @@ fn cancel(edit db: State) {
   _ = db.tours.update("first", booked => { booked.is_canceled = true })
 }
 
+// Saves `wanted` as the first tour's next revision, with all that goes with that.
+fn change_tour(edit db: State, user_id: Str, wanted: Tour) {
+  before = db.tours.get("first") else panic("the sample has it")
+  after = Tour { ..wanted, revision: before.revision + 1 }
+  db.tours.put("first", after)
+  at = march(10).start_of_day()
+  db.changes.put(("first", after.revision), Change { at, user_id, before, after })
+}
+
 fn change_by(user_id: Str, role: Role) -> saved_state.Tx {
   saved_state.fake_tx(user_id, march(10).start_of_day(), role.rank())
 }
@@ -191,6 +200,8 @@ test "only its agent or the organizer changes a tour" {
   expect broken_by("ann", :agent, db => cancel(edit db)) is none
   expect broken_by("olga", :organizer, db => cancel(edit db)) is none
   expect broken_by("bo", :agent, db => cancel(edit db)) == rule
+  expect broken_by("bo", :agent, db => change_tour(edit db, "bo", tour_of("ann", 5, "swan")))
+    == rule
   expect broken_by("bo", :agent, db => db.parties.put("first", renamed)) == rule
 }
 
@@ -203,25 +214,70 @@ test "an agent who has lost that role can't change the tours that they booked" {
   expect broken_by("ann", role, db => cancel(edit db)) == rule
 }
 
-test "all that can happen to a booked tour is that it's canceled" {
-  rule = "all that can happen to a booked tour is that it's canceled"
+test "all that can happen to a booked tour is that it's canceled, or changed on record" {
+  rule = "all that can happen to a booked tour is that it's canceled, or changed on record"
   expect broken_by("ann", :agent, db => db.tours.put("first", tour_of("ann", 5, "swan"))) == rule
   expect broken_by("ann", :agent, db => db.tours.remove("first")) == rule
+
+  larger = tour_of("ann", 5, "swan")
+  expect broken_by("ann", :agent, db => change_tour(edit db, "ann", larger)) is none
+  expect broken_by("olga", :organizer, db => change_tour(edit db, "olga", larger)) is none
+  expect broken_by("olga", :organizer, db => change_tour(edit db, "ann", larger)) == rule
+  for wanted in [Tour { ..larger, agent_id: "olga" }, Tour { ..larger, is_canceled: true }] {
+    expect broken_by("olga", :organizer, db => change_tour(edit db, "olga", wanted)) == rule
+  }
+
+  expect broken_after(db => cancel(edit db), db => change_tour(edit db, "ann", larger)) == rule
 }
 
-test "a tour isn't booked or canceled after its start date" {
+// The rule that Ann breaks by the second edit, once the sample has had the first.
+fn broken_after(prepare: fn(edit State), make_edit: fn(edit State)) -> Text? {
+  var before = sample_state(none)
+  prepare(edit before)
+  broken_rule(before, accounts_with_kees(:innkeeper).0, change_by("ann", :agent), make_edit)
+}
+
+test "a tour's history only gains the changes that are made" {
+  forgery = each("removal", "edit", "addition")
+  broken = broken_after(
+    db => change_tour(edit db, "ann", tour_of("ann", 5, "swan")),
+    db => {
+      made = db.changes.get(("first", 1)) else panic("it was changed")
+      match forgery {
+        "removal" => db.changes.remove(("first", 1))
+        "edit" => db.changes.put(("first", 1), Change { ..made, user_id: "bo" })
+        else => db.changes.put(("first", 2), made)
+      }
+    },
+  )
+
+  expect broken == "a tour's history only gains the changes that are made"
+}
+
+test "a tour isn't booked, changed or canceled after its start date" {
   late = Tour { ..tour_of("bo", 2, "swan"), start: march(9) }
-  expect broken_by("bo", :agent, db => add_tour(edit db, "second", late))
-    == "a tour isn't booked or canceled after its start date"
+  rule = "a tour isn't booked, changed or canceled after its start date"
+  expect broken_by("bo", :agent, db => add_tour(edit db, "second", late)) == rule
+
+  (coming, started) = (tour_of("ann", 4, "swan"), Tour { ..late, agent_id: "ann" })
+  expect broken_by("ann", :agent, db => change_tour(edit db, "ann", started)) == rule
+  expect broken_after(
+    db => db.tours.put("first", started),
+    db => change_tour(edit db, "ann", coming),
+  ) == rule
 }
 
-test "a tour is booked on the best chain" {
-  rule = "a tour is booked on the best chain"
+test "a tour is booked or changed to the best chain" {
+  rule = "a tour is booked or changed to the best chain"
   expect broken_by("bo", :agent, db => add_tour(edit db, "second", tour_of("bo", 3, "ferry")))
     is none
   expect broken_by("bo", :agent, db => add_tour(edit db, "second", tour_of("bo", 2, "ferry")))
     == rule
   expect broken_by("bo", :agent, db => add_tour(edit db, "second", tour_of("bo", 3, "nowhere")))
+    == rule
+
+  // The Swan only has room for six because Ann's own four beds are there.
+  expect broken_by("ann", :agent, db => change_tour(edit db, "ann", tour_of("ann", 6, "ferry")))
     == rule
 }
 
@@ -240,7 +296,8 @@ test "a chain that's better by a hundred meters is noticed, though it shares a f
     add_tour(edit db, "second", Tour { ..tour_of("olga", 2, "swan"), nights: 2, stops })
   })
 
-  expect broken == if is_better { some("a tour is booked on the best chain") } else { none }
+  expect broken
+    == if is_better { some("a tour is booked or changed to the best chain") } else { none }
 }
 
 test "an unfinished tour's inns and finish stay where they are" {
@@ -256,6 +313,8 @@ test "no inn has more guests than beds" {
   rule = "no inn has more guests than beds"
   night = (Text("swan"), march(20))
   expect broken_by("bo", :agent, db => add_tour(edit db, "second", tour_of("bo", 3, "swan")))
+    == rule
+  expect broken_by("ann", :agent, db => change_tour(edit db, "ann", tour_of("ann", 7, "swan")))
     == rule
   expect broken_by("kees", :innkeeper, db => db.offers.put(night, 4)) is none
   expect broken_by("kees", :innkeeper, db => db.offers.put(night, 3)) == rule

@@ -25,7 +25,11 @@ pub data Tour {
   route: Route,
   stops: List<Stop>,
   is_canceled: Bool = false,
+  revision: Int = 0,  // how often it has been changed
 } where stops.size == nights and is_within_limit(stops, route.length, daily_limit)
+
+// A confirmed change, which the tour's history lists.
+pub data Change { at: Moment, user_id: Text, before: Tour, after: Tour }
 
 fn is_within_limit(stops: [Stop], finish: Km, limit: Km) -> Bool {
   // From the rider's side: whichever bed they wake in, the next one or the finish is within reach.
@@ -45,6 +49,12 @@ pub fn Tour.last_day(self) -> Date { @date_of(@nights) }
 
 pub fn Tour.request(self) -> Request {
   Request { party_size: @party_size, start: @start, nights: @nights, daily_limit: @daily_limit }
+}
+
+// Returns what a change to this request and this chain makes of the tour.
+pub fn Tour.changed(self, request: Request, route: Route, stops: List<Stop>) -> Tour {
+  Request { party_size, start, nights, daily_limit } = request
+  Tour { ..self, party_size, start, nights, daily_limit, route, stops, revision: @revision + 1 }
 }
 
 pub fn Tour.days(self) -> List<Km> { day_lengths(@stops, @route.length) }

@@ -98,7 +98,8 @@ export mutation edit_party(
   details
 }
 
-// Frees every night's beds. This needs no `Seen`, since a tour's inns and dates never change.
+// Frees every night's beds. This takes no `Seen`, since a party that has called its holiday off
+// has done so whatever inns and dates it has by now.
 export mutation cancel(user: User, edit db: State, edit tx: Tx, id: Text) {
   claim succeeds
     == ((old db).tours.row(id) is some(tour)
