@@ -7,7 +7,7 @@ import server/private_rows
 import ./promises
 import ./roles { Role }
 import ./state { Inn, Party, State }
-import ./tour { Tour }
+import ./tour { GivenUp, Tour }
 
 pub type Action = manage | plan | host
 
@@ -125,6 +125,24 @@ pub fn visits(db: State, user: User, inn_id: Str, date: Date) -> List<(Text, Tou
   db.tours.all_with_key(it => it.visits, (inn_id, date)).to_list()
 }
 
+// The nights at one of the user's inns on a date that tours have given up, with those tours' ids.
+pub fn given_up(db: State, user: User, inn_id: Text, date: Date) -> List<(Text, GivenUp)> {
+  claim if succeeds {
+    every entry in result { db.given_up.row((inn_id, date, entry.0)) == entry.1 }
+  }
+
+  claim if succeeds {
+    every id: Text {
+      if promises.gave_up(db, id, inn_id, date) {
+        any entry in result { entry.0 == id }
+      }
+    }
+  }
+
+  _ = hosted_inn(db, user, inn_id)
+  db.given_up.all().under((inn_id, date)).to_list().map(((key, night)) => (copy key.2, night))
+}
+
 // The first date after this one on which one of the user's inns has guests.
 pub fn next_guests(db: State, user: User, inn_id: Str, after: Date) -> Date? {
   claim if succeeds and result is some(date) {
@@ -139,21 +157,29 @@ pub fn next_guests(db: State, user: User, inn_id: Str, after: Date) -> Date? {
   booked.date_of(try booked.stops.find_where(stop => stop.inn_id == inn_id))
 }
 
-// What the keeper of the inn where a party stops on this date may know of it today.
-pub fn guest(db: State, user: User, today: Date, tour_id: Str, date: Date) -> Party {
+// What an inn's keeper may know today of a party that stops there on this date, or was going to.
+pub fn guest(db: State, user: User, today: Date, tour_id: Text, inn_id: Text, date: Date) -> Party {
   claim succeeds
-    == (db.tours.row(tour_id) is some(its_tour) and promises.is_guest(db, user, its_tour, date))
+    == (promises.is_host(db, user, inn_id)
+      and db.tours.row(tour_id) is some(its_tour)
+      and (promises.visits(its_tour, inn_id, date) or promises.gave_up(db, tour_id, inn_id, date)))
   claim if succeeds
       and db.tours.row(tour_id) is some(tour)
-      and not promises.may_contact(user, tour, today) {
+      and (promises.gave_up(db, tour_id, inn_id, date)
+        or not promises.may_contact(user, tour, today)) {
     result.phone == "" and result.note == ""
   }
 
+  _ = hosted_inn(db, user, inn_id)
   saved = db.tours.get(tour_id) else fail calls.not_found()
-  stop = saved.stops.get(time.days_between(saved.start, date)) else fail calls.not_found()
-  _ = hosted_inn(db, user, stop.inn_id)
+  is_given_up = db.given_up.has((inn_id, date, tour_id))
+  if not is_given_up and not saved.has_night(inn_id, date) { fail calls.not_found() }
   party = saved_party(db, tour_id, saved)
-  if may_contact(user, saved, today) { party } else { Party { name: party.name } }
+  if not is_given_up and may_contact(user, saved, today) {
+    party
+  } else {
+    Party { name: party.name }
+  }
 }
 
 fn may_contact(user: User, saved: Tour, today: Date) -> Bool {

@@ -15,7 +15,13 @@ const days_to_try = 14
 // beds are counted just once.
 data Stretch { first: Date, puzzle: Puzzle }
 
-pub fn for_request(db: State, route: Route, request: Request, today: Date, own: Tour?) -> List<Request> {
+pub fn for_request(
+  db: State,
+  route: Route,
+  request: Request,
+  today: Date,
+  own: Tour?,
+) -> List<Request> {
   first = calendar.days_after(request.start, -days_to_try)
   nights = days_to_try + max(days_to_try + request.nights, most_nights)
   stretch = Stretch {

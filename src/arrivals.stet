@@ -8,14 +8,17 @@ import ./calendar
 import ./promises
 import ./state { Inn, State }
 
-// A canceled arrival is still listed, so that a keeper who was expecting it finds out. It has no
-// phone or note, and for an innkeeper nor has one whose tour has finished. `ride` is how far the
-// party rides that day.
+// A canceled arrival is still listed, so that a keeper who was expecting it finds out, and a
+// night that a change gave up looks just the same. It has no phone or note, and for an innkeeper
+// nor has one whose tour has finished. `ride` is how far the party rides that day, and
+// `size_before` is the size that it was coming with until a change.
 pub data Arrival {
-  key tour_id: Text,
+  tour_id: Text,
+  inn_id: Text,
   inn: Text,
   party: Text,
   party_size: Int,
+  size_before: Int? = none,
   ride: Km,
   agent: Text,
   phone: Text,
@@ -40,19 +43,21 @@ pub data Fortnight {
 
 // Gives two weeks at one inn, or at all of the user's, from today if there's no date.
 export query fortnight(user: User, db: State, now: Now, from: Date?, inn_id: Text?) -> Fortnight {
-  // Only the user's own guests are sent, each on the date that they come.
+  // Only the user's own guests are sent, each on the date that they come, or were going to.
   claim if succeeds {
     every sent in result.evenings {
       every arrival in sent.arrivals { may_see(db, user, calendar.today(now), arrival, sent.date) }
     }
   }
 
-  // No innkeeper is sent the phone or note of a tour that's finished or canceled.
+  // No innkeeper is sent the phone or note of a tour that's finished or canceled, and nobody is
+  // sent them for a night that was given up.
   claim if succeeds {
     every sent in result.evenings {
       every arrival in sent.arrivals {
         (arrival.phone == "" and arrival.note == "")
           or (db.tours.contents().get(arrival.tour_id) is some(tour)
+            and promises.visits(tour, arrival.inn_id, sent.date)
             and promises.may_contact(user, tour, calendar.today(now)))
       }
     }
@@ -67,7 +72,8 @@ export query fortnight(user: User, db: State, now: Now, from: Date?, inn_id: Tex
   // An empty answer reads as "nobody is coming", so there's none for an inn that isn't theirs.
   claim if succeeds and inn_id is some(chosen) { promises.is_host(db, user, chosen) }
 
-  // The dates are the two weeks that were asked for, and none of their guests is left out.
+  // The dates are the two weeks that were asked for, and none of their guests is left out, even
+  // one who has given the night up.
   claim if succeeds {
     result.first == (from else result.today) and time.days_between(result.first, result.last) == 13
   }
@@ -112,18 +118,40 @@ fn next_guests_at(db: State, user: User, inns: [(Text, Inn)], after: Date) -> Da
   inns.filter_map(((id, _)) => access.next_guests(db, user, id, after)).min()
 }
 
-// Whether the party stops at one of the user's inns on this date, and the details are its own,
-// apart from a phone and note that are withheld.
+// Whether the party stops at one of the user's inns on this date or has given that night up, and
+// the details are its own, apart from a phone and note that are withheld.
 spec fn may_see(db: State, user: User, today: Date, arrival: Arrival, date: Date) -> Bool {
-  db.tours.contents().get(arrival.tour_id) is some(tour)
-    and promises.is_guest(db, user, tour, date)
-    and arrival.party_size == tour.party_size
-    and arrival.is_canceled == tour.is_canceled
-    and (promises.may_contact(user, tour, today) or (arrival.phone == "" and arrival.note == ""))
-    and access.guest(db, user, today, arrival.tour_id, date) returns party
+  promises.is_host(db, user, arrival.inn_id)
+    and (is_booked(db, user, today, arrival, date) or is_given_up(db, arrival, date))
+    and access.guest(db, user, today, arrival.tour_id, arrival.inn_id, date) returns party
     and arrival.party == party.name
     and arrival.phone == party.phone
     and arrival.note == party.note
+}
+
+spec fn is_booked(db: State, user: User, today: Date, arrival: Arrival, date: Date) -> Bool {
+  db.tours.contents().get(arrival.tour_id) is some(tour)
+    and promises.visits(tour, arrival.inn_id, date)
+    and arrival.party_size == tour.party_size
+    and arrival.is_canceled == tour.is_canceled
+    and (promises.may_contact(user, tour, today) or (arrival.phone == "" and arrival.note == ""))
+}
+
+// This doesn't look at the tour, so nothing that the tour has become can show.
+spec fn is_given_up(db: State, arrival: Arrival, date: Date) -> Bool {
+  db.given_up.row((arrival.inn_id, date, arrival.tour_id)) is some(night)
+    and arrival.party_size == night.party_size
+    and arrival.ride == night.ride
+    and arrival.size_before is none
+    and arrival.is_canceled
+    and arrival.phone == ""
+    and arrival.note == ""
+}
+
+// Whether the tour has this night, even if it's canceled, or has given it up.
+spec fn is_due(db: State, tour_id: Text, inn_id: Text, date: Date) -> Bool {
+  (db.tours.row(tour_id) is some(tour) and promises.visits(tour, inn_id, date))
+    or promises.gave_up(db, tour_id, inn_id, date)
 }
 
 spec fn adds_up(sent: Evening) -> Bool {
@@ -131,14 +159,14 @@ spec fn adds_up(sent: Evening) -> Bool {
     == sent.arrivals.filter(arrival => not arrival.is_canceled).sum(arrival => arrival.party_size)
 }
 
-spec fn lists(arrivals: [Arrival], tour_id: Str) -> Bool {
-  any arrival in arrivals { arrival.tour_id == tour_id }
+spec fn lists(arrivals: [Arrival], tour_id: Str, inn_id: Str) -> Bool {
+  any arrival in arrivals { arrival.tour_id == tour_id and arrival.inn_id == inn_id }
 }
 
-spec fn has_all_guests(db: State, evenings: [Evening], inn_id: Str, date: Date) -> Bool {
+spec fn has_all_guests(db: State, evenings: [Evening], inn_id: Text, date: Date) -> Bool {
   every id: Text {
-    if db.tours.row(id) is some(tour) and promises.visits(tour, inn_id, date) {
-      any sent in evenings { sent.date == date and lists(sent.arrivals, id) }
+    if is_due(db, id, inn_id, date) {
+      any sent in evenings { sent.date == date and lists(sent.arrivals, id, inn_id) }
     }
   }
 }
@@ -177,8 +205,8 @@ fn evening(db: State, user: User, today: Date, inns: [(Text, Inn)], date: Date) 
   claim if succeeds {
     every id: Text {
       every entry in inns {
-        if db.tours.row(id) is some(tour) and promises.visits(tour, entry.0, date) {
-          result is some(sent) and lists(sent.arrivals, id)
+        if is_due(db, id, entry.0, date) {
+          result is some(sent) and lists(sent.arrivals, id, entry.0)
         }
       }
     }
@@ -196,7 +224,7 @@ fn arrivals_at(
   db: State,
   user: User,
   today: Date,
-  inn_id: Str,
+  inn_id: Text,
   inn: Inn,
   date: Date,
 ) -> List<Arrival> {
@@ -206,24 +234,43 @@ fn arrivals_at(
 
   claim if succeeds {
     every id: Text {
-      if db.tours.row(id) is some(tour) and promises.visits(tour, inn_id, date) {
-        lists(result, id)
-      }
+      if is_due(db, id, inn_id, date) { lists(result, id, inn_id) }
     }
   }
 
-  access.visits(db, user, inn_id, date).map(((tour_id, booked)) => {
-    party = access.guest(db, user, today, tour_id, date)
+  booked = access.visits(db, user, inn_id, date).map(((tour_id, tour)) => {
+    party = access.guest(db, user, today, tour_id, inn_id, date)
     Arrival {
       tour_id,
+      inn_id,
       inn: inn.name,
       party: party.name,
-      party_size: booked.party_size,
-      ride: booked.days()[time.days_between(booked.start, date)],
-      agent: account.name_of(db, booked.agent_id),
+      party_size: tour.party_size,
+      size_before: if tour.is_canceled { none } else { tour.size_before(date) },
+      ride: tour.days()[time.days_between(tour.start, date)],
+      agent: account.name_of(db, tour.agent_id),
       phone: party.phone,
       note: party.note,
-      is_canceled: booked.is_canceled,
+      is_canceled: tour.is_canceled,
     }
   })
+
+  given_up = access.given_up(db, user, inn_id, date).map(((tour_id, night)) => {
+    agent_id = db.tours.read(tour_id, tour => copy tour.agent_id) else panic("no tour is removed")
+    Arrival {
+      tour_id,
+      inn_id,
+      inn: inn.name,
+      party: access.guest(db, user, today, tour_id, inn_id, date).name,
+      party_size: night.party_size,
+      ride: night.ride,
+      agent: account.name_of(db, agent_id),
+      phone: "",
+      note: "",
+      is_canceled: true,
+    }
+  })
+
+  // In the order of booking, so that a night's place doesn't tell that the tour goes on elsewhere.
+  (booked + given_up).sorted_by(arrival => arrival.tour_id[..])
 }

@@ -8,7 +8,7 @@ import ./itinerary { Difference, Itinerary, Request }
 import ./planning { Plan }
 import ./promises
 import ./state { State }
-import ./tour { Change, DailyLimit, NightCount, PartySize, Tour }
+import ./tour { Change, DailyLimit, GivenUp, NightCount, PartySize, Tour }
 
 const none_left = "No chain fits this change any more. The tour is as it was."
 
@@ -140,6 +140,13 @@ fn save(edit db: State, tx: Tx, id: Str, before: Tour, after: Tour) {
   proved require db.tours.row(id) == before and promises.is_best_tour(db, after, own: before)
   claim promises.keeps_all_beds(old db, db)
 
+  for night, stop in before.stops {
+    was = GivenUp { party_size: before.party_size, ride: before.days()[night] }
+    date = before.date_of(night)
+    if not after.has_night(stop.inn_id, date) { db.given_up.put((stop.inn_id, date, id), was) }
+  }
+
+  for night, stop in after.stops { db.given_up.remove((stop.inn_id, after.date_of(night), id)) }
   db.tours.put(id, after)
   db.changes.insert((id, after.revision), Change { at: tx.now, user_id: tx.user_id, before, after })
 }

@@ -6,7 +6,7 @@ import ./beds { offer_beds }
 import ./booking { best_chain, book_best }
 import ./inns { add_inn, change_inn, find_inn }
 import ./itinerary { Night }
-import ./keepers { june }
+import ./keepers { june, set_clock }
 import ./main { play }
 import ./people { invited }
 import ./planning { plan_for }
@@ -256,21 +256,16 @@ test "only a tour's agent and the organizer can plan or confirm its change" with
   })
 }
 
-// Moves the clock to a time of day in the Netherlands, which is two hours ahead of UTC in June.
-pub fn move_to(day: Int, time_of_day: Duration) {
-  scenarios.move_clock(june(day).start_of_day() + time_of_day - 2h - Clock.now())
-}
-
 test "a tour can be changed until the end of its start date, and then goes by its new one"
     with scenarios {
   is_in_time = each(true, false)
   play(() => {
     at = set_up_summer()
-    move_to(3, 23h + 59m)
+    set_clock("2027-06-03T23:59:00+02:00")
     expect at.plan(wish(start: 2)).plan.outcome is :closed_date
     moving = at.proposal(wish(start: 10))
     if not is_in_time {
-      move_to(4, 0s)
+      set_clock("2027-06-04T00:00:00+02:00")
       expect at.ann.send(moving) fails e
         and e.message == "This tour started on 3 June 2027, so it can't be changed."
       expect at.booked() == ["Molen 3: 4", "Brug 4: 4"]
@@ -279,7 +274,7 @@ test "a tour can be changed until the end of its start date, and then goes by it
 
     at.ann.send(moving)
     expect at.tour().status is :upcoming
-    move_to(10, 12h)
+    set_clock("2027-06-10T12:00:00+02:00")
     expect at.remove(at.molen) fails e and e.message.contains("can't be removed")
     at.change(wish(people: 2, start: 10))
     at.ann.send(Server.tours.cancel(at.visser))
@@ -290,7 +285,7 @@ test "a move to a date that has passed since it was shown is refused" with scena
   play(() => {
     at = set_up_summer()
     earlier = at.proposal(wish(start: 1))
-    move_to(2, 0s)
+    set_clock("2027-06-02T00:00:00+02:00")
     expect at.ann.send(earlier) fails e and e.message == "That date has passed."
   })
 }

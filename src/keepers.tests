@@ -247,7 +247,7 @@ test "someone who is named on an inn just as they're disabled ends up with none"
 
 // ## Past guests
 
-fn set_clock(moment: Str) {
+pub fn set_clock(moment: Str) {
   wanted = time.parse(moment) else panic("not a time")
   scenarios.move_clock(Duration.from_ms(wanted.ms() - scenarios.checkpoint().at))
 }
@@ -258,6 +258,7 @@ test "from the day after a tour's last, no innkeeper is sent its phone or note"
     at = set_up_june()
     arrival = Arrival {
       tour_id: at.tour_id,
+      inn_id: at.molen,
       inn: "Molen",
       party: "Visser",
       party_size: 4,

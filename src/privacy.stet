@@ -8,7 +8,7 @@ import ./access
 import ./promises
 import ./state { Party, State }
 
-pub type Question = as_agent(tour_id: Text) | as_keeper(tour_id: Text, date: Date)
+pub type Question = as_agent(tour_id: Text) | as_keeper(tour_id: Text, inn_id: Text, date: Date)
 
 type Answer = given(Party) | refused(CallError)
 
@@ -17,7 +17,9 @@ fn answer(db: State, user: User, today: Date, question: Question) -> Answer {
     :as_agent(tour_id) => access.party_of(db, user, tour_id) catch refusal {
       return :refused(refusal)
     }
-    :as_keeper(tour_id, date) => access.guest(db, user, today, tour_id, date) catch refusal {
+    :as_keeper(tour_id, inn_id, date) => access.guest(
+      db, user, today, tour_id, inn_id, date,
+    ) catch refusal {
       return :refused(refusal)
     }
   }
@@ -26,7 +28,7 @@ fn answer(db: State, user: User, today: Date, question: Question) -> Answer {
 }
 
 // Someone who isn't a tour's agent learns nothing of its party unless it's their guest. Even then,
-// they learn only its name once it has canceled or finished.
+// they learn only its name once it has canceled or finished, or has given their night up.
 pub fn hidden_details_change_no_answer(
   edit db: State,
   user: User,
@@ -40,8 +42,12 @@ pub fn hidden_details_change_no_answer(
 
   tour = db.tours.get(tour_id) else return proof_only(true)
   spec is_host = any stop in tour.stops { promises.is_host(db, user, stop.inn_id) }
+  spec was_host = question is :as_keeper(_, inn_id, date)
+    and promises.is_host(db, user, inn_id)
+    and promises.gave_up(db, tour_id, inn_id, date)
   spec may_differ = promises.is_agent_of(user, tour)
     or (is_host and (promises.may_contact(user, tour, today) or one.name != other.name))
+    or (was_host and one.name != other.name)
 
   db.parties.put(tour_id, Private(tour.agent_id, one))
   first = answer(db, user, today, question)

@@ -4,10 +4,11 @@
 import time { Date }
 import server/backend { User }
 import server/members { Members }
+import ../share/distance { Km }
 import ./itinerary { Itinerary, Request }
 import ./roles
 import ./state { Inn, Route, State }
-import ./tour { Stop, Tour }
+import ./tour { GivenUp, Stop, Tour }
 
 // ## Guests and beds
 
@@ -119,15 +120,29 @@ pub spec fn can_ride(route: Route, stops: [Stop], limit: Int) -> Bool {
 }
 
 pub spec fn has_rooms(db: State, request: Request, stops: [Stop], own: Tour?) -> Bool {
-  stops.size == request.nights and every night, stop in stops { has_room(db, request, night, stop, own) }
+  stops.size == request.nights
+    and every night, stop in stops { has_room(db, request, night, stop, own) }
 }
 
-pub spec fn is_chain(db: State, route: Route, request: Request, stops: [Stop], limit: Int, own: Tour?) -> Bool {
+pub spec fn is_chain(
+  db: State,
+  route: Route,
+  request: Request,
+  stops: [Stop],
+  limit: Int,
+  own: Tour?,
+) -> Bool {
   has_rooms(db, request, stops, own) and can_ride(route, stops, limit)
 }
 
 // Whatever limit some chain keeps to, this one keeps to as well.
-pub spec fn is_best_chain(db: State, route: Route, request: Request, stops: [Stop], own: Tour?) -> Bool {
+pub spec fn is_best_chain(
+  db: State,
+  route: Route,
+  request: Request,
+  stops: [Stop],
+  own: Tour?,
+) -> Bool {
   is_chain(db, route, request, stops, route.length.units, own) and every rival: List<Stop> {
     every limit: Int {
       if is_chain(db, route, request, rival, limit, own) { can_ride(route, stops, limit) }
@@ -154,7 +169,13 @@ pub spec fn shows(shown: Itinerary, route: Route, request: Request, stops: [Stop
     }
 }
 
-pub spec fn shows_best_chain(db: State, route: Route, request: Request, shown: Itinerary, own: Tour?) -> Bool {
+pub spec fn shows_best_chain(
+  db: State,
+  route: Route,
+  request: Request,
+  shown: Itinerary,
+  own: Tour?,
+) -> Bool {
   any stops: List<Stop> {
     is_best_chain(db, route, request, stops, own) and shows(shown, route, request, stops)
   }
@@ -185,6 +206,29 @@ pub spec fn is_best_tour(db: State, tour: Tour, own: Tour?) -> Bool {
     and can_ride(tour.route, tour.stops, tour.daily_limit.units)
 }
 
+// ## Changing a tour
+
+// What's saved for an inn, a date and a tour once a mutation is over. A change that gives the night
+// up lists it as it was, one that has the night takes it off, and nothing else touches it.
+pub spec fn given_up_after(before: State, after: State, night: (Text, Date, Text)) -> GivenUp? {
+  (inn_id, date, tour_id) = night
+  if before.tours.row(tour_id) is some(was)
+      and after.tours.row(tour_id) is some(tour)
+      and tour.revision != was.revision {
+    if visits(tour, inn_id, date) { return none }
+    if visits(was, inn_id, date) {
+      return GivenUp { party_size: was.party_size, ride: ride_on(was, date) }
+    }
+  }
+
+  before.given_up.row(night)
+}
+
+spec fn ride_on(tour: Tour, date: Date) -> Km {
+  day = time.days_between(tour.start, date)
+  (tour.stops.get(day)?.km else tour.route.length) - (tour.stops.get(day - 1)?.km else 0)
+}
+
 // ## Who sees a party
 
 // These go by the role that the user has now, whoever an inn or a tour still names.
@@ -212,6 +256,10 @@ pub spec fn may_change(user: User, tour: Tour, today: Date) -> Bool {
 pub spec fn is_guest(db: State, user: User, tour: Tour, date: Date) -> Bool {
   tour.stops.get(time.days_between(tour.start, date)) is some(stop)
     and is_host(db, user, stop.inn_id)
+}
+
+pub spec fn gave_up(db: State, tour_id: Text, inn_id: Text, date: Date) -> Bool {
+  db.given_up.row((inn_id, date, tour_id)) is not none
 }
 
 // Whether a host of this tour may have its phone and note.

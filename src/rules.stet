@@ -8,7 +8,7 @@ pub State is saved_state.Stored {
   staff_role = Role.organizer.rank()  // The lowest rank for an export that takes `Staff`.
 
   fn rules(before: State, after: State, edit tx: saved_state.Tx) {
-    State { names, route, inns, offers, tours, changes, parties } = after
+    State { names, route, inns, offers, tours, changes, given_up, parties } = after
     is_organizer = tx.role >= Role.organizer.rank()
     is_agent = tx.role == Role.agent.rank()
     is_innkeeper = tx.role == Role.innkeeper.rank()
@@ -177,6 +177,11 @@ pub State is saved_state.Stored {
             and not tour.is_canceled {
           promises.is_best_tour(before, tour, own: booked)
         }
+      }
+
+      // So that no party vanishes from Arrivals, and nothing that it does later shows there.
+      proved require every night: (Text, Date, Text) {
+        given_up.row(night) == promises.given_up_after(before, after, night)
       }
     }
   }

@@ -269,6 +269,7 @@ fn Model.evening(self, who: Int, day: Int, only: Int?) -> arrivals.Evening {
     is_withheld = party.is_canceled or (is_finished and who != 0)
     evening.arrivals.push(arrivals.Arrival {
       tour_id: party.id,
+      inn_id: @inn_ids[inn],
       inn: "Inn {inn}",
       party: "Party {number}",
       party_size: party.size,

@@ -13,7 +13,7 @@ import ./calendar
 import ./chains { Lodging, Puzzle }
 import ./promises
 import ./roles { Role }
-import ./tour { Change, Tour, TourIndexes }
+import ./tour { Change, GivenUp, Tour, TourIndexes }
 
 // A form shows the message that follows each `where`.
 pub type Name = Text
@@ -45,6 +45,9 @@ pub type State {
 
   // By the tour's id, and the revision that the change gave it.
   pub changes: store.Table<(Text, Int), Change> = store.Table(),
+
+  // By inn, date and the tour's id. A night that its tour takes back is removed.
+  pub given_up: store.Table<(Text, Date, Text), GivenUp> = store.Table(),
 
   // By the tour's id, and owned by its agent. Only access.party_of and access.guest can look inside
   // one.

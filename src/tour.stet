@@ -26,10 +26,17 @@ pub data Tour {
   stops: List<Stop>,
   is_canceled: Bool = false,
   revision: Int = 0,  // how often it has been changed
+
+  // For each night, the party's size before the latest change of size that kept that night. This is
+  // empty until the tour is changed.
+  sizes_before: List<PartySize?> = [],
 } where stops.size == nights and is_within_limit(stops, route.length, daily_limit)
 
 // A confirmed change, which the tour's history lists.
 pub data Change { at: Moment, user_id: Text, before: Tour, after: Tour }
+
+// A night that a change gave up, as it was then. This has nothing of what the tour has become.
+pub data GivenUp { party_size: PartySize, ride: Km }
 
 fn is_within_limit(stops: [Stop], finish: Km, limit: Km) -> Bool {
   // From the rider's side: whichever bed they wake in, the next one or the finish is within reach.
@@ -54,7 +61,27 @@ pub fn Tour.request(self) -> Request {
 // Returns what a change to this request and this chain makes of the tour.
 pub fn Tour.changed(self, request: Request, route: Route, stops: List<Stop>) -> Tour {
   Request { party_size, start, nights, daily_limit } = request
-  Tour { ..self, party_size, start, nights, daily_limit, route, stops, revision: @revision + 1 }
+  sizes_before = List.filled_by(stops.size, night => {
+    date = calendar.days_after(start, night)
+    if not @has_night(stops[night].inn_id, date) { return none }
+    if party_size == @party_size { @size_before(date) } else { some(@party_size) }
+  })
+
+  Tour {
+    ..self,
+    party_size,
+    start,
+    nights,
+    daily_limit,
+    route,
+    stops,
+    revision: @revision + 1,
+    sizes_before,
+  }
+}
+
+pub fn Tour.size_before(self, date: Date) -> PartySize? {
+  try @sizes_before.get(time.days_between(@start, date))
 }
 
 pub fn Tour.days(self) -> List<Km> { day_lengths(@stops, @route.length) }

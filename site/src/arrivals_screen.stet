@@ -66,7 +66,10 @@ view EveningCard(evening: Evening, today: Date, names_inns: Bool) {
       <p class="guests">{evening.guests.with_noun("guest", "guests")}</p>
     </hgroup>
     <ul class="arrivals">
-      for arrival in evening.arrivals { <ArrivalRow arrival={arrival} names_inn={names_inns}/> }
+      // A party that has moved to another of these inns is listed at both.
+      for arrival in evening.arrivals key (arrival.tour_id, arrival.inn_id) {
+        <ArrivalRow arrival={arrival} names_inn={names_inns}/>
+      }
     </ul>
   </article>
 }
@@ -77,6 +80,7 @@ view ArrivalRow(arrival: Arrival, names_inn: Bool) {
       <strong>{arrival.party}</strong>
       <span class="badge" class.primary={not arrival.is_canceled}>
         {words.people(arrival.party_size)}
+        if arrival.size_before is some(size) { ", was {size}" }
       </span>
       if arrival.is_canceled { <span class="badge danger">"Canceled"</span> }
     </p>
