@@ -7,7 +7,7 @@ import server/private_rows
 import ./promises
 import ./roles { Role }
 import ./state { Inn, Party, State }
-import ./tour { GivenUp, Tour }
+import ./tour { Change, GivenUp, Tour }
 
 pub type Action = manage | plan | host
 
@@ -87,6 +87,15 @@ pub fn own_tours(db: State, user: User) -> List<(Text, Tour)> {
   permit(user, :plan)
   if roles.with_rank(user.role) is :organizer { return db.tours.all().to_list() }
   db.tours.all_with_key(it => it.agent, user.id).to_list()
+}
+
+// Newest first.
+pub fn history_of(db: State, user: User, tour_id: Str) -> List<Change> {
+  claim succeeds
+    == (db.tours.row(tour_id) is some(its_tour) and promises.is_agent_of(user, its_tour))
+
+  _ = own_tour(db, user, tour_id)
+  db.changes.all().under(tour_id).reversed().values()
 }
 
 // All of a party's details. Only this and `guest` can look inside a saved party, as main.stet

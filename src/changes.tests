@@ -184,7 +184,7 @@ test "the same four values are saved only if they give a better chain" with scen
     at = set_up_summer()
     at.veer.open()
     expect at.change(wish()) fails e and e.message == nothing_to_change
-    expect at.plan(wish()).revision == 0
+    expect at.tour().history.is_empty()
 
     at.haven.open()
     at.change(wish())

@@ -74,12 +74,16 @@ pub data Night { key date: Date, inn_id: Text, inn: Text }
 pub data Difference { kept: List<Night>, gained: List<Night>, given_up: List<Night> }
 
 pub fn Difference.between(before: Itinerary, after: Itinerary) -> Difference {
-  (old_nights, new_nights) = (before.nights(), after.nights())
   Difference {
-    kept: new_nights.filter(night => old_nights.has(night)),
-    gained: new_nights.filter(night => not old_nights.has(night)),
-    given_up: old_nights.filter(night => not new_nights.has(night)),
+    kept: after.nights().filter(night => before.has(night)),
+    gained: after.nights().filter(night => not before.has(night)),
+    given_up: before.nights().filter(night => not after.has(night)),
   }
+}
+
+// This doesn't go by the inn's name, which two revisions may have saved differently.
+fn Itinerary.has(self, night: Night) -> Bool {
+  @days.any(day => day.date == night.date and day.inn_id == night.inn_id)
 }
 
 fn Itinerary.nights(self) -> List<Night> {

@@ -8,10 +8,10 @@ import ../share/distance { Km }
 import ./access
 import ./account
 import ./calendar
-import ./itinerary { Itinerary }
+import ./itinerary { Difference, Itinerary, Request }
 import ./promises
 import ./state { Name, Note, Party, Phone, State }
-import ./tour { Tour }
+import ./tour { Change, Tour }
 
 pub data PartyDetails { name: Name, phone: Phone = "", note: Note = "" }
 
@@ -34,12 +34,33 @@ fn status_of(booked: Tour, today: Date) -> Status {
   }
 }
 
+pub data PastChange {
+  key revision: Int,
+  at: Moment,
+  by: Text,
+  before: Request,
+  after: Request,
+  nights: Difference,
+}
+
+fn PastChange.new(db: State, change: Change) -> PastChange {
+  PastChange {
+    revision: change.after.revision,
+    at: change.at,
+    by: account.name_of(db, change.user_id),
+    before: change.before.request(),
+    after: change.after.request(),
+    nights: Difference.between(Itinerary.of(db, change.before), Itinerary.of(db, change.after)),
+  }
+}
+
 pub data BookedTour {
   party: PartyDetails,
   agent: Text,
   status: Status,
   may_cancel: Bool,
   itinerary: Itinerary,
+  history: List<PastChange>,
 }
 
 export query one(user: User, db: State, now: Now, id: Text) -> BookedTour {
@@ -51,6 +72,7 @@ export query one(user: User, db: State, now: Now, id: Text) -> BookedTour {
     status: status_of(booked, today),
     may_cancel: may_cancel(booked, today),
     itinerary: Itinerary.of(db, booked),
+    history: access.history_of(db, user, id).map(change => PastChange(db, change)),
   }
 }
 

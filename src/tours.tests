@@ -2,7 +2,6 @@ import server/scenarios { TestClient, wait }
 import ./beds { march }
 import ./booking { book_best, booked_on }
 import ./inns { change_inn }
-import ./itinerary { Request }
 import ./main { play }
 import ./people { invited }
 import ./planning { Dike, set_up_dike, usual_request }

@@ -5,6 +5,7 @@ import widgets/dialog
 import widgets/toasts
 import ../../src/tours { BookedTour, PartyDetails, Status }
 import ./booking { PartyFields }
+import ./history { History }
 import ./itinerary_view { ItineraryView }
 import ./layout { DialogButtons, Shell }
 import ./words
@@ -46,6 +47,7 @@ view TourScreen(id: Text) at "/tours/{id}" in Shell {
   <div class="stack roomy">
     <PartyFacts booked={@booked}/>
     <ItineraryView itinerary={@booked.itinerary}/>
+    if not @booked.history.is_empty() { <History changes={@booked.history}/> }
   </div>
   if @is_editing {
     <PartyDialog id={id} party={@booked.party} on.close={@is_editing = false}/>
