@@ -151,17 +151,18 @@ fn save(edit db: State, tx: Tx, id: Str, before: Tour, after: Tour) {
   db.changes.insert((id, after.revision), Change { at: tx.now, user_id: tx.user_id, before, after })
 }
 
+// A tour that's closed is forbidden, so that an open screen stops offering its plan.
 fn tour_to_change(db: State, user: User, today: Date, id: Str) -> Tour {
   claim succeeds == (db.tours.row(id) is some(tour) and promises.may_change(user, tour, today))
   claim if succeeds { db.tours.row(id) == result }
 
   booked = access.own_tour(db, user, id)
   if booked.is_canceled {
-    fail calls.invalid("This tour is canceled, so it can't be changed.")
+    fail calls.forbidden("This tour is canceled, so it can't be changed.")
   }
 
-  if booked.start < today {
-    fail calls.invalid(
+  if not booked.is_open(today) {
+    fail calls.forbidden(
       "This tour started on {calendar.in_words(booked.start)}, so it can't be changed."
     )
   }

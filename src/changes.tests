@@ -232,7 +232,7 @@ test "a plan is refused once its tour has been changed, changed back or canceled
     at.ann.send(Server.tours.cancel(at.visser))
     expect at.ann.send(larger) fails e
       and e.message == "This tour is canceled, so it can't be changed."
-    expect at.plan(wish()) fails e and e.kind is :invalid
+    expect at.plan(wish()) fails e and e.kind is :forbidden
     expect at.booked().is_empty()
   })
 }
@@ -263,12 +263,13 @@ test "a tour can be changed until the end of its start date, and then goes by it
     at = set_up_summer()
     set_clock("2027-06-03T23:59:00+02:00")
     expect at.plan(wish(start: 2)).plan.outcome is :closed_date
+    expect at.tour().may_change
     moving = at.proposal(wish(start: 10))
     if not is_in_time {
       set_clock("2027-06-04T00:00:00+02:00")
       expect at.ann.send(moving) fails e
         and e.message == "This tour started on 3 June 2027, so it can't be changed."
-      expect at.booked() == ["Molen 3: 4", "Brug 4: 4"]
+      expect not at.tour().may_change and at.booked() == ["Molen 3: 4", "Brug 4: 4"]
       return
     }
 

@@ -58,6 +58,7 @@ pub data BookedTour {
   party: PartyDetails,
   agent: Text,
   status: Status,
+  may_change: Bool,
   may_cancel: Bool,
   itinerary: Itinerary,
   history: List<PastChange>,
@@ -70,7 +71,8 @@ export query one(user: User, db: State, now: Now, id: Text) -> BookedTour {
     party: PartyDetails(access.party_of(db, user, id)),
     agent: account.name_of(db, booked.agent_id),
     status: status_of(booked, today),
-    may_cancel: may_cancel(booked, today),
+    may_change: booked.is_open(today),
+    may_cancel: booked.is_open(today),
     itinerary: Itinerary.of(db, booked),
     history: access.history_of(db, user, id).map(change => PastChange(db, change)),
   }
@@ -133,15 +135,11 @@ export mutation cancel(user: User, edit db: State, edit tx: Tx, id: Text) {
 
   booked = access.own_tour(db, user, id)
   if booked.is_canceled { return }
-  if not may_cancel(booked, calendar.today(tx.now)) {
+  if not booked.is_open(calendar.today(tx.now)) {
     fail calls.invalid(
       "This tour started on {calendar.in_words(booked.start)}, so it can't be canceled."
     )
   }
 
   db.tours.put(id, Tour { ..booked, is_canceled: true })
-}
-
-fn may_cancel(booked: Tour, today: Date) -> Bool {
-  not booked.is_canceled and today <= booked.start
 }

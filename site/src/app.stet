@@ -6,6 +6,7 @@ import ./layout { Layout }
 import ./account_screen
 import ./arrivals_screen
 import ./beds_screen
+import ./change_screen
 import ./home_screen
 import ./occupancy_screen
 import ./people_screen

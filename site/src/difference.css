@@ -1,4 +1,4 @@
-.values { display: grid; grid-template-columns: auto minmax(0, 1fr); gap: .25rem 1rem; margin: 0 }
+.values { display: grid; grid-template-columns: auto minmax(0, 1fr); align-items: baseline; gap: .25rem 1rem; margin: 0 }
 .values dt { color: var(--muted-foreground) }
 .values dd { margin: 0 }
 

@@ -16,7 +16,9 @@ pub view NightList(label: Str, tone: Literal, nights: List<Night>) {
     <span class="badge {tone}">{label}</span>
     <ul aria-label={label}>
       for night in nights {
-        <li><span class="muted">{words.short_date(night.date)}</span> " " <span>{night.inn}</span></li>
+        <li>
+          <span class="muted">{words.short_date(night.date)}</span> " " <span>{night.inn}</span>
+        </li>
       }
       if nights.is_empty() { <li class="muted">"None"</li> }
     </ul>

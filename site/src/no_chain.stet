@@ -9,7 +9,7 @@ import ./plan_screen { address_of }
 import ./ride_chart { longest_day }
 import ./words
 
-pub view NoChain(plan: Plan) {
+pub view NoChain(plan: Plan, tour_id: Text?) {
   (title, detail) = explain(plan) else return
 
   <div class="verdict refused" role="status">
@@ -19,7 +19,7 @@ pub view NoChain(plan: Plan) {
       <div class="row alternatives">
         "Any one of these would work:"
         for i, other in plan.alternatives key i {
-          <a class="button" href={address_of(other)}>{difference(plan.request, other)}</a>
+          <a class="button" href={address_of(other, tour_id)}>{difference(plan.request, other)}</a>
         }
       </div>
     }

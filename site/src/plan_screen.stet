@@ -28,25 +28,37 @@ view PlanScreen(
       <p>"Find the inns that keep the party's longest day as short as it can be."</p>
     </hgroup>
   </header>
-  <Planner plan={@plan} key={address_of(@plan.request)}/>
+  <Planner plan={@plan} key={address_of(@plan.request, tour_id: none)}>
+    if @plan.outcome is :fits(best) { <Offer chain={best}/> }
+  </Planner>
 }
 
 // Once the form has been edited, the answer below it is for another request, so it can't be booked.
-view Planner(plan: Plan) {
+// `tour_id` is the tour that's being changed, if one is, and `children` say what can be done next.
+pub view Planner(plan: Plan, tour_id: Text? = none, children: view()) {
   var is_edited = false
 
-  <RequestForm request={plan.request} is_edited={edit @is_edited}/>
-  <div class="stack roomy outcome" inert={@is_edited}><Outcome plan={plan}/></div>
+  <RequestForm request={plan.request} tour_id={tour_id} is_edited={edit @is_edited}/>
+  <div class="stack roomy outcome" inert={@is_edited}>
+    <NoChain plan={plan} tour_id={tour_id}/>
+    children()
+    if plan.outcome is :fits(best) | :too_long(best) { <ItineraryView itinerary={best}/> }
+    if not plan.inns.is_empty() { <FreeBeds plan={plan}/> }
+  </div>
 }
 
-pub fn address_of(request: Request) -> Href {
+pub fn address_of(request: Request, tour_id: Text?) -> Href {
   Request { party_size, start, nights, daily_limit } = request
-  "/plan?people={party_size}&start={start}&nights={nights}&limit={figure(daily_limit)}"
+  limit = figure(daily_limit)
+  match tour_id {
+    some(id) => "/tours/{id}/change?people={party_size}&start={start}&nights={nights}&limit={limit}"
+    none => "/plan?people={party_size}&start={start}&nights={nights}&limit={limit}"
+  }
 }
 
-view RequestForm(request: Request, edit is_edited: Bool) {
+view RequestForm(request: Request, tour_id: Text?, edit is_edited: Bool) {
   fn search(wanted: Request) {
-    if wanted == request { @is_edited = false } else { router.push(address_of(wanted)) }
+    if wanted == request { @is_edited = false } else { router.push(address_of(wanted, tour_id)) }
   }
 
   <form
@@ -68,10 +80,4 @@ view RequestForm(request: Request, edit is_edited: Bool) {
     />
     <button class.primary={@is_edited}><Icon name={icons.search}/>"Find the chain"</button>
   </form>
-}
-
-view Outcome(plan: Plan) {
-  if plan.outcome is :fits(best) { <Offer chain={best}/> } else { <NoChain plan={plan}/> }
-  if plan.outcome is :fits(best) | :too_long(best) { <ItineraryView itinerary={best}/> }
-  if not plan.inns.is_empty() { <FreeBeds plan={plan}/> }
 }

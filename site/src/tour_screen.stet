@@ -39,6 +39,11 @@ view TourScreen(id: Text) at "/tours/{id}" in Shell {
     <div class="row actions">
       <button on.click={Window.print()}><Icon name={icons.printer}/>"Print"</button>
       <button on.click={@is_editing = true}><Icon name={icons.pencil}/>"Edit the party"</button>
+      if @booked.may_change {
+        <a class="button" href="/tours/{id}/change">
+          <Icon name={icons.calendar_sync}/>"Change the tour"
+        </a>
+      }
       if @booked.may_cancel {
         <button class="ghost danger" on.click={await cancel()}>"Cancel the tour"</button>
       }
@@ -50,11 +55,16 @@ view TourScreen(id: Text) at "/tours/{id}" in Shell {
     if not @booked.history.is_empty() { <History changes={@booked.history}/> }
   </div>
   if @is_editing {
-    <PartyDialog id={id} party={@booked.party} on.close={@is_editing = false}/>
+    <PartyDialog
+      id={id}
+      party={@booked.party}
+      may_change={@booked.may_change}
+      on.close={@is_editing = false}
+    />
   }
 }
 
-view PartyDialog(id: Text, party: PartyDetails, on.close) {
+view PartyDialog(id: Text, party: PartyDetails, may_change: Bool, on.close) {
   var draft = Draft.of(party)
 
   <dialog.Dialog aria-label="The party" on.close={on.close()}>
@@ -68,9 +78,9 @@ view PartyDialog(id: Text, party: PartyDetails, on.close) {
       }
     >
       <PartyFields party={edit @draft}/>
-      <small class="muted">
-        "For other dates or another size, cancel this tour and plan a new one."
-      </small>
+      if may_change {
+        <small class="muted">"For other dates or another size, use “Change the tour”."</small>
+      }
       <DialogButtons on.cancel={on.close()}/>
     </form>
   </dialog.Dialog>

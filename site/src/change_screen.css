@@ -1,0 +1,2 @@
+h1 { overflow-wrap: anywhere }
+.longest { font-weight: 650 }
