@@ -1,7 +1,7 @@
-// Plays a busy week against the real server, in which several people offer beds, book, cancel, and
-// gain and lose roles and inns. Each answer and each refusal is compared with a model that keeps
-// its own count of beds and tries every chain. The model's distances are in hundreds of meters, and
-// its days are those of March.
+// Plays a busy week against the real server, in which several people offer beds, book, change,
+// cancel, and gain and lose roles and inns. Each answer and each refusal is compared with a model
+// that keeps its own count of beds and tries every chain. The model's distances are in hundreds of
+// meters, and its days are those of March.
 import calls { CallError, CallErrorKind, Seen }
 import random
 import time { Date }
@@ -10,11 +10,12 @@ import ../share/distance { Km }
 import ./account { signed_in }
 import ./arrivals
 import ./beds { march, offer_beds }
+import ./changes { confirming, plan_change }
 import ./inns { add_inn, change_inn }
-import ./itinerary { Itinerary, Request }
+import ./itinerary { Itinerary, Night, Request }
 import ./main { play }
 import ./people { invited }
-import ./planning { plan_for }
+import ./planning { Plan, plan_for }
 import ./roles { Role }
 import ./route { set_length }
 import ./state { BedCount }
@@ -28,14 +29,17 @@ const last_day = 9
 
 data Person { client: TestClient, id: Text, name: Text, role: Role }
 
-// `agent` is a person's number, and `inns` has an inn's number for each night.
+// `agent` is a person's number, and `inns` has an inn's number for each night. `earlier` has the
+// party as it was before each of its changes, oldest first, with the person who made that change.
 data Party {
   id: Text,
   agent: Int,
   size: Int,
   first_day: Int,
   inns: List<Int>,
+  limit: Km,
   is_canceled: Bool = false,
+  earlier: List<(Party, Int)> = [],
 }
 
 // The first person is the organizer. `keepers` has a person's number for each inn, which is the
@@ -60,6 +64,47 @@ fn Party.place_after(self, day: Int) -> Int {
 
 fn Party.ride_on(self, day: Int) -> Km { Km.units(@place_after(day) - @place_after(day - 1)) }
 
+fn Party.request(self) -> Request {
+  Request { party_size: @size, start: march(@first_day), nights: @inns.size, daily_limit: @limit }
+}
+
+// The party as it was when it last had this night, which may be as it is now.
+fn Party.last_at(self, inn: Int, day: Int) -> Party? {
+  if @inn_on(day) == inn { return copy self }
+  copy (try @earlier.last_where(((was, _)) => was.inn_on(day) == inn)).0
+}
+
+// Looks back for another size, for as long as the party has had this night.
+fn Party.size_before(self, day: Int) -> Int? {
+  for _, (was, _) in reverse @earlier {
+    if was.inn_on(day) != @inn_on(day) { return none }
+    if was.size != @size { return was.size }
+  }
+
+  none
+}
+
+// The days and inns of this party's nights that the other has too, or of those that it hasn't.
+fn Party.nights(self, other: Party, are_shared: Bool) -> List<(Int, Text)> {
+  var nights = List<(Int, Text)>()
+  for night, inn in @inns {
+    day = @first_day + night
+    if (other.inn_on(day) == inn) == are_shared { nights.push((day, "Inn {inn}")) }
+  }
+
+  nights
+}
+
+fn listed(nights: [Night]) -> List<(Int, Text)> {
+  nights.map(night => (Int(night.date.day), copy night.inn))
+}
+
+// Of the ways to change `was`, the best has the least of this.
+fn Party.cost(self, was: Party) -> (Int, Int, Int) {
+  days = List.filled_by(@inns.size + 1, night => @ride_on(@first_day + night).units)
+  (days.max() else 0, @nights(was, are_shared: false).size, days.sum(day => day * day))
+}
+
 fn Model.booked(self, inn: Int, day: Int) -> Int {
   @parties
     .filter(party => party.inn_on(day) == inn and not party.is_canceled)
@@ -80,6 +125,19 @@ fn Model.best(self, place: Int, day: Int, nights: Int, size: Int) -> Int? {
   }
 
   options.min()
+}
+
+// Every way to give the party this many more nights.
+fn Model.every_chain(self, party: Party, nights: Int) -> List<Party> {
+  if nights == 0 { return [copy party] }
+  var chains = List<Party>()
+  day = party.first_day + party.inns.size
+  for inn, at in places {
+    if at <= party.place_after(day - 1) or not @has_room(inn, day, party.size) { continue }
+    chains.append(@every_chain(Party { ..party, inns: party.inns + [inn] }, nights - 1))
+  }
+
+  chains
 }
 
 fn Model.best_for(self, request: Request) -> Km? {
@@ -144,6 +202,11 @@ fn Model.plan(edit self, who: Int, request: Request) {
   }
 
   plan = plan_for(agent.client, request)
+  @compare_plan(request, plan)
+  if plan.outcome is :fits(chain) { @book(who, chain) }
+}
+
+fn Model.compare_plan(self, request: Request, plan: Plan) {
   if request.start.day < @today {
     expect plan.outcome is :closed_date
     return
@@ -156,24 +219,64 @@ fn Model.plan(edit self, who: Int, request: Request) {
       expect chain.days.map(day => day.distance).max() == @best_for(request)
     else => expect @best_for(request) is none
   }
+}
 
-  if plan.outcome is :fits(chain) { @book(who, chain) }
+fn Model.inns_of(self, chain: Itinerary) -> List<Int> {
+  chain.days.filter_map(day => @inn_ids.find(try day.inn_id)).map(inn => Int(inn))
 }
 
 fn Model.book(edit self, who: Int, chain: Itinerary) {
   (first_day, size, number) = (chain.request.start.day, chain.request.party_size, @parties.size)
-  inns = chain.days.filter_map(day => @inn_ids.find(try day.inn_id)).map(inn => Int(inn))
+  inns = @inns_of(chain)
   expect inns.size == chain.request.nights
   for night, inn in inns { expect @has_room(inn, first_day + night, size) }
 
   details = PartyDetails { name: "Party {number}", phone: "06 {number}", note: "Diet {number}" }
   id = @people[who].client.send(Server.booking.book(Seen.of(chain), details))
-  party = Party { id, agent: who, size, first_day, inns }
+  party = Party { id, agent: who, size, first_day, inns, limit: chain.request.daily_limit }
   for night, day in chain.days {
     expect day.date == march(first_day + night) and day.distance == party.ride_on(first_day + night)
   }
 
   @parties.push(party)
+}
+
+fn Model.change(edit self, who: Int, number: Int, request: Request) {
+  (was, client) = (copy @parties[number], copy @people[who].client)
+  if not @handles(who, was) {
+    expect plan_change(client, was.id, request) fails e and e.kind == @refusal(who, :agent)
+    return
+  } else if was.is_canceled or was.first_day < @today {
+    expect plan_change(client, was.id, request) fails e and e.kind is :forbidden
+    return
+  }
+
+  // It's planned as if the party had canceled first.
+  var emptied = copy self
+  emptied.parties[number].is_canceled = true
+  shown = plan_change(client, was.id, request)
+  emptied.compare_plan(request, shown.plan)
+  :fits(chain) = shown.plan.outcome else return
+
+  (size, first_day, limit) = (request.party_size, request.start.day, request.daily_limit)
+  party = Party { ..was, size, first_day, limit, inns: @inns_of(chain) }
+  rivals = emptied.every_chain(Party { ..party, inns: [] }, request.nights)
+  expect rivals.has(party) and party.cost(was) == rivals.map(rival => rival.cost(was)).min()
+  expect shown.nights.map(nights => listed(nights.kept)) == party.nights(was, are_shared: true)
+  expect shown.changes_nothing == (party == was)
+
+  refusal = refusal_of(() => client.send(confirming(was.id, shown)))
+  if party == was {
+    expect refusal is some(:invalid)
+  } else {
+    expect refusal is none
+    @parties[number] = Party {
+      ..party,
+      earlier: was.earlier + [(Party { ..was, earlier: [] }, who)],
+    }
+  }
+
+  @compare_history(@parties[number])
 }
 
 fn Model.cancel(edit self, who: Int, number: Int) {
@@ -254,34 +357,53 @@ fn Model.compare_arrivals(self, who: Int, last: Int, only: Int?) {
   }
 
   var sent = person.client.send(asking)
-  for edit evening in sent.evenings { evening.arrivals.sort_by(arrival => arrival.tour_id[..]) }
+  for edit evening in sent.evenings {
+    evening.arrivals.sort_by(arrival => (arrival.tour_id[..], arrival.inn[..]))
+  }
+
   expect sent.evenings == evenings and sent.next == next
 }
 
-// The arrivals are in the order that they were booked.
+// The arrivals are in the order that they were booked, and then by inn.
 fn Model.evening(self, who: Int, day: Int, only: Int?) -> arrivals.Evening {
   var evening = arrivals.Evening { date: march(day), guests: 0, arrivals: [] }
   for number, party in @parties {
-    inn = party.inn_on(day) else continue
-    if not @hosts(who, inn) or (only else inn) != inn { continue }
-    if not party.is_canceled { evening.guests += party.size }
-    is_finished = @today > party.first_day + party.inns.size
-    is_withheld = party.is_canceled or (is_finished and who != 0)
-    evening.arrivals.push(arrivals.Arrival {
-      tour_id: party.id,
-      inn_id: @inn_ids[inn],
-      inn: "Inn {inn}",
-      party: "Party {number}",
-      party_size: party.size,
-      ride: party.ride_on(day),
-      agent: @people[party.agent].name,
-      phone: if is_withheld { "" } else { "06 {number}" },
-      note: if is_withheld { "" } else { "Diet {number}" },
-      is_canceled: party.is_canceled,
-    })
+    for inn in 0..places.size {
+      if not @hosts(who, inn) or (only else inn) != inn { continue }
+      listed_as = party.last_at(inn, day) else continue
+      is_canceled = party.is_canceled or party.inn_on(day) != inn
+      if not is_canceled { evening.guests += party.size }
+      is_finished = @today > party.first_day + party.inns.size
+      is_withheld = is_canceled or (is_finished and who != 0)
+      evening.arrivals.push(arrivals.Arrival {
+        tour_id: party.id,
+        inn_id: @inn_ids[inn],
+        inn: "Inn {inn}",
+        party: "Party {number}",
+        party_size: listed_as.size,
+        size_before: if is_canceled { none } else { party.size_before(day) },
+        ride: listed_as.ride_on(day),
+        agent: @people[party.agent].name,
+        phone: if is_withheld { "" } else { "06 {number}" },
+        note: if is_withheld { "" } else { "Diet {number}" },
+        is_canceled,
+      })
+    }
   }
 
   evening
+}
+
+fn Model.compare_history(self, party: Party) {
+  history = @people[0].client.send(Server.tours.one(party.id)).history.reversed()
+  expect history.size == party.earlier.size
+  for index, (before, who) in party.earlier {
+    (sent, after) = (history[index], party.earlier.get(index + 1)?.0 else party)
+    expect sent.by == @people[who].name
+    expect sent.before == before.request() and sent.after == after.request()
+    expect listed(sent.nights.given_up) == before.nights(after, are_shared: false)
+    expect listed(sent.nights.gained) == after.nights(before, are_shared: false)
+  }
 }
 
 fn Model.compare_tours(self, who: Int) {
@@ -361,11 +483,22 @@ fn Model.draw_request(self, edit rng: random.Rng) -> Request {
   Request { ..request, daily_limit: best - Km.units(rng.below(2)) }
 }
 
+// Each of the party's values usually stays as it is, so that some nights can be kept.
+fn Model.draw_change(self, party: Party, edit rng: random.Rng) -> Request {
+  (own, other) = (party.request(), @draw_request(edit rng))
+  Request {
+    party_size: if rng.below(2) == 0 { other.party_size } else { own.party_size },
+    start: if rng.below(4) == 0 { other.start } else { own.start },
+    nights: if rng.below(4) == 0 { other.nights } else { own.nights },
+    daily_limit: if rng.below(4) == 0 { other.daily_limit } else { own.daily_limit },
+  }
+}
+
 // Usually the person whose job it is acts, and now and then anyone at all.
 fn Model.take_step(edit self, edit rng: random.Rng) {
   (anyone, inn) = (rng.below(@people.size), rng.below(places.size))
   stranger: Int? = if rng.below(3) == 0 { anyone } else { none }
-  match rng.below(20) {
+  match rng.below(30) {
     0..=2 => @offer(stranger else @keepers[inn], inn, 1 + rng.below(last_day), rng.below(9))
     3 | 4 if not @parties.is_empty() => {
       number = rng.below(@parties.size)
@@ -378,6 +511,11 @@ fn Model.take_step(edit self, edit rng: random.Rng) {
     }
     7..=9 => @set_keeper(inn, stranger else (1 + rng.below(2)))
     10 if anyone > 0 => @disable_and_enable(anyone, inn)
+    20.. if not @parties.is_empty() => {
+      number = rng.below(@parties.size)
+      request = @draw_change(@parties[number], edit rng)
+      @change(stranger else @parties[number].agent, number, request)
+    }
     else => @plan(stranger else (3 + rng.below(2)), @draw_request(edit rng))
   }
 }
@@ -388,14 +526,14 @@ test "the server agrees with a plain model through a busy week" with scenarios {
   play(() => {
     var rng = random.new(u64(seed))
     var model = set_up_week(edit rng)
-    for step in 1..=160 {
+    for step in 1..=240 {
       model.take_step(edit rng)
       who = rng.below(model.people.size)
       only: Int? = if rng.below(3) == 0 { rng.below(places.size) } else { none }
       model.compare_arrivals(who, 1 + rng.below(last_day), only)
       model.compare_tours(who)
       model.compare_keepers()
-      if step % 40 == 0 {
+      if step % 60 == 0 {
         model.compare_beds()
         wait(24h)
         model.today += 1
@@ -410,5 +548,6 @@ test "the server agrees with a plain model through a busy week" with scenarios {
     }
 
     expect model.parties.count(party => not party.is_canceled) >= 3
+    expect model.parties.sum(party => party.earlier.size) >= 3
   })
 }
