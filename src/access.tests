@@ -6,6 +6,7 @@ import ./account { joined, signed_in }
 import ./arrivals { keeper_of }
 import ./beds { march, offer_beds }
 import ./booking { best_chain, book_best, booking_of }
+import ./changes { confirming, plan_change }
 import ./inns { add_inn, find_inn }
 import ./itinerary { Request }
 import ./main { play }
@@ -30,6 +31,9 @@ test "each route keeps users apart" with scenarios {
     // Any agent's party can be an innkeeper's guests, and take their beds. The next test checks
     // that no other party shows.
     :shared_reply("/_calls/arrivals/fortnight /_calls/beds/month /_calls/beds/occupancy"),
+
+    // A change's plan has the same inns and free beds as the planner's.
+    :shared_reply("/_calls/changes/plan"),
   ])
 }
 
@@ -107,18 +111,48 @@ test "an innkeeper can't tell what a finished party's phone and note are" with s
   })
 }
 
+// In one world the tour is canceled, and in the other it goes on at another inn with more people.
+test "an innkeeper can't tell what has become of a party that gave up their night" with scenarios {
+  set_time_limit(5m)
+  two_worlds.run(play, worlds => {
+    (dike, (ann, _)) = (set_up_dike(), invited("ann", :agent))
+    (kees, id) = (keeper_of(dike, dike.ferry, "kees"), book_best(ann, "Visser", usual_request()))
+    offer_beds(dike.organizer, dike.ferry, march(13), march(13), 0)
+    moving = confirming(id, plan_change(ann, id, Request {
+      ..usual_request(),
+      party_size: 6,
+      start: march(12),
+    }))
+
+    _ = worlds.secretly_either(
+      owner: ann,
+      outsiders: [kees],
+      () => ann.post_call(moving),
+      () => ann.post_call(Server.tours.cancel(id)),
+    )
+    expect kees.post_call(Server.arrivals.fortnight(none, none)).contains("Visser")
+    _ = kees.post_call(Server.beds.month(dike.ferry, march(1).year_month()))
+  })
+}
+
 test "an agent can't tell who is in another agent's party" with scenarios {
   set_time_limit(5m)
   two_worlds.run(play, worlds => {
     (dike, (ann, _), (bo, _)) = (set_up_dike(), invited("ann", :agent), invited("bo", :agent))
     chain = best_chain(ann, usual_request())
-    _ = worlds.secretly_either(
+    booked = worlds.secretly_either(
       owner: ann,
       outsiders: [bo],
       () => ann.post_call(booking_of(chain, name: "Visser")),
       () => ann.post_call(booking_of(chain, name: "Bakker")),
     )
-    _ = book_best(bo, "Smit", Request { ..usual_request(), party_size: 2 })
+    own_id = book_best(bo, "Smit", Request { ..usual_request(), party_size: 2 })
+    shown = plan_change(bo, own_id, Request { ..usual_request(), party_size: 1 })
+    for id in [booked.text_at(""), own_id] {
+      _ = bo.post_call(Server.changes.plan(id, none, none, none, none))
+      _ = bo.post_call(confirming(id, shown))
+    }
+
     _ = bo.post_call(Server.beds.month(dike.mill, march(1).year_month()))
   })
 }
@@ -174,7 +208,12 @@ fn set_up_users(name: Str) -> Customer {
   offer_beds(organizer, closing.id, march(1), march(9), 2)
   organizer.send(Server.inns.remove(calls.Seen.of(closing)))
   request = Request { party_size: 2, start: march(5), nights: 1, daily_limit: 200 }
-  _ = book_best(agent, "{name}'s party", request)
+  tour_id = book_best(agent, "{name}'s party", request)
+  agent.send(confirming(tour_id, plan_change(agent, tour_id, Request {
+    ..request,
+    start: march(6),
+  })))
+
   Customer {
     people: [copy agent, copy keeper],
     staff: [copy organizer],

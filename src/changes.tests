@@ -1,9 +1,11 @@
-import calls { ExportCall }
+import calls { Edit, ExportCall }
+import tasks
 import server/scenarios { TestClient }
 import ../share/distance
 import ./account { signed_in }
+import ./arrivals
 import ./beds { offer_beds }
-import ./booking { best_chain, book_best }
+import ./booking { best_chain, book_best, booking_of }
 import ./inns { add_inn, change_inn, find_inn }
 import ./itinerary { Night }
 import ./keepers { june, set_clock }
@@ -288,5 +290,84 @@ test "a move to a date that has passed since it was shown is refused" with scena
     earlier = at.proposal(wish(start: 1))
     set_clock("2027-06-02T00:00:00+02:00")
     expect at.ann.send(earlier) fails e and e.message == "That date has passed."
+  })
+}
+
+// ## Races and crashes
+
+test "a change and a booking race for the last two beds, and just one of them succeeds"
+    with scenarios {
+  play(() => {
+    (at, (bo, _)) = (set_up_summer(), invited("bo", :agent))
+    as_booked = at.tour()
+    racing = [
+      at.ann.new_call(at.proposal(wish(people: 6))),
+      bo.new_call(booking_of(best_chain(bo, wish(people: 2)), name: "Bakker")),
+    ]
+    simulate(only: [], () => {
+      have_worked = tasks.map_index(2, i => racing[i].send().status() < 400)
+      expect have_worked[0] != have_worked[1]
+      expect at.booked() == ["Molen 3: 6", "Brug 4: 6"]
+      expect (at.tour() == as_booked) == have_worked[1]
+    })
+  })
+}
+
+// The set-up is as short as it can be, so that the simulation has time for more orders.
+test "a move races another, a closing or a cancellation, and the party has one night or none"
+    with scenarios {
+  rival = each("same tour", "other tour", "closing", "cancellation")
+  play(() => {
+    office = signed_in("admin")
+    set_length(office, 100)
+    swan = add_inn(office, "Swan", 50)
+    offer_beds(office, swan, june(3), june(5), 4)
+    id = book_best(office, "Visser", wish(nights: 1))
+    other_id = book_best(office, "Bakker", wish(start: 5, nights: 1))
+    moving = confirming(id, plan_change(office, id, wish(start: 4, nights: 1)))
+    racing = [
+      office.new_call(moving),
+      match rival {
+        "same tour" => office.new_call(moving)
+        "other tour" => office.new_call(
+          confirming(other_id, plan_change(office, other_id, wish(start: 4, nights: 1)))
+        )
+        "closing" => office.new_call(Server.beds.set_night(swan, june(4), Edit.of(4, 0)))
+        else => office.new_call(Server.tours.cancel(id))
+      },
+    ]
+
+    simulate(only: [], () => {
+      have_worked = tasks.map_index(2, i => racing[i].send().status() < 400)
+      expect if rival == "cancellation" { have_worked[1] } else { have_worked[0] != have_worked[1] }
+      nights =
+        office.send(Server.beds.occupancy(june(3))).inns[0].nights[..3].map(night => night.booked)
+      expect nights == match (rival, have_worked[0]) {
+        ("cancellation", _) => [0, 0, 4]
+        ("same tour", _) | (_, true) => [0, 4, 4]
+        ("other tour", false) => [4, 4, 0]
+        else => [4, 0, 4]
+      }
+    })
+  })
+}
+
+test "a change is made whole and once, even if the server crashes or its disk fails"
+    with scenarios {
+  play(() => {
+    at = set_up_summer()
+    moving = at.proposal(wish(people: 5, start: 4))
+    same_call = at.ann.with_header("idempotency-key", "first-change")
+    as_booked = at.booked()
+    as_changed: List<Text> = ["Molen 4: 5", "Brug 5: 5"]
+    _ = simulate(() => same_call.post_call(moving))
+    made = at.tour().history.size
+    expect at.booked() == if made == 0 { as_booked } else { as_changed }
+    expect at.molen.keeper.send(Server.arrivals.fortnight(none, none)).evenings.size == 1 + made
+
+    same_call.send(moving)
+    scenarios.kill()
+    scenarios.start([])
+    expect at.booked() == as_changed and at.tour().history.size == 1
   })
 }

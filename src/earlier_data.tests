@@ -7,23 +7,37 @@ import server/saved_state { Tx }
 import server/scenarios
 import server/store
 import ./account { signed_in }
+import ./changes { confirming, plan_change, wish }
 import ./keepers { inns_of, june }
 import ./main { play_with }
 import ./people { id_of }
 import ./roles { Role }
 import ./state { BedCount, Inn, Name, Party, Route }
-import ./tour { Stop, Tour, TourIndexes }
+import ./tour { DailyLimit, NightCount, PartySize, Stop }
 import ./inns
 import ./tours
 import ./beds
+import ./arrivals
 
-// State's tables, without its rules.
+// A tour as it was saved before one could be changed.
+data Tour {
+  agent_id: Text,
+  party_size: PartySize,
+  start: Date,
+  nights: NightCount,
+  daily_limit: DailyLimit,
+  route: Route,
+  stops: List<Stop>,
+  is_canceled: Bool = false,
+}
+
+// The tables that State had then, without its rules.
 type Unruled {
   names: store.Table<Text, Name> = store.Table(),
   route: Route? = none,
   inns: store.Table<Text, Inn> = store.Table(),
   offers: store.Table<(Text, Date), BedCount> = store.Table(),
-  tours: store.Table<Text, Tour, store.InMemory, TourIndexes> = store.Table(),
+  tours: store.Table<Text, Tour> = store.Table(),
   parties: store.Table<Text, Private<Party>> = store.Table(),
 }
 
@@ -76,7 +90,7 @@ fn add_rows(edit db: Unruled, edit tx: Tx, password: PasswordHash) {
     Stop { inn_id: "molen", inn: "Molen", town: "Edam", km: 50 },
     Stop { inn_id: "brug", inn: "Brug", town: "Hoorn", km: 100 },
   ]
-  db.tours.put("visser", Tour {
+  visser = Tour {
     agent_id: ann,
     party_size: 4,
     start: june(3),
@@ -84,8 +98,11 @@ fn add_rows(edit db: Unruled, edit tx: Tx, password: PasswordHash) {
     daily_limit: 60,
     route,
     stops,
-  })
+  }
 
+  db.tours.put("visser", visser)
+  db.tours.put("smit", Tour { ..visser, party_size: 2, is_canceled: true })
+  db.parties.put("smit", Private(ann, Party { name: "Smit", phone: "06 98" }))
   db.parties.put("visser", Private(ann, Party { name: "Visser", phone: "06 1234", note: "Vegan" }))
 }
 
@@ -125,5 +142,30 @@ test "saved inns that name a former keeper have none, and don't go back to them"
         expect night.offered == 6 and night.booked == if night.date == june(day) { 4 } else { 0 }
       }
     }
+  })
+}
+
+test "tours that were saved before they could be changed have no history, and can be now"
+    with scenarios {
+  play_with(earlier_release, () => {
+    expect scenarios.run_command("DATA=earlier", program: "earlier").exit_code == 0
+    scenarios.start(["DATA=earlier"])
+    (organizer, ann) = (signed_in("admin"), signed_in("ann"))
+    expect ann.send(Server.tours.list(:current)).map(listed => listed.status)
+      == [:canceled, :upcoming]
+    for id in ["smit", "visser"] { expect ann.send(Server.tours.one(id)).history.is_empty() }
+    expect sizes_at_molen(organizer) == [(4, none, false), (2, none, true)]
+
+    expect plan_change(ann, "smit", wish(people: 2)) fails e and e.kind is :forbidden
+    ann.send(confirming("visser", plan_change(ann, "visser", wish(people: 6))))
+    expect sizes_at_molen(organizer) == [(6, some(4), false), (2, none, true)]
+    expect ann.send(Server.tours.one("visser")).history.size == 1
+  })
+}
+
+// Each arrival's size and earlier size, and whether it's canceled.
+fn sizes_at_molen(organizer: scenarios.TestClient) -> List<(Int, Int?, Bool)> {
+  organizer.send(Server.arrivals.fortnight(june(1), "molen")).evenings.flat_map(evening => {
+    evening.arrivals.map(arrival => (arrival.party_size, arrival.size_before, arrival.is_canceled))
   })
 }
