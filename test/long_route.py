@@ -2,7 +2,8 @@
 """Runs the built server with a route far larger than a real one, and the longest tour allowed.
 
 It has 150 inns with beds for two years. Eight clients then compete for the same dates until no
-chain is left, and every inn's booked beds are compared with what those clients were told.
+chain is left, and then to move all those tours a day later. After each, every inn's booked beds are
+compared with what those clients were told.
 """
 import collections
 import datetime
@@ -54,7 +55,7 @@ def set_up_route():
 
 
 def book_until_full(_):
-    """Returns the chains that this client booked."""
+    """Returns the id and the chain of each tour that this client booked."""
     booked = []
     while True:
         plan = call(
@@ -64,11 +65,26 @@ def book_until_full(_):
         if chain is None:
             return booked
         try:
-            call("booking/book", seen=chain, party={"name": "Visser"})
-            booked.append(chain)
+            booked.append((call("booking/book", seen=chain, party={"name": "Visser"}), chain))
         except urllib.error.HTTPError as refusal:
             reason = refusal.read().decode()
             assert "Nothing was booked" in reason, reason
+
+
+def move_a_day_later(tour):
+    """Returns the chain that the tour has afterwards, which is its old one if it couldn't move."""
+    tour_id, booked = tour
+    while True:
+        shown = call("changes/plan", id=tour_id, start=str(FIRST + datetime.timedelta(days=1)))
+        chain = shown["plan"]["outcome"].get("fits")
+        if chain is None:
+            return booked
+        try:
+            call("changes/confirm", seen={"tour_id": tour_id, "revision": 0, "chain": chain})
+            return chain
+        except urllib.error.HTTPError as refusal:
+            reason = refusal.read().decode()
+            assert "The tour is as it was" in reason, reason
 
 
 def check_beds(chains):
@@ -92,9 +108,17 @@ with tempfile.TemporaryDirectory() as folder:
         set_up_route()
         began = time.monotonic()
         with ThreadPoolExecutor(8) as clients:
-            chains = [chain for own in clients.map(book_until_full, range(8)) for chain in own]
-        print(f"{len(chains)} tours were booked in {time.monotonic() - began:.1f} s")
-        assert len(chains) >= 8
+            tours = [tour for own in clients.map(book_until_full, range(8)) for tour in own]
+        print(f"{len(tours)} tours were booked in {time.monotonic() - began:.1f} s")
+        assert len(tours) >= 8
+        check_beds([chain for _, chain in tours])
+
+        began = time.monotonic()
+        with ThreadPoolExecutor(8) as clients:
+            chains = list(clients.map(move_a_day_later, tours))
+        moved = sum(chain != booked for chain, (_, booked) in zip(chains, tours))
+        print(f"{moved} tours were moved in {time.monotonic() - began:.1f} s")
+        assert moved >= 8
         check_beds(chains)
     finally:
         server.terminate()
