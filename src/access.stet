@@ -149,7 +149,11 @@ pub fn given_up(db: State, user: User, inn_id: Text, date: Date) -> List<(Text, 
   }
 
   _ = hosted_inn(db, user, inn_id)
-  db.given_up.all().under((inn_id, date)).to_list().map(((key, night)) => (copy key.2, night))
+  rows = db.given_up.all().under((inn_id, date)).to_list()
+  prove every row in rows { db.given_up.row(row.0) == row.1 }
+  prove every row in rows { row.0.0 == inn_id }
+  prove every row in rows { row.0.1 == date }
+  rows.map(((key, night)) => (copy key.2, night))
 }
 
 // The first date after this one on which one of the user's inns has guests.

@@ -99,6 +99,9 @@ export mutation confirm(user: User, edit db: State, edit tx: Tx, seen: Seen<Prop
       and promises.shows(seen.value.chain, saved.route, promises.request_of(saved), saved.stops)
   }
 
+  // A party never loses its beds to a change that's refused.
+  claim if fails { identical(db, old db) }
+
   // No party's details and no inn's offers are touched.
   claim identical(db.parties, (old db).parties) and identical(db.offers, (old db).offers)
 
@@ -136,17 +139,45 @@ export mutation confirm(user: User, edit db: State, edit tx: Tx, seen: Seen<Prop
 }
 
 // The new beds are taken and the old ones freed by the one row, since guests are counted from it.
-fn save(edit db: State, tx: Tx, id: Str, before: Tour, after: Tour) {
+fn save(edit db: State, tx: Tx, id: Text, before: Tour, after: Tour) {
   proved require db.tours.row(id) == before and promises.is_best_tour(db, after, own: before)
+  proved require after.revision != before.revision
   claim promises.keeps_all_beds(old db, db)
+  claim every key: (Text, Date, Text) {
+    db.given_up.row(key) == promises.given_up_after(old db, db, key)
+  }
 
   for night, stop in before.stops {
+    invariant every key: (Text, Date, Text) {
+      db.given_up.row(key)
+        == if key.2 == id
+            and tour.visits_before(before, (key.0, key.1), night)
+            and not promises.visits(after, key.0, key.1) {
+              some(GivenUp { party_size: before.party_size, ride: promises.ride_on(before, key.1) })
+            } else {
+              (old db).given_up.row(key)
+            }
+    }
+
     was = GivenUp { party_size: before.party_size, ride: before.days()[night] }
     date = before.date_of(night)
     if not after.has_night(stop.inn_id, date) { db.given_up.put((stop.inn_id, date, id), was) }
   }
 
-  for night, stop in after.stops { db.given_up.remove((stop.inn_id, after.date_of(night), id)) }
+  spec listed = db.given_up
+  for night, stop in after.stops {
+    invariant every key: (Text, Date, Text) {
+      db.given_up.row(key)
+        == if key.2 == id and tour.visits_before(after, (key.0, key.1), night) {
+          none
+        } else {
+          listed.row(key)
+        }
+    }
+
+    db.given_up.remove((stop.inn_id, after.date_of(night), id))
+  }
+
   db.tours.put(id, after)
   db.changes.insert((id, after.revision), Change { at: tx.now, user_id: tx.user_id, before, after })
 }

@@ -224,7 +224,7 @@ pub spec fn given_up_after(before: State, after: State, night: (Text, Date, Text
   before.given_up.row(night)
 }
 
-spec fn ride_on(tour: Tour, date: Date) -> Km {
+pub spec fn ride_on(tour: Tour, date: Date) -> Km {
   day = time.days_between(tour.start, date)
   (tour.stops.get(day)?.km else tour.route.length) - (tour.stops.get(day - 1)?.km else 0)
 }

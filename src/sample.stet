@@ -113,7 +113,13 @@ export mutation load(user: User, edit db: State, edit tx: Tx) {
     }
   }
 
-  for number, wanted in sample_tours { book(edit db, edit tx, number, wanted) }
+  for number, wanted in sample_tours {
+    invariant every id: Text {
+      (old db).tours.row(id) is none or identical(db.tours.row(id), (old db).tours.row(id))
+    }
+
+    book(edit db, edit tx, number, wanted)
+  }
 }
 
 // Skips a party that the beds have no chain for, which depends on the day.

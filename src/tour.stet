@@ -139,7 +139,7 @@ pub TourIndexes is store.Indexes<Text, Tour> {
   }
 }
 
-spec fn visits_before(tour: Tour, key: (Text, Date), night: Int) -> Bool {
+pub spec fn visits_before(tour: Tour, key: (Text, Date), night: Int) -> Bool {
   promises.visits(tour, key.0, key.1) and time.days_between(tour.start, key.1) < night
 }
 
