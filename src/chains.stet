@@ -67,9 +67,12 @@ pub fn Puzzle.solve(self) -> Solution? {
   best
 }
 
-// The first nights of a chain, of which `kept` are held already. `strain` adds up the squares of
-// the days, so of two ways to a place, the one with the more even days has less.
-data Way { chain: List<Size>, at: Hectometers, kept: Int, strain: Int }
+// The first nights of a chain. `strain` adds up the squares of the days, so of two ways to a place,
+// the one with the more even days has less. Each night that's kept takes `kept_relief` off it.
+data Way { chain: List<Size>, at: Hectometers, strain: Int }
+
+// No chain's squares add up to more, so one more night kept outweighs any unevenness.
+const kept_relief = longest_route * longest_route
 
 // Of the chains that have no day over `limit`, returns the one that keeps the most nights, and then
 // has the most even days.
@@ -79,7 +82,7 @@ pub fn Puzzle.chain_within(self, limit: Int) -> List<Size>? {
     every rival: List<Size> { not @is_chain(rival, limit) }
   }
 
-  var ways: List<Way> = [Way { chain: [], at: 0, kept: 0, strain: 0 }]
+  var ways: List<Way> = [Way { chain: [], at: 0, strain: 0 }]
   for night in 0..@nights {
     // Keeping one way to each inn loses no chain, since what comes next only depends on the place.
     invariant @are_all_ways(ways, night, limit)
@@ -123,8 +126,8 @@ fn Puzzle.ride_on(self, ways: [Way], night: Size, limit: Int) -> List<Way> {
     beds = inn.free_beds.get(night) else continue
     if beds < @party_size { continue }
     (easiest, strain) = easiest_to(inn.at, ways, limit) else continue
-    kept = ways[easiest].kept + if inn.held_night == night { 1 } else { 0 }
-    further.push(Way { chain: ways[easiest].chain + [index], at: inn.at, kept, strain })
+    relief = if inn.held_night == night { kept_relief } else { 0 }
+    further.push(Way { chain: ways[easiest].chain + [index], at: inn.at, strain: strain - relief })
   }
 
   further
@@ -142,12 +145,7 @@ fn easiest_to(goal: Hectometers, ways: [Way], limit: Int) -> (Size, Int)? {
     day = goal - way.at
     if day <= 0 or day > limit { continue }
     strain = way.strain + day * day
-    if easiest is some((best, least)) {
-      if way.kept < ways[best].kept or (way.kept == ways[best].kept and least <= strain) {
-        continue
-      }
-    }
-
+    if easiest is some((_, least)) and least <= strain { continue }
     easiest = (index, strain)
   }
 

@@ -34,6 +34,12 @@ test "a night is kept at the cost of even days, but not of a longer day" {
   expect puzzle.solve() == Solution { chain: [0, 3], longest_day: 100 }
 }
 
+test "a night is kept on the longest route too, however uneven that makes the days" {
+  var puzzle = open_puzzle([1, 25_000, 50_000], finish: longest_route, nights: 2)
+  puzzle.inns[0].held_night = 0
+  expect puzzle.solve() == Solution { chain: [0, 2], longest_day: 50_000 }
+}
+
 test "the same inn on another night isn't kept" {
   var puzzle = open_puzzle([5, 30, 55, 60], finish: 160, nights: 2)
   puzzle.inns[0].held_night = 1
