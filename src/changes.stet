@@ -2,6 +2,7 @@
 import calls { Seen }
 import time { Date }
 import server/backend { Now, Tx, User }
+import server/store
 import ./access
 import ./calendar
 import ./itinerary { Difference, Itinerary, Request }
@@ -88,8 +89,7 @@ pub data Proposal { tour_id: Text, revision: Int, chain: Itinerary }
 
 // As for a booking, the chain is worked out again here, and the browser's copy is only compared.
 export mutation confirm(user: User, edit db: State, edit tx: Tx, seen: Seen<Proposal>) {
-  // It changes just that tour, from the revision that the agent was shown to the chain that they
-  // were.
+  // Just that tour changes, from the revision that was shown to the chain that was shown.
   claim if succeeds {
     db.tours.differs_only_at((old db).tours, seen.value.tour_id)
       and (old db).tours.row(seen.value.tour_id) is some(was)
@@ -147,39 +147,53 @@ fn save(edit db: State, tx: Tx, id: Text, before: Tour, after: Tour) {
     db.given_up.row(key) == promises.given_up_after(old db, db, key)
   }
 
+  db.tours.put(id, after)
+  db.changes.insert((id, after.revision), Change { at: tx.now, user_id: tx.user_id, before, after })
+  list_given_up(edit db.given_up, id, before, after)
+}
+
+// Lists the nights that the tour had, and then takes off those that it has now.
+fn list_given_up(
+  edit nights: store.Table<(Text, Date, Text), GivenUp>,
+  id: Text,
+  before: Tour,
+  after: Tour,
+) {
+  claim every key: (Text, Date, Text) {
+    if key.2 == id and promises.visits(after, key.0, key.1) {
+      nights.row(key) is none
+    } else if key.2 == id and promises.visits(before, key.0, key.1) {
+      nights.row(key) == promises.night_of(before, key.1)
+    } else {
+      nights.row(key) == (old nights).row(key)
+    }
+  }
+
   for night, stop in before.stops {
     invariant every key: (Text, Date, Text) {
-      db.given_up.row(key)
-        == if key.2 == id
-            and tour.visits_before(before, (key.0, key.1), night)
-            and not promises.visits(after, key.0, key.1) {
-              some(GivenUp { party_size: before.party_size, ride: promises.ride_on(before, key.1) })
-            } else {
-              (old db).given_up.row(key)
-            }
+      if key.2 == id and tour.visits_before(before, (key.0, key.1), night) {
+        nights.row(key) == promises.night_of(before, key.1)
+      } else {
+        nights.row(key) == (old nights).row(key)
+      }
     }
 
     was = GivenUp { party_size: before.party_size, ride: before.days()[night] }
-    date = before.date_of(night)
-    if not after.has_night(stop.inn_id, date) { db.given_up.put((stop.inn_id, date, id), was) }
+    nights.put((stop.inn_id, before.date_of(night), id), was)
   }
 
-  spec listed = db.given_up
+  spec listed = nights
   for night, stop in after.stops {
     invariant every key: (Text, Date, Text) {
-      db.given_up.row(key)
-        == if key.2 == id and tour.visits_before(after, (key.0, key.1), night) {
-          none
-        } else {
-          listed.row(key)
-        }
+      if key.2 == id and tour.visits_before(after, (key.0, key.1), night) {
+        nights.row(key) is none
+      } else {
+        nights.row(key) == listed.row(key)
+      }
     }
 
-    db.given_up.remove((stop.inn_id, after.date_of(night), id))
+    nights.remove((stop.inn_id, after.date_of(night), id))
   }
-
-  db.tours.put(id, after)
-  db.changes.insert((id, after.revision), Change { at: tx.now, user_id: tx.user_id, before, after })
 }
 
 // A tour that's closed is forbidden, so that an open screen stops offering its plan.

@@ -4,7 +4,6 @@
 import time { Date }
 import server/backend { User }
 import server/members { Members }
-import ../share/distance { Km }
 import ./itinerary { Itinerary, Request }
 import ./roles
 import ./state { Inn, Route, State }
@@ -216,17 +215,17 @@ pub spec fn given_up_after(before: State, after: State, night: (Text, Date, Text
       and after.tours.row(tour_id) is some(tour)
       and tour.revision != was.revision {
     if visits(tour, inn_id, date) { return none }
-    if visits(was, inn_id, date) {
-      return GivenUp { party_size: was.party_size, ride: ride_on(was, date) }
-    }
+    if visits(was, inn_id, date) { return night_of(was, date) }
   }
 
   before.given_up.row(night)
 }
 
-pub spec fn ride_on(tour: Tour, date: Date) -> Km {
+// The party's size, and how far it rides on this date.
+pub spec fn night_of(tour: Tour, date: Date) -> GivenUp {
   day = time.days_between(tour.start, date)
-  (tour.stops.get(day)?.km else tour.route.length) - (tour.stops.get(day - 1)?.km else 0)
+  ride = (tour.stops.get(day)?.km else tour.route.length) - (tour.stops.get(day - 1)?.km else 0)
+  GivenUp { party_size: tour.party_size, ride }
 }
 
 // ## Who sees a party
