@@ -11,6 +11,8 @@ Who may see and do what:
   cancels their own. Of another agent's tour they see nothing but that its beds aren't free.
 - An **innkeeper** enters the beds of their own inns. Innkeepers see only their own guests, and only
   while the inn is theirs.
+- A party's From and Next give an innkeeper no more of another inn than its name, town and phone, and
+  nothing of its beds, its keeper or its other guests.
 - No innkeeper is sent the phone or note of a tour that's finished or canceled, nor any tour's history.
 - A night that was given up tells its innkeeper nothing of the party's new dates, inns or size, nor its
   phone or note.
@@ -36,6 +38,8 @@ Tours and beds:
 - A change is made whole or not at all, so a party never loses its beds to one that fails.
 - A party never just vanishes from Arrivals. A night that was given up stays listed, with the size and
   ride that it had, until the tour takes it back.
+- Luggage never goes to the wrong place. Where Arrivals names the next inn, it's the one that the party's
+  tour has for the following night.
 - No tour is booked or moved to start in the past, or changed after its start date. The beds of a past
   night can't be changed.
 - Every inn lies between the start and the finish.
@@ -55,12 +59,16 @@ Tours and beds:
   Editing the party's name, phone or note doesn't count.
 - A change whose four values and chain are all as they are is refused, and adds nothing to the history.
 - A tour's history has its times as they were in the Netherlands, and isn't on the party's printout.
-- An innkeeper still sees a canceled party's name, marked as canceled, but not its phone or note. A night
-  that was given up looks just the same, to the organizer too.
+- On Arrivals, a party's From is its inn of the night before, or on its first night the route's start. Its
+  Next is its inn of the night after, or on its last night the finish, which is marked as that. Both go by
+  the tour as it is now, and name places as the tour's page does.
+- An innkeeper still sees a canceled party's name, marked as canceled, but not its phone or note, and it
+  has no From or Next. A night that was given up looks just the same, to the organizer too.
 - A kept night whose size has changed shows the size before the latest such change, as in "6 people,
   was 4". A night that's new, taken back, given up or canceled has no "was".
 - A tour is finished from the day after its last day of riding. Whoever keeps an inn now still sees its
-  past parties' names, sizes, rides and agents. The organizer sees their phones and notes on Arrivals too.
+  past parties' names, sizes, rides and agents, and their From and Next. The organizer sees their phones
+  and notes on Arrivals too.
 - An agent who gets their role back has their tours again.
 - An innkeeper who gets any other role, is disabled, or whose invitation is withdrawn comes off all their
   inns in that step. Giving them the role that they have, or inviting them to it again, changes nothing.
@@ -71,8 +79,8 @@ Tours and beds:
 - A disabled innkeeper can't be named on an inn. One who is invited and hasn't accepted yet can.
 - Asking for the arrivals at an inn that isn't yours, or has been removed, is refused.
 - A tour shows each inn's current name and phone, and its current town unless the inn has moved. It
-  keeps the names that the route's start and finish had when it was booked or last changed. Its history
-  names inns in the same way, and still names one that has been removed.
+  keeps the names that the route's start and finish had when it was booked or last changed. A removed inn
+  has the name and town that it had then, and no phone. Its history names inns in the same way.
 - A booking or a change is refused if anything in its plan has changed since it was shown, even an inn's phone.
 - When there's no chain, the planner suggests the nearest start dates within two weeks, the nearest
   number of nights, and the lowest daily limit that would have one.
