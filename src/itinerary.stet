@@ -26,8 +26,17 @@ pub Day is fields.Fields
 
 pub data Itinerary { request: Request, days: List<Day> }
 
+pub data InnAddress { name: Text, town: Text, phone: Text }
+
 // An inn that's still listed is shown with the name and the phone number that it has now, and with
 // its town too unless it has moved.
+pub fn InnAddress.of(db: State, stop: Stop) -> InnAddress {
+  inn = db.inns.get(stop.inn_id)
+    else return InnAddress { name: stop.inn, town: stop.town, phone: "" }
+  town = if inn.km == stop.km { inn.town } else { stop.town }
+  InnAddress { name: inn.name, town, phone: inn.phone }
+}
+
 pub fn Itinerary.new(db: State, request: Request, route: Route, stops: [Stop]) -> Itinerary {
   claim promises.shows(result, route, request, stops)
 
@@ -42,18 +51,17 @@ pub fn Itinerary.new(db: State, request: Request, route: Route, stops: [Stop]) -
   var days = List<Day>()
   for index, distance in tour.day_lengths(stops, route.length) {
     stop = stops.get(index)
-    listed = if stop is some(night) { db.inns.get(night.inn_id) } else { none }
-    town = if listed?.km == stop?.km { listed?.town } else { stop?.town }
+    address = stop.map(night => InnAddress.of(db, night))
     days.push(Day {
       number: index + 1,
       date: calendar.days_after(request.start, index),
       from: days.last()?.to else route.start,
-      to: town else route.finish,
+      to: address?.town else route.finish,
       distance,
       km: stop?.km else route.length,
       inn_id: stop?.inn_id,
-      inn: listed?.name else stop?.inn,
-      phone: listed?.phone else "",
+      inn: address?.name,
+      phone: address?.phone else "",
     })
   }
 
