@@ -5,13 +5,18 @@ import ../share/distance { Km }
 import ./access
 import ./account
 import ./calendar
+import ./itinerary { InnAddress }
 import ./promises
 import ./state { Inn, State }
+import ./tour { Tour }
+
+// Where a party sleeps on a date, or the name of the route's start or finish if it has no inn then.
+pub type Place = start(Text) | inn(InnAddress) | finish(Text)
 
 // A canceled arrival is still listed, so that a keeper who was expecting it finds out, and a
-// night that a change gave up looks just the same. It has no phone or note, and for an innkeeper
-// nor has one whose tour has finished. `ride` is how far the party rides that day, and
-// `size_before` is the size that it was coming with until a change.
+// night that a change gave up looks just the same. It has no `from`, `next`, phone or note, and for
+// an innkeeper one whose tour has finished has no phone or note either. `ride` is how far the party
+// rides that day, and `size_before` is the size that it was coming with until a change.
 pub data Arrival {
   tour_id: Text,
   inn_id: Text,
@@ -20,6 +25,8 @@ pub data Arrival {
   party_size: Int,
   size_before: Int? = none,
   ride: Km,
+  from: Place? = none,
+  next: Place? = none,
   agent: Text,
   phone: Text,
   note: Text,
@@ -240,6 +247,7 @@ fn arrivals_at(
 
   booked = access.visits(db, user, inn_id, date).map(((tour_id, tour)) => {
     party = access.guest(db, user, today, tour_id, inn_id, date)
+    night = time.days_between(tour.start, date)
     Arrival {
       tour_id,
       inn_id,
@@ -247,7 +255,9 @@ fn arrivals_at(
       party: party.name,
       party_size: tour.party_size,
       size_before: if tour.is_canceled { none } else { tour.size_before(date) },
-      ride: tour.days()[time.days_between(tour.start, date)],
+      ride: tour.days()[night],
+      from: if tour.is_canceled { none } else { place_on(db, tour, night - 1) },
+      next: if tour.is_canceled { none } else { place_on(db, tour, night + 1) },
       agent: account.name_of(db, tour.agent_id),
       phone: party.phone,
       note: party.note,
@@ -273,4 +283,11 @@ fn arrivals_at(
 
   // In the order of booking, so that a night's place doesn't tell that the tour goes on elsewhere.
   (booked + given_up).sorted_by(arrival => arrival.tour_id[..])
+}
+
+// The first night is night 0.
+fn place_on(db: State, tour: Tour, night: Int) -> Place {
+  if night < 0 { return :start(tour.route.start) }
+  stop = tour.stops.get(night) else return :finish(tour.route.finish)
+  :inn(InnAddress.of(db, stop))
 }

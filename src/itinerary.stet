@@ -26,6 +26,7 @@ pub Day is fields.Fields
 
 pub data Itinerary { request: Request, days: List<Day> }
 
+// Innkeepers are sent this of inns that aren't theirs, so it has no id, distance or keeper.
 pub data InnAddress { name: Text, town: Text, phone: Text }
 
 // An inn that's still listed is shown with the name and the phone number that it has now, and with

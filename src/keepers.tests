@@ -9,7 +9,7 @@ import ./arrivals { Arrival, Evening }
 import ./beds { offer_beds }
 import ./booking { best_chain }
 import ./inns { add_inn, change_inn, find_inn, InnDetails }
-import ./itinerary { Request }
+import ./itinerary { InnAddress, Request }
 import ./main { play }
 import ./people { id_of, invited }
 import ./planning { plan_for }
@@ -263,6 +263,8 @@ test "from the day after a tour's last, no innkeeper is sent its phone or note"
       party: "Visser",
       party_size: 4,
       ride: 50,
+      from: :start("Amsterdam"),
+      next: :inn(InnAddress { name: "Brug", town: "Brugtown", phone: "" }),
       agent: "ann",
       phone: vissers.phone,
       note: vissers.note,

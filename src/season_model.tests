@@ -12,7 +12,7 @@ import ./arrivals
 import ./beds { march, offer_beds }
 import ./changes { confirming, plan_change }
 import ./inns { add_inn, change_inn }
-import ./itinerary { Itinerary, Night, Request }
+import ./itinerary { InnAddress, Itinerary, Night, Request }
 import ./main { play }
 import ./people { invited }
 import ./planning { Plan, plan_for }
@@ -63,6 +63,11 @@ fn Party.place_after(self, day: Int) -> Int {
 }
 
 fn Party.ride_on(self, day: Int) -> Km { Km.units(@place_after(day) - @place_after(day - 1)) }
+
+fn Party.sleeps_at(self, day: Int) -> arrivals.Place? {
+  inn = try @inn_on(day)
+  :inn(InnAddress { name: "Inn {inn}", town: "Inn {inn}town", phone: "0517 {inn}" })
+}
 
 fn Party.request(self) -> Request {
   Request { party_size: @size, start: march(@first_day), nights: @inns.size, daily_limit: @limit }
@@ -383,6 +388,8 @@ fn Model.evening(self, who: Int, day: Int, only: Int?) -> arrivals.Evening {
         party_size: listed_as.size,
         size_before: if is_canceled { none } else { party.size_before(day) },
         ride: listed_as.ride_on(day),
+        from: if is_canceled { none } else { party.sleeps_at(day - 1) else :start("Amsterdam") },
+        next: if is_canceled { none } else { party.sleeps_at(day + 1) else :finish("Harlingen") },
         agent: @people[party.agent].name,
         phone: if is_withheld { "" } else { "06 {number}" },
         note: if is_withheld { "" } else { "Diet {number}" },
@@ -458,6 +465,7 @@ fn set_up_week(edit rng: random.Rng) -> Model {
     model.inn_ids.push(
       add_inn(office, "Inn {inn}", Km.units(at), keeper_id: model.people[keeper].id)
     )
+    change_inn(office, model.inn_ids[inn], details => details.phone = "0517 {inn}")
     model.keepers.push(keeper)
     for day in 1..=last_day { model.offer(keeper, inn, day, rng.below(9)) }
   }
