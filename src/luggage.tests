@@ -1,6 +1,7 @@
 // Where Arrivals says that a party comes from, and where its luggage goes next.
 import calls { Edit, Seen }
-import server/scenarios { TestClient }
+import test_tabs { BrowserTab, css }
+import server/scenarios { TestClient, becomes_true }
 import ../share/distance { Milestone }
 import ./account { signed_in }
 import ./arrivals { Fortnight, Place }
@@ -67,6 +68,8 @@ fn in_short(place: Place?) -> Text {
 
 pub const visser_at_molen = "3 Visser: start Amsterdam > Brug/Makkum/0515 222"
 pub const visser_at_brug = "4 Visser: Molen/Edam/0299 111 > finish Harlingen"
+
+// ## What's sent
 
 test "a keeper and the organizer have a party's places of the nights before and after"
     with scenarios {
@@ -159,5 +162,66 @@ test "an inn that has moved keeps the town that it had, and a removed one its na
     expect ways_of(at.brug.keeper) == [visser_at_brug]
     at.organizer.send(Server.inns.remove(Seen.of(find_inn(at.organizer, at.brug.id))))
     expect ways_of(at.molen.keeper) == ["3 Visser: start Amsterdam > Brug/Makkum/"]
+  })
+}
+
+// ## The page
+
+fn lines_in(tab: BrowserTab) -> List<Text> { tab.texts(css(".place-line")) }
+
+test "Arrivals has two lines for each party, and marks the finish" with scenarios, test_tabs {
+  play(() => {
+    at = set_up_coast()
+    at_molen: List<Text> = ["From: Amsterdam", "Next: Brug, Makkum, 0515 222"]
+    at_brug: List<Text> = ["From: Molen, Edam, 0299 111", "Next: Harlingen (the finish)"]
+    expect lines_in(at.molen.keeper.open_tab("/arrivals")) == at_molen
+    expect lines_in(at.organizer.open_tab("/arrivals")) == at_molen + at_brug
+
+    _ = book_best(at.ann, "Smit", wish(people: 2, start: 4, nights: 1, limit: 100))
+    expect lines_in(at.brug.keeper.open_tab("/arrivals"))
+      == at_brug + ["From: Amsterdam", "Next: Harlingen (the finish)"]
+  })
+}
+
+test "an open page follows a change, and leaves no gap for an inn that has no phone"
+    with scenarios, test_tabs {
+  play(() => {
+    at = set_up_coast()
+    (molen, brug) = (at.molen.keeper.open_tab("/arrivals"), at.brug.keeper.open_tab("/arrivals"))
+    offer_beds(at.haven.keeper, at.haven.id, june(4), june(4), 8)
+    at.change(wish(people: 7))
+    expect becomes_true(15s, () => molen.is_visible("7 people, was 4"))
+    expect lines_in(molen) == ["From: Amsterdam", "Next: Haven, Pingjum"]
+
+    expect becomes_true(15s, () => brug.is_visible("Canceled"))
+    expect lines_in(brug).is_empty() and not brug.received_text().contains("Haven")
+
+    change_inn(at.organizer, at.haven.id, inn => inn.phone = "  ")
+    molen.reload()
+    expect lines_in(molen) == ["From: Amsterdam", "Next: Haven, Pingjum"]
+  })
+}
+
+test "the longest name, town and phone fit a screen that's 320 pixels wide"
+    with scenarios, test_tabs {
+  set_time_limit(3m)
+  play(() => {
+    at = set_up_coast()
+    (name, town, phone) = ("W".repeat(100), "M".repeat(100), "0".repeat(40))
+    change_inn(at.organizer, at.brug.id, inn => {
+      inn.name = name
+      inn.town = town
+      inn.phone = phone
+    })
+
+    for host in [at.molen.keeper, at.brug.keeper, at.organizer] {
+      tab = host.open_tab("/arrivals")
+      tab.resize(320, 800)
+      for part in ["html", "main", ".evening", ".place-line"] {
+        expect not tab.overflows_horizontally(css(part))
+      }
+    }
+
+    expect lines_in(at.molen.keeper.open_tab("/arrivals"))[1] == "Next: {name}, {town}, {phone}"
   })
 }

@@ -3,7 +3,7 @@ import icons { Icon }
 import locale
 import time { Date }
 import ../../share/distance { in_km }
-import ../../src/arrivals { Arrival, Evening }
+import ../../src/arrivals { Arrival, Evening, Place }
 import ./hosting { FortnightPicker, NoInns }
 import ./layout { Shell }
 import ./words
@@ -21,7 +21,7 @@ view ArrivalsScreen(edit from: Date? = none, edit inn: Text? = none) at "/arriva
   <header>
     <hgroup>
       <h1>"Arrivals"</h1>
-      <p>
+      <p class="subtitle">
         if not @has_several { "{@coming.inns[0].name} · " }
         {words.date_range(@coming.first, @coming.last)}
       </p>
@@ -84,6 +84,8 @@ view ArrivalRow(arrival: Arrival, names_inn: Bool) {
       </span>
       if arrival.is_canceled { <span class="badge danger">"Canceled"</span> }
     </p>
+    if arrival.from is some(from) { <PlaceLine label="From" place={from}/> }
+    if arrival.next is some(next) { <PlaceLine label="Next" place={next}/> }
     <ul class="facts">
       if names_inn { <li><Icon name={icons.house}/>{arrival.inn}</li> }
       if not arrival.is_canceled {
@@ -94,4 +96,20 @@ view ArrivalRow(arrival: Arrival, names_inn: Bool) {
     </ul>
     if not arrival.note.is_blank() { <p class="note">{arrival.note}</p> }
   </li>
+}
+
+view PlaceLine(label: Str, place: Place) {
+  <p class="place-line">
+    <span class="muted">"{label}: "</span>
+    <span>
+      match place {
+        :start(name) => "{name}"
+        :finish(name) => "{name} (the finish)"
+        :inn(inn) => {
+          "{inn.name}, {inn.town}"
+          if not inn.phone.is_blank() { ", " <span class="phone">{inn.phone}</span> }
+        }
+      }
+    </span>
+  </p>
 }
