@@ -7,7 +7,7 @@ import ./arrivals { keeper_of }
 import ./beds { march, offer_beds }
 import ./booking { best_chain, book_best, booking_of }
 import ./changes { confirming, plan_change }
-import ./inns { add_inn, find_inn }
+import ./inns { add_inn, find_inn, InnDetails }
 import ./itinerary { Request }
 import ./main { play }
 import ./people { id_of, invited }
@@ -69,6 +69,33 @@ test "an innkeeper can't tell that a party is staying at other inns" with scenar
       _ = tess.post_call(Server.beds.month(inn_id, march(1).year_month()))
       _ = tess.post_call(Server.beds.set_night(inn_id, march(10), calls.Edit.of(6, 0)))
     }
+  })
+}
+
+// Their party goes on to Ferry, so they're sent its name, town and phone.
+test "an innkeeper can't tell the next inn's beds, keeper or other guests" with scenarios {
+  set_time_limit(5m)
+  secret = each("beds", "keeper", "guests")
+  two_worlds.run(play, worlds => {
+    (dike, (_, kees_id)) = (set_up_dike(), invited("kees", :innkeeper))
+    (office, mia) = (copy dike.organizer, keeper_of(dike, dike.mill, "mia"))
+    _ = book_best(office, "Visser", usual_request())
+    ferry = find_inn(office, dike.ferry).details
+    with_keeper = InnDetails { ..ferry, keeper_id: kees_id }
+    offer_beds(mia, dike.mill, march(11), march(11), 0)
+    chain =
+      best_chain(office, Request { party_size: 2, start: march(11), nights: 1, daily_limit: 200 })
+    expect chain.days[0].inn_id == dike.ferry
+
+    _ = worlds.secretly(owner: office, outsiders: [mia], () => match secret {
+      "beds" => office.post_call(Server.beds.set_night(dike.ferry, march(11), calls.Edit.of(6, 9)))
+      "keeper" =>
+        office.post_call(Server.inns.update(dike.ferry, calls.Edit.of(ferry, with_keeper)))
+      else => office.post_call(booking_of(chain, name: "Smit"))
+    })
+
+    expect mia.post_call(Server.arrivals.fortnight(none, none)).contains("Ferrytown")
+    _ = mia.post_call(Server.beds.month(dike.ferry, march(1).year_month()))
   })
 }
 

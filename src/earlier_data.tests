@@ -9,6 +9,7 @@ import server/store
 import ./account { signed_in }
 import ./changes { confirming, plan_change, wish }
 import ./keepers { inns_of, june }
+import ./luggage { visser_at_brug, visser_at_molen, ways_of }
 import ./main { play_with }
 import ./people { id_of }
 import ./roles { Role }
@@ -106,15 +107,45 @@ fn add_rows(edit db: Unruled, edit tx: Tx, password: PasswordHash) {
   db.parties.put("visser", Private(ann, Party { name: "Visser", phone: "06 1234", note: "Vegan" }))
 }
 
-fn save_rows() {
+// These are the inns and the tour that src/luggage.tests starts with.
+fn add_coast(edit db: Unruled, edit tx: Tx, password: PasswordHash) {
+  route = Route { name: "Dike Route", start: "Amsterdam", finish: "Harlingen", length: 160 }
+  db.route = route
+  molen = Inn { name: "Molen", town: "Edam", km: 40, phone: "0299 111" }
+  brug = Inn { name: "Brug", town: "Makkum", km: 100, phone: "0515 222" }
+  var stops = List<Stop>()
+  for (id, inn) in [("molen", molen), ("brug", brug)] {
+    keeper_id = add_person(edit db, edit tx, id, :innkeeper, password)
+    db.inns.put(id, Inn { ..inn, keeper_id })
+    for day in 1..=30 { db.offers.put((id, june(day)), 6) }
+    stops.push(Stop { inn_id: id, inn: inn.name, town: inn.town, km: inn.km })
+  }
+
+  ann = add_person(edit db, edit tx, "ann", :agent, password)
+  db.parties.put("visser", Private(ann, Party { name: "Visser" }))
+  db.tours.put("visser", Tour {
+    agent_id: ann,
+    party_size: 4,
+    start: june(3),
+    nights: 2,
+    daily_limit: 65,
+    route,
+    stops,
+  })
+}
+
+fn save_rows(program: Str) {
   with saved_state.Store = unruled.open(state.store_options) {
     password = members.hash_password("a-password", unruled)
-    unruled.change(rules.no_caller(), (db, tx) => add_rows(edit db, edit tx, password))
+    unruled.change(rules.no_caller(), (db, tx) => match program {
+      "coast" => add_coast(edit db, edit tx, password)
+      else => add_rows(edit db, edit tx, password)
+    })
   }
 }
 
-fn earlier_release(_name: Str) -> u8 {
-  save_rows() catch e { panic("{e}") }
+fn earlier_release(program: Str) -> u8 {
+  save_rows(program) catch e { panic("{e}") }
   0
 }
 
@@ -160,6 +191,16 @@ test "tours that were saved before they could be changed have no history, and ca
     ann.send(confirming("visser", plan_change(ann, "visser", wish(people: 6))))
     expect sizes_at_molen(organizer) == [(6, some(4), false), (2, none, true)]
     expect ann.send(Server.tours.one("visser")).history.size == 1
+  })
+}
+
+test "a tour that was saved before Arrivals had From and Next has them" with scenarios {
+  play_with(earlier_release, () => {
+    expect scenarios.run_command("DATA=earlier", program: "coast").exit_code == 0
+    scenarios.start(["DATA=earlier"])
+    expect ways_of(signed_in("molen")) == [visser_at_molen]
+    expect ways_of(signed_in("brug")) == [visser_at_brug]
+    expect ways_of(signed_in("admin")) == [visser_at_molen, visser_at_brug]
   })
 }
 
