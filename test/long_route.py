@@ -3,7 +3,7 @@
 
 It has 150 inns with beds for two years. Eight clients then compete for the same dates until no
 chain is left, and then to move all those tours a day later. After each, every inn's booked beds are
-compared with what those clients were told.
+compared with what those clients were told, and at the end so is each arrival's From and Next.
 """
 import collections
 import datetime
@@ -99,6 +99,24 @@ def check_beds(chains):
                 assert night["booked"] == promised[inn["id"], night["date"]] <= BEDS, night
 
 
+def check_places(tours):
+    promised = {}
+    for tour_id, chain in tours:
+        nights = chain["days"][:NIGHTS]
+        inns = [{"inn": {"name": day["inn"], "town": day["to"], "phone": ""}} for day in nights]
+        places = [{"start": "A"}, *inns, {"finish": "B"}]
+        for day, before, after in zip(nights, places, places[2:]):
+            promised[tour_id, day["inn_id"], day["date"]] = (before, after)
+
+    for start in (FIRST, FIRST + datetime.timedelta(days=14)):
+        for evening in call("arrivals/fortnight", **{"from": str(start)})["evenings"]:
+            for arrival in evening["arrivals"]:
+                night = (arrival["tour_id"], arrival["inn_id"], evening["date"])
+                sent = (arrival.get("from"), arrival.get("next"))
+                assert sent == promised.pop(night, (None, None)), arrival
+    assert not promised, promised
+
+
 with tempfile.TemporaryDirectory() as folder:
     organizer = {"ADMIN_EMAIL": "olga@example.com", "ADMIN_PASSWORD": "a-long-password"}
     server = subprocess.Popen([os.environ["PROGRAM"]], cwd=folder, env=os.environ | organizer)
@@ -120,6 +138,7 @@ with tempfile.TemporaryDirectory() as folder:
         print(f"{moved} tours were moved in {time.monotonic() - began:.1f} s")
         assert moved >= 8
         check_beds(chains)
+        check_places([(tour_id, chain) for (tour_id, _), chain in zip(tours, chains)])
     finally:
         server.terminate()
         server.wait()
