@@ -70,6 +70,21 @@ export query fortnight(user: User, db: State, now: Now, from: Date?, inn_id: Tex
     }
   }
 
+  // Luggage never goes to the wrong place.
+  claim if succeeds {
+    every sent in result.evenings {
+      every arrival in sent.arrivals {
+        if arrival.next is some(:inn(address)) {
+          db.tours.contents().get(arrival.tour_id) is some(tour)
+            and not tour.is_canceled
+            and promises.visits(tour, arrival.inn_id, sent.date)
+            and tour.stops.get(time.days_between(tour.start, sent.date) + 1) is some(stop)
+            and promises.names_inn(db, stop, address.name, address.town, address.phone)
+        }
+      }
+    }
+  }
+
   claim if succeeds and result.next is some(date) {
     any id: Text {
       db.tours.row(id) is some(tour) and promises.is_guest(db, user, tour, date)
@@ -141,7 +156,31 @@ spec fn is_booked(db: State, user: User, today: Date, arrival: Arrival, date: Da
     and promises.visits(tour, arrival.inn_id, date)
     and arrival.party_size == tour.party_size
     and arrival.is_canceled == tour.is_canceled
+    and has_its_places(db, tour, arrival, time.days_between(tour.start, date))
     and (promises.may_contact(user, tour, today) or (arrival.phone == "" and arrival.note == ""))
+}
+
+spec fn has_its_places(db: State, tour: Tour, arrival: Arrival, night: Int) -> Bool {
+  if tour.is_canceled { return arrival.from is none and arrival.next is none }
+  comes_from = if night == 0 {
+    arrival.from == Place.start(tour.route.start)
+  } else {
+    is_inn_of(db, tour, night - 1, arrival.from)
+  }
+
+  goes_next = if night == tour.stops.size - 1 {
+    arrival.next == Place.finish(tour.route.finish)
+  } else {
+    is_inn_of(db, tour, night + 1, arrival.next)
+  }
+
+  comes_from and goes_next
+}
+
+spec fn is_inn_of(db: State, tour: Tour, night: Int, place: Place?) -> Bool {
+  tour.stops.get(night) is some(stop)
+    and place is some(:inn(address))
+    and promises.names_inn(db, stop, address.name, address.town, address.phone)
 }
 
 // This doesn't look at the tour, so nothing that the tour has become can show.
@@ -150,6 +189,8 @@ spec fn is_given_up(db: State, arrival: Arrival, date: Date) -> Bool {
     and arrival.party_size == night.party_size
     and arrival.ride == night.ride
     and arrival.size_before is none
+    and arrival.from is none
+    and arrival.next is none
     and arrival.is_canceled
     and arrival.phone == ""
     and arrival.note == ""
@@ -265,6 +306,12 @@ fn arrivals_at(
     }
   })
 
+  prove every id: Text {
+    if db.tours.row(id) is some(tour) and promises.visits(tour, inn_id, date) {
+      lists(booked, id, inn_id)
+    }
+  }
+
   given_up = access.given_up(db, user, inn_id, date).map(((tour_id, night)) => {
     agent_id = db.tours.read(tour_id, tour => copy tour.agent_id) else panic("no tour is removed")
     Arrival {
@@ -280,6 +327,10 @@ fn arrivals_at(
       is_canceled: true,
     }
   })
+
+  prove every id: Text {
+    if promises.gave_up(db, id, inn_id, date) { lists(given_up, id, inn_id) }
+  }
 
   // In the order of booking, so that a night's place doesn't tell that the tour goes on elsewhere.
   (booked + given_up).sorted_by(arrival => arrival.tour_id[..])

@@ -49,6 +49,12 @@ pub fn Itinerary.new(db: State, request: Request, route: Route, stops: [Stop]) -
         and result.days[night].to == inn.town)
   }
 
+  // Arrivals is held to the same words.
+  claim every night, stop in stops {
+    result.days[night].inn is some(name)
+      and promises.names_inn(db, stop, name, result.days[night].to, result.days[night].phone)
+  }
+
   var days = List<Day>()
   for index, distance in tour.day_lengths(stops, route.length) {
     stop = stops.get(index)

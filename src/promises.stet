@@ -155,6 +155,17 @@ pub spec fn has_chain(db: State, route: Route, request: Request, limit: Int, own
 
 // ## What an agent is shown
 
+// Whether these are the stop's inn's own name, town and phone. The town is the one that was booked
+// if the inn has moved, and a removed inn has what was booked and no phone.
+pub spec fn names_inn(db: State, stop: Stop, name: Str, town: Str, phone: Str) -> Bool {
+  match db.inns.row(stop.inn_id) {
+    some(inn) => name == inn.name
+      and phone == inn.phone
+      and town == if inn.km == stop.km { inn.town } else { stop.town }
+    none => name == stop.inn and town == stop.town and phone == ""
+  }
+}
+
 // Whether the itinerary has this request, and this chain's inns, dates and distances.
 pub spec fn shows(shown: Itinerary, route: Route, request: Request, stops: [Stop]) -> Bool {
   shown.request == request
