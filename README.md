@@ -1,12 +1,12 @@
 # Night Chains
 
-A planner for cycling holidays along one route, written in Stet. The organizer lists the inns, and innkeepers enter their beds for each date. An agent gives a party's size, start date, nights and daily limit. The app finds the chain of inns with the shortest longest day, charts it, and books every night at once. If no chain fits, it says why, and what would. A booked tour can be changed without letting go of its beds, and lists its changes. Innkeepers see who is arriving, and who no longer is.
+A planner for cycling holidays along one route, written in Stet. The organizer lists the inns, and innkeepers enter their beds for each date. An agent gives a party's size, start date, nights and daily limit. The app finds the chain of inns with the shortest longest day, charts it, and books every night at once. If no chain fits, it says why, and what would. A booked tour can be changed without letting go of its beds, and lists its changes. Innkeepers see who is arriving, where each party comes from and goes next, and who is no longer coming.
 
     ADMIN_EMAIL=you@example.com ADMIN_PASSWORD=a-long-password stet run --watch
 
 Open http://127.0.0.1:8081 and sign in as that organizer. Describe your route or load the sample, invite agents and innkeepers on the People page, and give each inn its keeper on the Route page. `stet run` prints the mail that it would send. Anyone can also join by themselves, and then waits for a role. An organizer can demote or disable any other.
 
-Agents have no quota, since the organizer chooses them and can disable them. Some 30,000 tours in one fortnight, canceled ones included, are too many for Arrivals, where a night that was given up counts as a canceled one does.
+Agents have no quota, since the organizer chooses them and can disable them. Some 30,000 tours in one fortnight, canceled ones included, are too many for Arrivals, where a night that was given up counts as a canceled one does. A tour that's going ahead takes more room than those, since it has a From and a Next.
 
 NOTES.md has the rules. Start reading the code at src/chains.stet (the search), src/rules.stet (what every change has to keep) and src/access.stet (who sees what). src/promises.stet defines the words that the proofs use. The page is in site/src/.
 
@@ -30,6 +30,7 @@ Of who may do what, by the role that they have now:
 - No mutation lets anyone but an organizer change the route or its inns, apart from taking a former keeper off an inn, which the server does to older data as it starts. Only an organizer or the innkeeper who is named on an inn sets its beds, and only an organizer or the agent who booked a tour changes it. Only agents and organizers book, each in their own name. That only an organizer gives out roles is only tested.
 - No mutation names anyone but an enabled innkeeper on an inn, and none that changes an inn's keeper changes any beds or tour. Giving a role, inviting, withdrawing an invitation, disabling and enabling each take everyone who isn't an enabled innkeeper off their inns, and change no other inn, so none gives an inn back. Which inns the organizer is told of, and the mending of older data, are only tested.
 - The arrivals that a keeper is sent are parties that stop at one of their inns on that very date or gave that night up, and none in the two weeks and the inns that they asked for is left out. An inn that isn't theirs is refused, and not shown as empty. A canceled tour's phone and note are blank, and for an innkeeper so are a finished one's. A night that was given up is sent as canceled, with the size and ride that were saved for it, and no phone, note or earlier size. An evening's total is that of the listed parties that haven't canceled. The date of the next guests is one on which they have a party. That it's the first such date, that no night is listed twice, an arrival's inn name and agent, and a booked night's ride and earlier size are only tested.
+- A party's From and Next on Arrivals are its tour's inns of the nights before and after, as the tour is now. On its first night From is the tour's start, and on its last Next is its finish. An inn is sent as its own name, town and phone and nothing else, named as on the tour's page. A canceled party and a night that was given up have neither.
 - Just two functions can read a party's name, phone and note. One gives them to an organizer or the tour's agent. The other gives them to the keeper of the inn where the party stops that night or was going to, and only the name once that night is given up or its tour is canceled or finished. For anyone else, neither an answer nor a refusal from those two depends on them. That they give the details just as they were saved, and that the other screens give away nothing of a tour's dates, size or history, are only tested.
 
 **Checked on every change,** which isn't saved if it fails:
@@ -40,8 +41,8 @@ Of who may do what, by the role that they have now:
 **Only tested,** by `stet test --scripts`, which needs Node 22.15, Python 3.9 and Chromium:
 - The server agrees with a model that tries every chain. In it five people offer beds, book, change, cancel, are disabled, and gain and lose roles and inns, as the days pass. It compares each plan, suggestion and refusal, and their arrivals, inns, tours, histories and beds.
 - Agents race for the last beds and against an inn's removal, replies are lost, and the server crashes in the middle of a booking or a change. Changes race bookings, cancellations, closed beds and each other. A tour's nights are one row, and a booking or a change is saved whole and once, or not at all.
-- Nothing that an innkeeper is sent changes when a party books other inns, or when a canceled or finished party's phone and note are edited. Nor can they tell a party that gave up their night from one that canceled.
-- Tours that were saved before they could be changed still open, with no history.
+- Nothing that an innkeeper is sent changes when a party books only other inns, when the inn that their party goes to next gets other beds, guests or a keeper, or when a canceled or finished party's phone and note are edited. Nor can they tell a party that gave up their night from one that canceled.
+- Tours that were saved before they could be changed still open, with no history, and have their From and Next.
 - The suggestions when there's no chain, and everything on the page.
 
 ## Stet's parts
