@@ -30,7 +30,7 @@ Of who may do what, by the role that they have now:
 - No mutation lets anyone but an organizer change the route or its inns, apart from taking a former keeper off an inn, which the server does to older data as it starts. Only an organizer or the innkeeper who is named on an inn sets its beds, and only an organizer or the agent who booked a tour changes it. Only agents and organizers book, each in their own name. That only an organizer gives out roles is only tested.
 - No mutation names anyone but an enabled innkeeper on an inn, and none that changes an inn's keeper changes any beds or tour. Giving a role, inviting, withdrawing an invitation, disabling and enabling each take everyone who isn't an enabled innkeeper off their inns, and change no other inn, so none gives an inn back. Which inns the organizer is told of, and the mending of older data, are only tested.
 - The arrivals that a keeper is sent are parties that stop at one of their inns on that very date or gave that night up, and none in the two weeks and the inns that they asked for is left out. An inn that isn't theirs is refused, and not shown as empty. A canceled tour's phone and note are blank, and for an innkeeper so are a finished one's. A night that was given up is sent as canceled, with the size and ride that were saved for it, and no phone, note or earlier size. An evening's total is that of the listed parties that haven't canceled. The date of the next guests is one on which they have a party. That it's the first such date, that no night is listed twice, an arrival's inn name and agent, and a booked night's ride and earlier size are only tested.
-- A party's From and Next on Arrivals are its tour's inns of the nights before and after, as the tour is now. On its first night From is the tour's start, and on its last Next is its finish. An inn is sent as its own name, town and phone and nothing else, named as on the tour's page. A canceled party and a night that was given up have neither.
+- A party's From and Next on Arrivals are its tour's inns of the nights before and after, as the tour is now. On its first night From is the tour's start, and on its last Next is its finish. An inn's name, town and phone are its own, as the tour's page has them. A canceled party and a night that was given up have no From or Next. That nothing more of that inn is sent is only tested.
 - Just two functions can read a party's name, phone and note. One gives them to an organizer or the tour's agent. The other gives them to the keeper of the inn where the party stops that night or was going to, and only the name once that night is given up or its tour is canceled or finished. For anyone else, neither an answer nor a refusal from those two depends on them. That they give the details just as they were saved, and that the other screens give away nothing of a tour's dates, size or history, are only tested.
 
 **Checked on every change,** which isn't saved if it fails:
