@@ -11,32 +11,51 @@ Agents have no quota, since the organizer chooses them and can disable them. Som
 NOTES.md has the rules. Start reading the code at src/chains.stet (the search), src/rules.stet (what every change has to keep) and src/access.stet (who sees what). src/promises.stet defines the words that the proofs use. The page is in site/src/.
 
 ## How sure it is
-**Proved,** by `stet prove`. The proofs take the word of Stet's libraries for the store, its indexes and who is signed in. They stop at what the server saves and replies, so they don't cover the page.
+**Proved,** by `stet prove`. The proofs stop at what the server saves and replies, so they don't cover the page. They trust Stet's libraries for the store and for who is signed in. Working out today's date in the Netherlands, and which dates are open for booking, is only tested.
 
-Of beds and chains:
-- No mutation gives an inn more guests than beds on a night when it had enough. Guests are counted from every saved tour that isn't canceled. A removed inn's beds go with it.
-- No mutation moves or removes an inn of an unfinished tour, or moves the finish while there is one. None puts an inn at or past the finish, or changes a past night's beds at an inn that's still listed.
-- Setting a season saves its number on just its nights, and setting one night saves the number that it replies with. That this is the number that was typed, and that valid beds are accepted, are only tested.
-- For a start date that's open, the planner offers a chain just when the saved inns and free beds have one within the party's limit. Any chain that it shows has enough beds each night, and no other has a shorter longest day. The same holds of a change's plan, with the tour's own beds counted as free. Which dates are open is only tested, and so is choosing, of equally good chains, the one that keeps the most nights and then the most even.
-- Whichever mutation books a tour, it has a stop for every night, the best chain of the beds that were free, and no day over its party's limit. A mutation that also describes the route for the first time is held to that only if it books through `booking.save`. The sample is the only one, and it does.
-- Whichever mutation changes a tour, it has a stop for every night, the best chain of the free beds and its own, and no day over its limit.
-- A booking adds just one tour, with the inns, dates and distances that the agent sent back from their plan, and the party's details as they were sent. While the date is open and the party has a chain, an agent is only refused if their plan is out of date. That a plan which was just shown counts as up to date is only tested.
-- A confirmed change alters just one tour, to the values, inns, dates and distances that the agent sent back from their plan, and only if it hasn't been changed since that plan. It touches no party's details, and one that's refused changes nothing. While the tour may be changed, the new date is open and there's a chain, the only refusals are that the plan is out of date and that it changes nothing. That one which changes nothing is refused, and which nights a plan shows as kept, new and given up, are only tested.
-- Each stop of a plan or a tour is shown in a town that is, or was when it was booked, at that distance.
-- No mutation alters a booked tour, except by canceling it or by a change that's added to its history, with the time, the user and the tour before and after. None rewrites that history, gives a tour another agent, removes it, or alters it once it's canceled. None books, changes or cancels a tour after its start date, or moves it into the past. Until then its agent or an organizer can always cancel it, or plan a change if it isn't canceled. How the history is shown is only tested, and so is working out today's date in the Netherlands.
-- Whichever mutation changes a tour, each night that it gives up is saved with the size and ride that it had. No mutation alters or removes that, until the tour takes the night back.
+The best chain is one with enough free beds each night, and the shortest longest day. When a tour is changed, its own beds count as free.
 
-Of who may do what, by the role that they have now:
-- No mutation lets anyone but an organizer change the route or its inns, apart from taking a former keeper off an inn, which the server does to older data as it starts. Only an organizer or the innkeeper who is named on an inn sets its beds, and only an organizer or the agent who booked a tour changes it. Only agents and organizers book, each in their own name. That only an organizer gives out roles is only tested.
-- No mutation names anyone but an enabled innkeeper on an inn, and none that changes an inn's keeper changes any beds or tour. Giving a role, inviting, withdrawing an invitation, disabling and enabling each take everyone who isn't an enabled innkeeper off their inns, and change no other inn, so none gives an inn back. Which inns the organizer is told of, and the mending of older data, are only tested.
-- The arrivals that a keeper is sent are parties that stop at one of their inns on that very date or gave that night up, and none in the two weeks and the inns that they asked for is left out. An inn that isn't theirs is refused, and not shown as empty. A canceled tour's phone and note are blank, and for an innkeeper so are a finished one's. A night that was given up is sent as canceled, with the size and ride that were saved for it, and no phone, note or earlier size. An evening's total is that of the listed parties that haven't canceled. The date of the next guests is one on which they have a party. That it's the first such date, that no night is listed twice, an arrival's inn name and agent, and a booked night's ride and earlier size are only tested.
-- A party's From and Next on Arrivals are its tour's inns of the nights before and after, as the tour is now. On its first night From is the tour's start, and on its last Next is its finish. An inn's name, town and phone are its own, as the tour's page has them. A canceled party and a night that was given up have no From or Next. That nothing more of that inn is sent is only tested.
-- Just two functions can read a party's name, phone and note. One gives them to an organizer or the tour's agent. The other gives them to the keeper of the inn where the party stops that night or was going to, and only the name once that night is given up or its tour is canceled or finished. For anyone else, neither an answer nor a refusal from those two depends on them. That they give the details just as they were saved, and that the other screens give away nothing of a tour's dates, size or history, are only tested.
+Beds and inns:
+- No inn gets more guests than beds on any night. Every tour that isn't canceled counts.
+- An unfinished tour's inns can't be moved or removed, and its finish can't be moved. No inn can be put at or past the finish.
+- A past night's beds can't be changed, unless the inn is removed.
+- "Set many nights" saves its number on just the chosen nights. Setting one night saves the number that the server replies with. That this is the number that was typed, and that valid numbers are accepted, are only tested.
+
+Planning and booking:
+- For an open start date, the planner offers a chain just when there's one within the party's limit. Any chain that it shows is a best one. Its choice between equally good chains, and its reason when there's none, are only tested.
+- Every tour is booked or changed to a best chain, with an inn for every night and no day over its limit.
+- A booking adds just one tour. It has the inns, dates and distances of the plan that the agent sent back, and the party's details as they were sent.
+- A confirmed change alters just one tour, to the plan that the agent sent back, and leaves the party's details alone. It's refused if the tour has been changed since that plan, and a refused change alters nothing.
+- While the dates allow it and there's a chain, a booking or a change is refused only if its plan is out of date or changes nothing. That a fresh plan is accepted, and that one which changes nothing is refused, are only tested.
+
+A booked tour:
+- Its inns, dates, size and limit are only altered by a change that's added to its history, with when, by whom, and the tour before and after. That history is never rewritten. Edits to the party's name, phone and note aren't in it.
+- It's never removed or given to another agent. Once it's canceled, only its party's details can be edited.
+- It can't be booked, changed or canceled after its start date, or moved into the past. Until then its agent or an organizer can always cancel it, or plan a change if it isn't canceled.
+- A night that a change gives up stays on record with the size and ride that it had, until the tour takes it back.
+- When its days are listed, each inn has its current name, town and phone. A moved inn keeps the town that was saved with the tour, and a removed one has the saved name and town, and no phone. That the right name and town were saved is only tested.
+- That a tour's page is sent those days and its history, and which nights a change shows as kept, new and given up, are only tested.
+
+Who may do what, by the role that they have now:
+- Only an organizer changes the route or its inns, apart from the server taking a former keeper off an inn. That only an organizer gives out roles is only tested.
+- Only an organizer or an inn's keeper sets its beds.
+- Only agents and organizers book, each in their own name. Only an organizer or a tour's agent edits, changes or cancels it.
+- Only an enabled innkeeper can be named on an inn, and a change of keeper changes no beds and no tour.
+- Giving a role, inviting, withdrawing an invitation, disabling and enabling each take anyone who isn't an enabled innkeeper off their inns, and give no inn back. Which inns the organizer is told of, and the mending of older data, are only tested.
+- A party's name, phone and note can be read only by an organizer, its agent, and the keepers of the inns where it stops or was going to. A keeper gets just the name once their night is given up, or the tour is canceled or finished. That the details come back as they were saved is only tested, and so is keeping a tour's dates, size and history, and an inn's beds, from those who may not see them.
+
+Arrivals, whenever it answers (that it does is only tested):
+- A keeper is sent just the parties that stop at their inns on each date, or gave that night up. None is left out of the two weeks and the inns that they asked for. An inn that isn't theirs is refused, and not shown as empty.
+- An evening's total adds up the listed parties that haven't canceled.
+- A night that was given up is sent as canceled, with the size and ride that it had. Like a canceled party, it has no phone, note, From or Next.
+- From and Next are the tour's inns of the nights before and after, as the tour is now, or else its start and its finish. They name each inn just as the tour's days do.
+- The date of the next guests is one on which a party was booked at one of their inns. That it's the first such date, and that the party hasn't canceled, are only tested.
+- These are only tested: that From and Next tell nothing more of an inn, that no night is listed twice, and an arrival's own inn name, its agent, and a booked night's ride and "was".
 
 **Checked on every change,** which isn't saved if it fails:
 - Every inn's keeper is an enabled innkeeper, whatever code changed an account.
 - Every tour has a party, and only an organizer sets someone else's name.
-- No inn has more guests than beds, every inn lies on the route, a new or changed tour has the best chain, and an unfinished tour's places stay put. These back up the proofs, and don't use the mutations' search, count of beds or list of unfinished tours. A new release also checks the first two on the rows that it starts with, which no proof covers.
+- No inn has more guests than beds, every inn lies on the route, a new or changed tour has the best chain, and an unfinished tour's places stay put. These back up the proofs, with their own search, count of beds and list of unfinished tours. A new release also checks the beds and the inns' places in the data that it starts with, which no proof covers.
 
 **Only tested,** by `stet test --scripts`, which needs Node 22.15, Python 3.9 and Chromium:
 - The server agrees with a model that tries every chain. In it five people offer beds, book, change, cancel, are disabled, and gain and lose roles and inns, as the days pass. It compares each plan, suggestion and refusal, and their arrivals, inns, tours, histories and beds.
