@@ -1,9 +1,29 @@
 import test_tabs { css }
-import server/scenarios
+import server/scenarios { TestClient }
 import ./account { signed_in }
+import ./beds { march, offer_beds }
+import ./inns
 import ./main { play }
 import ./people { invited }
 import ./tours
+
+// Loads the sample, and has every inn offer 9 beds from 20 to 100 days ahead. Returns the organizer.
+pub fn set_up_sample() -> TestClient {
+  organizer = signed_in("admin")
+  organizer.send(Server.sample.load())
+  for inn in organizer.send(Server.inns.list()) { offer_nine_beds(organizer, inn.id) }
+  organizer
+}
+
+pub fn offer_nine_beds(organizer: TestClient, inn_id: Str) {
+  (first, last) = (calendar.days_after(march(1), 20), calendar.days_after(march(1), 100))
+  offer_beds(organizer, inn_id, first, last, 9)
+}
+
+// Two people, who start 30 days ahead with a limit of 90 km.
+pub fn couple(nights: NightCount) -> Request {
+  Request { party_size: 2, start: march(31), nights, daily_limit: 90 }
+}
 
 test "the organizer loads the sample, which has a chain to show" with scenarios, test_tabs {
   play(() => {
