@@ -33,6 +33,7 @@ Tours and beds:
 - No inn has more guests on a night than the beds that it offers, even when agents compete for them.
   So an innkeeper can't take back a bed that's booked.
 - An agent gets exactly the chain that they were shown, or nothing. Nothing is booked or changed twice.
+- A plan that can be booked or confirmed is always for the values in the form above it.
 - Only a confirmed change alters a booked tour's inns, dates, size or limit, and each is in its history
   for good. It stays the same tour, with its party and its agent. A canceled tour stays as it is.
 - A change is made whole or not at all, so a party never loses its beds to one that fails.
@@ -82,6 +83,8 @@ Tours and beds:
   keeps the names that the route's start and finish had when it was booked or last changed. A removed inn
   has the name and town that it had then, and no phone. Its history names inns in the same way.
 - A booking or a change is refused if anything in its plan has changed since it was shown, even an inn's phone.
+- Editing a plan's form dims the plan until the chain is found again. After Back, Forward or a reload, the
+  form has the values of the plan below it, so whatever was typed without finding its chain is dropped.
 - When there's no chain, the planner suggests the nearest start dates within two weeks, the nearest
   number of nights, and the lowest daily limit that would have one.
 - "Set many nights" changes all of them or none, and replaces their numbers without asking.

@@ -64,3 +64,30 @@ test "an agent goes Back to a change that they've compared, and confirms it"
     expect ann.send(Server.tours.one(id)).itinerary.request == couple(7)
   })
 }
+
+test "Back drops what was typed, even if it was refused or its plan is the same"
+    with scenarios, test_tabs {
+  play(() => {
+    tab = set_up_sample().open_tab("/plan?nights=6")
+    tab.click("Plan")
+    find(tab, "Nights", "0")
+    expect tab.is_visible("A tour has 1 to 21 nights.")
+    tab.back()
+    expect_nights(tab, 6)
+    expect not tab.is_visible("A tour has 1 to 21 nights.")
+  })
+}
+
+test "Back replaces a date that's still being typed" with scenarios, test_tabs {
+  play(() => {
+    tab = set_up_sample().open_tab("/plan?start=2027-03-31")
+    find(tab, "Start date", "2027-04-01")
+    tab.type("Start date", "2027-04-02")
+    tab.back()
+    expect tab.value("Start date") == "2027-03-31"
+    expect_nights(tab, 6)
+    tab.forward()
+    expect tab.value("Start date") == "2027-04-01"
+    expect_nights(tab, 6)
+  })
+}

@@ -5,6 +5,7 @@ import test_tabs { BrowserTab, css }
 import server/scenarios
 import ./changes { set_up_summer }
 import ./main { play }
+import ./tours
 
 // The model keeps the four values as lists in this order. The start is a day of June.
 const labels = ["People", "Start date", "Nights", "Daily limit in km"]
@@ -55,7 +56,12 @@ fn Model.take_step(edit self, edit rng: random.Rng) {
       @tab.type(labels[index], field_text(index, @form[index]))
     }
     :find => {
-      @tab.click("Find the chain")
+      if @is_edited and rng.below(2) == 0 {
+        @tab.press("enter")
+      } else {
+        @tab.click("Find the chain")
+      }
+
       @ask()
     }
     :take_suggestion => if not @is_edited and @form[2] == 1 and @form[3] < 100 {
@@ -104,6 +110,7 @@ test "whatever the steps, a plan that isn't dimmed is for the values in its form
     at = set_up_summer()
     at.veer.open()
     at.haven.open()
+    if not is_change { at.ann.send(Server.tours.cancel(at.visser)) }
     first: List<Int> = [4, 3, 2, 65]
     tab = at.ann.open_tab(
       if is_change {

@@ -11,7 +11,7 @@ import ../../src/itinerary { Difference, Itinerary }
 import ../../src/tour { DailyLimit, NightCount, PartySize }
 import ./difference { NightList, Values }
 import ./layout { Shell }
-import ./plan_screen { address_of, Planner }
+import ./plan_screen { Planner }
 import ./ride_chart { longest_day }
 import ./words
 
@@ -32,7 +32,7 @@ view ChangeScreen(
     </hgroup>
     <a class="button" href="/tours/{id}">"Back to the tour"</a>
   </header>
-  <Planner plan={@shown.plan} tour_id={id} key={address_of(@shown.plan.request, id)}>
+  <Planner plan={@shown.plan} tour_id={id}>
     if @shown.changes_nothing {
       <NothingToChange/>
     } else {
