@@ -1,7 +1,9 @@
 // The form above a plan, on Plan and on "Change the tour".
 import test_tabs { BrowserTab, css }
-import server/scenarios
+import server/scenarios { wait }
 import ./booking { book_best }
+import ./changes { confirming, plan_change, set_up_summer, Summer, wish }
+import ./itinerary { Request }
 import ./main { play }
 import ./people { invited }
 import ./sample { couple, set_up_sample }
@@ -89,5 +91,85 @@ test "Back replaces a date that's still being typed" with scenarios, test_tabs {
     tab.forward()
     expect tab.value("Start date") == "2027-04-01"
     expect_nights(tab, 6)
+  })
+}
+
+// ## When someone else changes the tour
+
+fn open_change(at: Summer) -> BrowserTab { at.ann.open_tab("/tours/{at.visser}/change") }
+
+// This also waits for open pages to hear of it.
+pub fn change_as_organizer(at: Summer, request: Request) {
+  at.organizer.send(confirming(at.visser, plan_change(at.organizer, at.visser, request)))
+  wait(3s)
+}
+
+fn entries(tab: BrowserTab) -> List<Text> {
+  ["People", "Start date", "Nights", "Daily limit in km"].map(label => tab.value(label))
+}
+
+// The first press saves nothing, and the second saves this request.
+fn expect_second_press_saves(at: Summer, tab: BrowserTab, request: Request) {
+  changes_before = at.tour().history.size
+  tab.click("Confirm the change")
+  expect tab.has_text(css("body"), "changed since") and at.tour().history.size == changes_before
+  tab.click("Confirm the change")
+  expect at.tour().itinerary.request == request
+}
+
+test "a change of size doesn't undo the organizer's move" with scenarios, test_tabs {
+  play(() => {
+    at = set_up_summer()
+    tab = open_change(at)
+    find(tab, "People", "5")
+    change_as_organizer(at, wish(start: 20))
+    expect entries(tab) == ["5", "2027-06-20", "2", "65"]
+    expect tab.is_visible("5 people · 2 nights from Sun, Jun 20, 2027")
+    expect_second_press_saves(at, tab, wish(people: 5, start: 20))
+    expect at.tour().history.size == 2 and at.booked() == ["Molen 20: 5", "Brug 21: 5"]
+
+    tab.click("Change the tour")
+    find(tab, "Start date", "2027-06-03")
+    tab.click("Confirm the change")
+    expect at.booked() == ["Molen 3: 5", "Brug 4: 5"]
+  })
+}
+
+test "after a reload, a planned start stays and the size follows the tour"
+    with scenarios, test_tabs {
+  play(() => {
+    at = set_up_summer()
+    tab = open_change(at)
+    find(tab, "Start date", "2027-06-10")
+    change_as_organizer(at, wish(people: 3, start: 20))
+    tab.reload()
+    expect entries(tab) == ["3", "2027-06-10", "2", "65"]
+    expect tab.is_visible("3 people · 2 nights from Thu, Jun 10, 2027")
+  })
+}
+
+test "the form follows a move that's made before the chain is found" with scenarios, test_tabs {
+  play(() => {
+    at = set_up_summer()
+    tab = open_change(at)
+    tab.type("People", "5")
+    change_as_organizer(at, wish(start: 20))
+    expect entries(tab) == ["5", "2027-06-20", "2", "65"] and is_dimmed(tab)
+    tab.click("Find the chain")
+    tab.click("Confirm the change")
+    expect at.tour().itinerary.request == wish(people: 5, start: 20)
+  })
+}
+
+test "taking a suggestion alters just its own value" with scenarios, test_tabs {
+  play(() => {
+    at = set_up_summer()
+    tab = open_change(at)
+    find(tab, "Nights", "1")
+    tab.click("Allow 100 km a day")
+    change_as_organizer(at, wish(start: 20))
+    expect tab.texts(css(".bar")) == ["100", "60"]
+    expect_second_press_saves(at, tab, wish(start: 20, nights: 1, limit: 100))
+    expect at.booked() == ["Brug 20: 4"]
   })
 }
