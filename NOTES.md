@@ -36,6 +36,8 @@ Tours and beds:
 - A plan that can be booked or confirmed is always for the values in the form above it.
 - Only a confirmed change alters a booked tour's inns, dates, size or limit, and each is in its history
   for good. It stays the same tour, with its party and its agent. A canceled tour stays as it is.
+- A change alters only those of a tour's size, start date, nights and limit that the person confirming it
+  altered.
 - A change is made whole or not at all, so a party never loses its beds to one that fails.
 - A party never just vanishes from Arrivals. A night that was given up stays listed, with the size and
   ride that it had, until the tour takes it back.
@@ -56,6 +58,10 @@ Tours and beds:
 - A tour can be canceled until the end of its start date, since a no-show is only known that evening.
 - A tour can be changed for as long as it can be canceled, and goes by its new dates and inns from then on.
 - Canceling cancels the tour as it is then, even if it has been changed since it was shown.
+- On "Change the tour", a value that was left as the tour had it follows the tour, in the form and in the
+  plan. So does one that was typed, or taken from a suggestion, as the tour had it then. One that was
+  altered stays, even if the tour comes to have it too, and after a reload or Back to its plan.
+- If the tour changes under an open plan, the next press on "Confirm the change" is stopped.
 - A change is refused if the tour has been changed since it was shown, even if it was changed back.
   Editing the party's name, phone or note doesn't count.
 - A change whose four values and chain are all as they are is refused, and adds nothing to the history.

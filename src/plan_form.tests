@@ -1,9 +1,11 @@
 // The form above a plan, on Plan and on "Change the tour".
 import test_tabs { BrowserTab, css }
 import server/scenarios { wait }
+import ./beds { offer_beds }
 import ./booking { book_best }
 import ./changes { confirming, plan_change, set_up_summer, Summer, wish }
 import ./itinerary { Request }
+import ./keepers { june }
 import ./main { play }
 import ./people { invited }
 import ./sample { couple, set_up_sample }
@@ -171,5 +173,64 @@ test "taking a suggestion alters just its own value" with scenarios, test_tabs {
     expect tab.texts(css(".bar")) == ["100", "60"]
     expect_second_press_saves(at, tab, wish(start: 20, nights: 1, limit: 100))
     expect at.booked() == ["Brug 20: 4"]
+  })
+}
+
+test "a value that's typed as the tour has it follows the tour" with scenarios, test_tabs {
+  play(() => {
+    at = set_up_summer()
+    tab = open_change(at)
+    find(tab, "Start date", "2027-06-10")
+    tab.type("People", "5")
+    tab.type("Daily limit in km", "65.0")
+    tab.type("Start date", "2027-06-03")
+    change_as_organizer(at, wish(start: 20, limit: 70))
+    expect entries(tab) == ["5", "2027-06-20", "2", "70"]
+    tab.press("enter")
+    expect entries(tab) == ["5", "2027-06-20", "2", "70"] and not is_dimmed(tab)
+
+    tab.focus("Start date")
+    change_as_organizer(at, wish(start: 21, limit: 70))
+    expect entries(tab) == ["5", "2027-06-21", "2", "70"]
+    expect_second_press_saves(at, tab, wish(people: 5, start: 21, limit: 70))
+  })
+}
+
+test "an altered value stays, even if the tour has it too for a while" with scenarios, test_tabs {
+  play(() => {
+    at = set_up_summer()
+    tab = open_change(at)
+    tab.type("People", "5")
+    change_as_organizer(at, wish(people: 5))
+    find(tab, "Nights", "1")
+    tab.click("Allow 100 km a day")
+    change_as_organizer(at, wish(people: 3))
+    expect entries(tab) == ["5", "2027-06-03", "1", "100"]
+  })
+}
+
+test "Back to a plan has the tour's new values for what wasn't altered" with scenarios, test_tabs {
+  play(() => {
+    at = set_up_summer()
+    tab = open_change(at)
+    find(tab, "People", "5")
+    find(tab, "Start date", "2027-06-10")
+    change_as_organizer(at, wish(start: 20))
+    tab.back()
+    expect entries(tab) == ["5", "2027-06-20", "2", "65"] and not is_dimmed(tab)
+    expect tab.is_visible("5 people · 2 nights from Sun, Jun 20, 2027")
+  })
+}
+
+test "a press is stopped even if the plan had no beds in between" with scenarios, test_tabs {
+  play(() => {
+    at = set_up_summer()
+    offer_beds(at.organizer, at.molen.id, june(10), june(10), 4)
+    tab = open_change(at)
+    find(tab, "People", "5")
+    change_as_organizer(at, wish(start: 10))
+    expect not tab.is_visible("Confirm the change")
+    change_as_organizer(at, wish(start: 20))
+    expect_second_press_saves(at, tab, wish(people: 5, start: 20))
   })
 }

@@ -7,7 +7,8 @@ import ./main { play }
 import ./people { invited }
 import ./tours
 
-// Loads the sample, and has every inn offer 9 beds from 20 to 100 days ahead. Returns the organizer.
+// Loads the sample, and has every inn offer 9 beds from 20 to 100 days ahead. Returns the
+// organizer.
 pub fn set_up_sample() -> TestClient {
   organizer = signed_in("admin")
   organizer.send(Server.sample.load())

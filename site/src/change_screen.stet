@@ -6,9 +6,10 @@ import router
 import time { Date }
 import widgets/toasts
 import ../../share/distance { in_km }
-import ../../src/changes { Proposal }
+import ../../src/changes { ChangePlan, Proposal }
 import ../../src/itinerary { Difference, Itinerary }
 import ../../src/tour { DailyLimit, NightCount, PartySize }
+import ./choices { Choices, TourToChange }
 import ./difference { NightList, Values }
 import ./layout { Shell }
 import ./plan_screen { Planner }
@@ -32,19 +33,33 @@ view ChangeScreen(
     </hgroup>
     <a class="button" href="/tours/{id}">"Back to the tour"</a>
   </header>
-  <Planner plan={@shown.plan} tour_id={id}>
-    if @shown.changes_nothing {
-      <NothingToChange/>
-    } else {
-      if @shown.plan.outcome is :fits(chain) {
-        <Offer proposal={Proposal { tour_id: id, revision: @shown.revision, chain }}/>
-      }
-      if @shown.plan.outcome is :fits(chain) | :too_long(chain)
-          and @shown.nights is some(difference) {
-        <Comparison booked={@shown.booked} chain={chain} nights={difference}/>
-      }
-    }
+  <Planner
+    plan={@shown.plan}
+    choices={Choices { party_size: people, start, nights, daily_limit: limit }}
+    tour={TourToChange { id, booked: @shown.booked.request }}
+  >
+    <Answer id={id} shown={@shown}/>
   </Planner>
+}
+
+// This lasts for as long as one plan is open.
+view Answer(id: Text, shown: ChangePlan) {
+  var first_revision = shown.revision
+
+  if shown.changes_nothing {
+    <NothingToChange/>
+    return
+  }
+
+  if shown.plan.outcome is :fits(chain) {
+    <Offer
+      proposal={Proposal { tour_id: id, revision: shown.revision, chain }}
+      first_revision={@first_revision}
+    />
+  }
+  if shown.plan.outcome is :fits(chain) | :too_long(chain) and shown.nights is some(difference) {
+    <Comparison booked={shown.booked} chain={chain} nights={difference}/>
+  }
 }
 
 view NothingToChange() {
@@ -58,8 +73,22 @@ view NothingToChange() {
 }
 
 // If the chain or the tour changes while it's shown, the next press is stopped.
-view Offer(proposal: Proposal) {
+view Offer(proposal: Proposal, first_revision: Int) {
   live decision = calls.deciding_on(proposal)
+
+  // The decision misses a change to the tour that has brought this offer.
+  var is_unexpected = proposal.revision != first_revision
+
+  fn confirm() {
+    if @is_unexpected {
+      @is_unexpected = false
+      fail calls.invalid("This tour has changed since you opened it. Look again, and then confirm.")
+    }
+
+    await Server.changes.confirm(@decision.seen)
+    toasts.show("The tour is changed.", kind: :success)
+    router.push("/tours/{proposal.tour_id}")
+  }
 
   <div class="verdict" role="status">
     <Icon name={icons.circle_check}/>
@@ -67,16 +96,7 @@ view Offer(proposal: Proposal) {
       <h2>"There are beds every night"</h2>
       <p>{words.summary(proposal.chain.request)}</p>
     </hgroup>
-    <button
-      class="primary"
-      on.click={
-        await Server.changes.confirm(@decision.seen)
-        toasts.show("The tour is changed.", kind: :success)
-        router.push("/tours/{proposal.tour_id}")
-      }
-    >
-      "Confirm the change"
-    </button>
+    <button class="primary" on.click={await confirm()}>"Confirm the change"</button>
   </div>
 }
 

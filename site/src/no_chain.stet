@@ -5,11 +5,11 @@ import time { Date }
 import ../../share/distance { in_km }
 import ../../src/itinerary { Request }
 import ../../src/planning { Plan }
-import ./plan_screen { address_of }
+import ./choices { Choices, TourToChange }
 import ./ride_chart { longest_day }
 import ./words
 
-pub view NoChain(plan: Plan, tour_id: Text?) {
+pub view NoChain(plan: Plan, choices: Choices, tour: TourToChange?) {
   (title, detail) = explain(plan) else return
 
   <div class="verdict refused" role="status">
@@ -19,7 +19,9 @@ pub view NoChain(plan: Plan, tour_id: Text?) {
       <div class="row alternatives">
         "Any one of these would work:"
         for i, other in plan.alternatives key i {
-          <a class="button" href={address_of(other, tour_id)}>{difference(plan.request, other)}</a>
+          <a class="button" href={choices.taking(other, tour).address(tour)}>
+            {difference(plan.request, other)}
+          </a>
         }
       </div>
     }
