@@ -1,4 +1,5 @@
 // "Set many nights", which suggests dates and saves without asking.
+import random
 import test_tabs { BrowserTab }
 import time { Date }
 import server/scenarios
@@ -75,4 +76,69 @@ test "Back doesn't put a number for the saved dates under the month's" with scen
     tab.back()
     expect entries(tab) == ["2027-06-01", "2027-06-30", ""]
   })
+}
+
+type Step = enter | save | turn | back | reload | leave_and_return | midnight | away_overnight
+
+const steps: List<Step> = Step.all + [:enter, :enter, :enter, :enter, :enter, :turn, :save]
+
+// What the test enters in each field.
+const options = [["2027-06-28", "2027-06-29"], ["2027-09-10", "2027-09-11"], ["0", "7"]]
+
+test "whatever the steps, a number never outlasts a date that the form replaces"
+    with scenarios, test_tabs {
+  set_time_limit(3m)
+  seed = each(1..=6)
+  play(() => {
+    tab = open_june(set_up_summer())
+    var rng = random.new(u64(seed))
+    var is_unsaved = [false, false], turns = 0
+    for _ in 0..70 {
+      (step, before) = (steps[rng.below(steps.size)], entries(tab))
+      match step {
+        :enter => {
+          index = rng.below(3)
+          tab.type(labels[index], options[index][rng.below(2)])
+          if index < 2 { is_unsaved[index] = true }
+          continue
+        }
+        :save => {
+          tab.click("Set beds")
+          if before[2] != "" and before[0] <= before[1] { is_unsaved = [false, false] }
+        }
+        :turn => {
+          tab.click(if rng.below(2) == 0 { "Next month" } else { "Previous month" })
+          turns += 1
+        }
+        :back => if turns > 0 {
+          tab.back()
+          turns -= 1
+        }
+        :reload => tab.reload()
+        :midnight => pass_midnight()
+        :leave_and_return | :away_overnight => {
+          tab.click("Arrivals")
+          if step is :away_overnight { pass_midnight() }
+          tab.back()
+        }
+      }
+
+      after = entries(tab)
+      if after[..2] != before[..2] { expect after[2] == "" }
+      if step is :reload | :leave_and_return | :away_overnight {
+        is_unsaved = [false, false]  // Stet doesn't always put typing back.
+      } else {
+        for index in 0..2 {
+          expect not is_unsaved[index] or after[index] == before[index]
+        }
+
+        if after[..2] == before[..2] { expect after[2] == before[2] }
+      }
+    }
+  })
+}
+
+fn pass_midnight() {
+  scenarios.move_clock(24h)
+  scenarios.wait(5s)
 }
