@@ -93,7 +93,9 @@ Tours and beds:
   form has the values of the plan below it, so whatever was typed without finding its chain is dropped.
 - When there's no chain, the planner suggests the nearest start dates within two weeks, the nearest
   number of nights, and the lowest daily limit that would have one.
-- "Set many nights" changes all of them or none, and replaces their numbers without asking.
+- "Set many nights" changes all of them or none, and replaces their numbers without asking. It suggests the
+  rest of the month that's shown, and empties its number of beds whenever it replaces either date, even at
+  midnight or by a reload. A date that's typed and not yet saved stays when the month is turned.
 - Agents have no quota, since the organizer chooses them and can disable them.
 - The sample can only be loaded while there's no route, and can't be unloaded.
 - A party has 1 to 60 people, and stays 1 to 21 nights. Distances are in kilometers, to one decimal.

@@ -78,6 +78,29 @@ test "Back doesn't put a number for the saved dates under the month's" with scen
   })
 }
 
+test "a reload doesn't put a number for typed dates under the month's" with scenarios, test_tabs {
+  play(() => {
+    tab = open_june(set_up_summer())
+    close_three_nights(tab)
+    tab.click("Next month")
+    tab.type("Beds each night", "2")
+    tab.reload()
+    expect entries(tab) == ["2027-07-01", "2027-07-31", ""]
+  })
+}
+
+test "Back to a month doesn't bring back a number that was emptied" with scenarios, test_tabs {
+  play(() => {
+    tab = open_june(set_up_summer())
+    tab.click("Next month")
+    tab.click("Previous month")
+    tab.type("Beds each night", "0")
+    tab.click("Next month")
+    tab.back()
+    expect entries(tab) == ["2027-06-01", "2027-06-30", ""]
+  })
+}
+
 type Step = enter | save | turn | back | reload | leave_and_return | midnight | away_overnight
 
 const steps: List<Step> = Step.all + [:enter, :enter, :enter, :enter, :enter, :turn, :save]

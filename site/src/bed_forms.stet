@@ -1,6 +1,7 @@
 // An innkeeper's two ways to offer beds: for one night, or for a run of them.
 import editing { Draft }
 import locale
+import router
 import time { Date }
 import widgets/dialog
 import widgets/toasts
@@ -33,23 +34,49 @@ pub view NightDialog(inn_id: Text, night: Night, on.close) {
   </dialog.Dialog>
 }
 
+// It suggests the rest of the month from `first`. A number of beds is only meant for the dates that
+// it was entered with, so it's emptied whenever a suggestion replaces one.
 pub view SeasonForm(inn_id: Text, first: Date) {
+  var is_first_unsaved = false
+  var is_last_unsaved = false
+  var beds_each_night = ""
+
+  // After a reload or Back, Stet only puts back what was typed since the month was turned, which
+  // may be a number without its dates. It leaves a field alone if that has another key by then.
+  var address = router.url
+  var turns = 0
+
+  task count_turns {
+    restart on router.url
+
+    if router.url != @address { @turns += 1 }
+    @address = router.url
+  }
+
   // allow(unchecked-edit): it only suggests dates, and shows no saved number of beds.
   <form
     class="card"
     on.submit={
       nights = await Server.beds.set_season(inn_id, form)
+      @is_first_unsaved = false
+      @is_last_unsaved = false
       toasts.show("The beds are set for {words.nights(nights)}.", kind: :success)
     }
   >
     <h2>"Set many nights"</h2>
-    <Field label="First night" name="first" type="date" value="{first}" required/>
-    <Field
+    <DateField
+      label="First night"
+      name="first"
+      is_unsaved={edit @is_first_unsaved}
+      suggested={first}
+      on.replace={@beds_each_night = ""}
+    />
+    <DateField
       label="Last night"
       name="last"
-      type="date"
-      value="{first.year_month().last_day()}"
-      required
+      is_unsaved={edit @is_last_unsaved}
+      suggested={first.year_month().last_day()}
+      on.replace={@beds_each_night = ""}
     />
     <fieldset name="weekdays" class="weekdays">
       <legend>"On these days"</legend>
@@ -60,8 +87,31 @@ pub view SeasonForm(inn_id: Text, first: Date) {
         </label>
       }
     </fieldset>
-    <Field label="Beds each night" name="beds" type="number" min="0" required/>
+    <Field
+      label="Beds each night"
+      name="beds"
+      key={(first, @turns)}
+      value={edit @beds_each_night}
+      type="number"
+      min="0"
+      required
+    />
     <small class="muted">"This replaces the numbers for those nights. Enter 0 to close."</small>
     <button class="primary">"Set beds"</button>
   </form>
+}
+
+// Takes each new suggestion, unless it has a date that was typed and isn't saved yet.
+view DateField(label: Str, edit is_unsaved: Bool, suggested: Date, on.replace, ...input) {
+  var text = "{suggested}"
+
+  task suggest {
+    restart on suggested
+
+    if @is_unsaved or @text == "{suggested}" { return }
+    @text = "{suggested}"
+    on.replace()
+  }
+
+  <Field label={label} type="date" value={edit @text} on.input={@is_unsaved = true} required .../>
 }
