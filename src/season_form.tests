@@ -101,6 +101,16 @@ test "Back to a month doesn't bring back a number that was emptied" with scenari
   })
 }
 
+test "midnight empties a number for tonight, and typing goes on" with scenarios, test_tabs {
+  play(() => {
+    tab = open_june(set_up_summer())
+    tab.type("Beds each night", "0")
+    pass_midnight()
+    tab.type("Last night", "2027-06-12")
+    expect entries(tab) == ["2027-06-02", "2027-06-12", ""]
+  })
+}
+
 type Step = enter | save | turn | back | reload | leave_and_return | midnight | away_overnight
 
 const steps: List<Step> = Step.all + [:enter, :enter, :enter, :enter, :enter, :turn, :save]

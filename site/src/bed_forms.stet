@@ -45,6 +45,7 @@ pub view SeasonForm(inn_id: Text, first: Date) {
   // may be a number without its dates. It leaves a field alone if that has another key by then.
   var address = router.url
   var turns = 0
+  var first_suggested = first
 
   task count_turns {
     restart on router.url
@@ -90,7 +91,7 @@ pub view SeasonForm(inn_id: Text, first: Date) {
     <Field
       label="Beds each night"
       name="beds"
-      key={(first, @turns)}
+      key={(@first_suggested, @turns)}
       value={edit @beds_each_night}
       type="number"
       min="0"
