@@ -65,6 +65,8 @@ Tours and beds:
 - A change is refused if the tour has been changed since it was shown, even if it was changed back.
   Editing the party's name, phone or note doesn't count.
 - A change whose four values and chain are all as they are is refused, and adds nothing to the history.
+- An inn's name, town and phone are whole wherever they're shown, on more lines if need be, at any width
+  from 320 pixels. The chart and a grid of nights may scroll sideways on a screen.
 - A tour's history has its times as they were in the Netherlands, and isn't on the party's printout.
 - On Arrivals, a party's From is its inn of the night before, or on its first night the route's start. Its
   Next is its inn of the night after, or on its last night the finish, which is marked as that. Both go by

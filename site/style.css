@@ -24,6 +24,9 @@ footer > .aside { margin-inline-end: auto }
 .sign-in-again::backdrop { background: var(--background) }
 fieldset[name=code] { display: contents }
 
+/* Any of these may have an inn's name, town or phone, which wraps rather than being cut. */
+h1, h2, p, td.wrap, [popover], .field-error { overflow-wrap: anywhere }
+
 /* The planner's answer, in a sentence. */
 .verdict { display: flex; flex-wrap: wrap; align-items: center; gap: .75rem 1rem; padding: 1rem 1.25rem; border-radius: var(--radius); background: var(--selected) }
 .verdict > hgroup { flex: 1 1 14rem }
@@ -42,6 +45,11 @@ fieldset[name=code] { display: contents }
 
 /* The signs in a night of the calendar. */
 .night .sign svg { width: .8rem; height: .8rem }
+
+/* An organizer's links leave no room for their name on a tablet. */
+@media (max-width: 60rem) {
+  .me .wide-only { display: none }
+}
 
 @media print {
   .shell > header > .row { display: none }

@@ -1,4 +1,12 @@
-.subtitle { overflow-wrap: anywhere }
+/* A browser that can't wrap the chosen inn in its select has it under the heading too. */
+@supports (appearance: base-select) {
+  select, select::picker(select) { appearance: base-select }
+  select { align-items: center; height: auto; padding-block: .3rem; white-space: normal; overflow-wrap: anywhere }
+  select::picker(select) { max-width: min(30rem, 100vw - 2rem); border: 1px solid var(--input); border-radius: var(--radius); background: var(--card); color: var(--foreground) }
+  select::picker-icon, .chosen { display: none }
+  option { padding: .35rem .6rem; white-space: normal; overflow-wrap: anywhere }
+}
+
 .evening { display: grid; grid-template-columns: 9rem minmax(0, 1fr); gap: .75rem 1.5rem; align-items: start; break-inside: avoid }
 .tonight { border-color: var(--ring); box-shadow: inset 4px 0 var(--ring) }
 .arrivals { margin: 0; padding: 0; list-style: none }

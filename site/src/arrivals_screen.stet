@@ -21,8 +21,12 @@ view ArrivalsScreen(edit from: Date? = none, edit inn: Text? = none) at "/arriva
   <header>
     <hgroup>
       <h1>"Arrivals"</h1>
-      <p class="subtitle">
-        if not @has_several { "{@coming.inns[0].name} · " }
+      <p>
+        if not @has_several {
+          "{@coming.inns[0].name} · "
+        } else if @coming.inns.first_where(choice => choice.id == @inn) is some(chosen) {
+          <span class="chosen">"{chosen.name} · "</span>
+        }
         {words.date_range(@coming.first, @coming.last)}
       </p>
     </hgroup>

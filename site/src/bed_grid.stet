@@ -47,7 +47,7 @@ pub view BedGrid(label: Str, inns: List<GridInn>, dates: List<Date>, links_inns:
 fn columns_for(dates: [Date]) -> List<data_table.Column> {
   width = (860 / max(1, dates.size)).clamp(66, 100)
   var columns: List<data_table.Column> = [
-    data_table.column("name", "Inn", sortable: false, width: 172),
+    data_table.column("name", "Inn", sortable: false, width: 172, cell_class: "wrap"),
   ]
   for index, date in dates {
     heading = "{locale.date(date, :short_weekday)} {date.day}"

@@ -1,2 +1,1 @@
-h1 { overflow-wrap: anywhere }
 .longest { font-weight: 650 }

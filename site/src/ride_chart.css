@@ -17,12 +17,12 @@ figcaption h2 { margin: 0; margin-inline-end: auto; color: var(--foreground) }
 .bar span { position: absolute; top: calc(100% + .35rem); inset-inline: 0; font-weight: 650; line-height: 1.3; font-variant-numeric: tabular-nums }
 .longest { background: var(--longest) }
 .over { background: repeating-linear-gradient(135deg, var(--destructive-fill) 0 6px, var(--destructive-hover) 6px 12px) }
-.place { padding-inline: .25rem; font-size: .85rem }
+.place { justify-self: center; max-width: 12rem; padding-inline: .25rem; font-size: .85rem; overflow-wrap: break-word }
 small { color: var(--muted-foreground); font-size: .75rem; white-space: nowrap }
 
 /* The names are turned on their side, so that a week still fits on a phone. */
 @media (max-width: 40rem) {
-  .place { justify-self: center; max-height: 12rem; writing-mode: vertical-rl; rotate: 180deg; line-height: 1.15; text-align: end; overflow-wrap: anywhere }
+  .place { max-width: none; max-height: 12rem; writing-mode: vertical-rl; rotate: 180deg; line-height: 1.15; text-align: end; overflow-wrap: anywhere }
 }
 @media (prefers-reduced-motion) {
   .bar { transition: none }

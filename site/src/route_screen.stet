@@ -88,17 +88,17 @@ fn inn_rows(listed: [ListedInn]) -> List<InnRow> {
 view InnTable(listed: List<ListedInn>, may_edit: Bool, on.open: Text) {
   live rows = inn_rows(listed)
   live columns = [
-    data_table.column("name", "Inn"),
-    data_table.column("town", "Town"),
+    data_table.column("name", "Inn", cell_class: "wrap"),
+    data_table.column("town", "Town", cell_class: "wrap"),
     data_table.column("km", "From the start"),
     data_table.column("gap", "From the inn before"),
-    data_table.column("phone", "Phone", sortable: false),
+    data_table.column("phone", "Phone", sortable: false, cell_class: "wrap"),
     data_table.column("keeper", "Innkeeper"),
     data_table.actions_column("Edit"),
   ]
   live table = data_table.table(@rows, row => row.id, @columns, default_sort: "km", is_paged: false)
 
-  <data_table.Table table={@table} label="Inns" empty="No inns are listed yet.">
+  <data_table.Table table={@table} label="Inns" class="in-pane" empty="No inns are listed yet.">
     view cell(row, field) {
       match field {
         "name" => <strong>{row.name}</strong>

@@ -1,4 +1,3 @@
-h1 { overflow-wrap: anywhere }
 h1 .badge { margin-inline-start: .75rem; font-family: var(--font-sans); letter-spacing: 0; vertical-align: middle }
 
 @media print {
