@@ -39,6 +39,7 @@ Tours and beds:
 - A change alters only those of a tour's size, start date, nights and limit that the person confirming it
   altered.
 - A change is made whole or not at all, so a party never loses its beds to one that fails.
+- A tour's page and its printout have every day of the tour, and each inn's whole name and phone.
 - A party never just vanishes from Arrivals. A night that was given up stays listed, with the size and
   ride that it had, until the tour takes it back.
 - Luggage never goes to the wrong place. Where Arrivals names the next inn, it's the one that the party's
@@ -67,6 +68,7 @@ Tours and beds:
 - A change whose four values and chain are all as they are is refused, and adds nothing to the history.
 - An inn's name, town and phone are whole wherever they're shown, on more lines if need be, at any width
   from 320 pixels. The chart and a grid of nights may scroll sideways on a screen.
+- A printed chart of more than eight days goes on in more rows, all to the same scale.
 - A tour's history has its times as they were in the Netherlands, and isn't on the party's printout.
 - On Arrivals, a party's From is its inn of the night before, or on its first night the route's start. Its
   Next is its inn of the night after, or on its last night the finish, which is marked as that. Both go by

@@ -53,4 +53,6 @@ h1, h2, p, td.wrap, [popover], .field-error { overflow-wrap: anywhere }
 
 @media print {
   .shell > header > .row { display: none }
+  .days td { font-size: .8rem }
+  .days tr { break-inside: avoid }
 }

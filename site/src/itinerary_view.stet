@@ -43,9 +43,9 @@ view Figures(itinerary: Itinerary) {
 
 view DayTable(days: List<Day>) {
   live columns = [
-    data_table.column("date", "Day", sortable: false, width: 160),
+    data_table.column("date", "Day", sortable: false, width: 150),
     data_table.column("to", "Ride", sortable: false, cell_class: "wrap"),
-    data_table.column("distance", "Distance", sortable: false, width: 130),
+    data_table.column("distance", "Distance", sortable: false),
     data_table.column("inn", "Night at", sortable: false, cell_class: "wrap"),
     data_table.column("phone", "Phone", sortable: false, cell_class: "wrap"),
   ]

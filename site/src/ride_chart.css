@@ -21,8 +21,18 @@ figcaption h2 { margin: 0; margin-inline-end: auto; color: var(--foreground) }
 small { color: var(--muted-foreground); font-size: .75rem; white-space: nowrap }
 
 /* The names are turned on their side, so that a week still fits on a phone. */
-@media (max-width: 40rem) {
+@media screen and (max-width: 40rem) {
   .place { max-width: none; max-height: 12rem; writing-mode: vertical-rl; rotate: 180deg; line-height: 1.15; text-align: end; overflow-wrap: anywhere }
+}
+/* Paper can't scroll, so a long tour goes on in more rows, to the same scale. */
+@media print {
+  .scroller { overflow-x: visible }
+  .chart { grid-auto-flow: row; grid-template-columns: repeat(var(--days-in-row), auto); row-gap: 1rem }
+  .chart li { min-width: 3.5rem; break-inside: avoid }
+  figure:has(.several-rows) { break-inside: auto }
+  .several-rows .plot { height: 6rem }
+  .bar { width: 2.75rem }
+  .place { max-width: 6rem; padding-inline: .1rem; font-size: .72rem; overflow-wrap: anywhere }
 }
 @media (prefers-reduced-motion) {
   .bar { transition: none }

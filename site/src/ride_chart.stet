@@ -3,6 +3,8 @@ import locale
 import ../../share/distance { figure, in_km, Km }
 import ../../src/itinerary { Day, Itinerary }
 
+const most_days_across_paper = 8
+
 pub fn longest_day(itinerary: Itinerary) -> Km {
   itinerary.days.map(day => day.distance).max() else 0
 }
@@ -14,6 +16,9 @@ pub view RideChart(itinerary: Itinerary) {
   // A limit that's far above every day would flatten the bars, so it's left off the chart.
   live shows_limit = @limit <= @longest * 2
   live top = if @shows_limit { max(@limit, @longest) } else { @longest }
+
+  // On paper, the days are shared evenly among as few rows as they need.
+  live rows = itinerary.days.size.ceil_div(most_days_across_paper)
 
   <figure class="card">
     <figcaption>
@@ -28,7 +33,11 @@ pub view RideChart(itinerary: Itinerary) {
       }
     </figcaption>
     <div class="scroller">
-      <ol class="chart">
+      <ol
+        class="chart"
+        class.several-rows={@rows > 1}
+        style.--days-in-row={itinerary.days.size.ceil_div(@rows)}
+      >
         for day in itinerary.days {
           <li>
             <div class="plot">
