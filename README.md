@@ -10,6 +10,14 @@ Agents have no quota, since the organizer chooses them and can disable them. Som
 
 NOTES.md has the rules. Start reading the code at src/chains.stet (the search), src/rules.stet (what every change has to keep) and src/access.stet (who sees what). src/promises.stet defines the words that the proofs use. The page is in site/src/.
 
+## Limits to know of
+- Renaming the route's start or finish doesn't reach a booked tour, which keeps the old name on its page and on Arrivals until it's changed.
+- When a change sends a party on to another inn, Arrivals shows the new Next with no mark, so read it again before the luggage goes.
+- Canceling takes the tour as it is at that moment, even if someone has just moved it, and doesn't ask again.
+- An inn that has to close can't be ruled out for a booked party, so moving them takes other values, or canceling, closing those nights and booking anew.
+- From the morning after a tour starts, nobody can cancel or change it, so its beds stay booked even if the party gives up.
+- A disabled organizer's invitations still work, so withdraw any that you don't want on the People page.
+
 ## How sure it is
 **Proved,** by `stet prove`. The proofs stop at what the server saves and replies, so they don't cover the page. They trust Stet's libraries for the store and for who is signed in. Working out today's date in the Netherlands, and which dates are open for booking, is only tested.
 
@@ -62,10 +70,13 @@ Arrivals, whenever it answers (that it does is only tested):
 - Agents race for the last beds and against an inn's removal, replies are lost, and the server crashes in the middle of a booking or a change. Changes race bookings, cancellations, closed beds and each other. A tour's nights are one row, and a booking or a change is saved whole and once, or not at all.
 - Nothing that an innkeeper is sent changes when a party books only other inns, when the inn that their party goes to next gets other beds, guests or a keeper, or when a canceled or finished party's phone and note are edited. Nor can they tell a party that gave up their night from one that canceled.
 - Tours that were saved before they could be changed still open, with no history, and have their From and Next.
-- The suggestions when there's no chain, and everything on the page.
+- Through random typing, suggestions, reloads, Back and someone else's changes, a plan that can be booked or confirmed is for the values in its form, and a change alters only what its person altered.
+- "Set many nights" empties its number whenever it replaces a date, through random turns of the month, reloads, Back and midnights.
+- In Chromium, an inn's name, town and phone are whole on every screen, at seven widths from 320 to 1,920 pixels. The printout of a tour of 1 to 21 nights has every day, at the width of A4. How it's split into sheets isn't tested.
+- The suggestions when there's no chain, and everything else on the page.
 
 ## Stet's parts
-Every table is extra/data_table, and the dialogs, toasts, tabs, menus, tooltips and combobox are Stet's widgets. The chart and the month's calendar are our own, since Stet has no part for either here. We left data_table's `grid` for entering beds, since innkeepers work from a month's calendar, often on a phone. We left extra/zoomable for the chart, which is readable as it is, and scrolls sideways when it's long. We left extra/diff_view for a change, since it compares text, and a change's nights are three short lists.
+Every table is extra/data_table, and the dialogs, toasts, tabs, menus, tooltips and combobox are Stet's widgets. The chart and the month's calendar are our own, since Stet has no part for either here. We left data_table's `grid` for entering beds, since innkeepers work from a month's calendar, often on a phone. We left extra/zoomable for the chart, which is readable as it is, and scrolls sideways on a screen when it's long. We left extra/diff_view for a change, since it compares text, and a change's nights are three short lists.
 
 ## Putting it online
 Stet's pages are experimental.
