@@ -42,7 +42,8 @@ pub view SeasonForm(inn_id: Text, first: Date) {
   var beds_each_night = ""
 
   // After a reload or Back, Stet only puts back what was typed since the month was turned, which
-  // may be a number without its dates. It leaves a field alone if that has another key by then.
+  // may be a number without its dates. It leaves a field alone if that has another key by then, so
+  // the number's key has the turns, and the date that the form opened with.
   var address = router.url
   var turns = 0
   var first_suggested = first

@@ -37,6 +37,7 @@ fn Entries.choices(self, entered: Request) -> Choices {
 //
 // When Back draws a form anew, Stet puts back what was last typed in it, which is for some other
 // plan. So this one stays from plan to plan, and has a new key each time that its screen is opened.
+// `autocomplete` stops the browser from putting it back too.
 pub view RequestForm(
   request: Request,
   choices: Choices,
