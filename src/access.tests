@@ -3,19 +3,20 @@ import server/request_search
 import server/scenarios { anonymous }
 import server/two_worlds
 import ./account { joined, signed_in }
-import ./arrivals { keeper_of }
-import ./beds { march, offer_beds }
+import ./beds { offer_beds }
 import ./booking { best_chain, book_best, booking_of }
 import ./changes { confirming, plan_change }
+import ./helpers/dates { march }
+import ./helpers/dike { keeper_of, set_up_dike, usual_request }
 import ./inns { add_inn, find_inn, InnDetails }
 import ./itinerary { Request }
 import ./main { play }
 import ./people { id_of, invited }
-import ./planning { set_up_dike, usual_request }
 import ./roles { Role }
 import ./route { dike_route, set_length }
 import ./tours { PartyDetails }
 import ./sample
+import ./arrivals
 
 // This fails if a user can see or change what's another's, or use what's only for the organizer. It
 // finds each export by itself. What the app is meant to share is listed here.

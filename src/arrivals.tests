@@ -1,21 +1,16 @@
 import calls { Edit, Seen }
 import test_tabs { css }
 import server/scenarios { TestClient, becomes_true }
-import ./beds { march, night_in_march, offer_beds }
+import ./beds { night_in_march, offer_beds }
 import ./booking { best_chain, book_best }
+import ./helpers/dates { march }
+import ./helpers/dike { keeper_of, set_up_dike, usual_request }
 import ./inns { change_inn, find_inn }
 import ./itinerary { Request }
 import ./main { play }
 import ./people { invited }
-import ./planning { Dike, set_up_dike, usual_request }
 import ./roles { Role }
 import ./tours { PartyDetails }
-
-pub fn keeper_of(dike: Dike, inn_id: Str, name: Str) -> TestClient {
-  (keeper, keeper_id) = invited(name, :innkeeper)
-  change_inn(dike.organizer, inn_id, inn => inn.keeper_id = keeper_id)
-  keeper
-}
 
 fn parties_seen(keeper: TestClient, inn_id: Text? = none) -> List<Text> {
   coming = keeper.send(Server.arrivals.fortnight(none, inn_id))

@@ -1,17 +1,14 @@
 import test_tabs { css }
 import server/scenarios { TestClient, wait }
 import ./account { signed_in }
-import ./arrivals { keeper_of }
 import ./booking { book_best }
+import ./helpers/dates { march }
+import ./helpers/dike { keeper_of, set_up_dike, usual_request }
 import ./inns { add_inn, find_inn }
 import ./main { play }
 import ./people { invited }
-import ./planning { set_up_dike, usual_request }
 import ./route { set_length }
 import ./roles
-
-// Every scene starts on Monday, March 1.
-pub fn march(day: Int) -> Date { Date.of(2027, 3, day) else panic("not in March") }
 
 pub fn offer_beds(host: TestClient, inn_id: Str, first: Date, last: Date, beds: BedCount) {
   season = Season { first, last, weekdays: [1, 2, 3, 4, 5, 6, 7], beds }

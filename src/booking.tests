@@ -2,11 +2,13 @@ import calls { Edit, ExportCall }
 import tasks
 import server/scenarios { TestClient, anonymous, kill, start, wait }
 import ./account { signed_in }
-import ./beds { march, night_in_march, offer_beds }
+import ./beds { night_in_march, offer_beds }
+import ./helpers/dates { march }
+import ./helpers/dike { booked_on, Dike, set_up_dike, usual_request }
 import ./inns { InnDetails, add_inn, change_inn, find_inn }
 import ./main { play }
 import ./people { invited }
-import ./planning { Dike, plan_for, set_up_dike, usual_request }
+import ./planning { plan_for }
 import ./route { set_length }
 import ./state { Name }
 
@@ -23,13 +25,6 @@ pub fn booking_of(chain: Itinerary, name: Name = "Visser") -> ExportCall<Text> {
 
 pub fn book_best(agent: TestClient, name: Name, request: Request) -> Text {
   agent.send(booking_of(best_chain(agent, request), name: name))
-}
-
-// The beds that are booked at Swan, Mill, Ferry and Tulip.
-pub fn booked_on(dike: Dike, day: Int) -> List<Int> {
-  [dike.swan, dike.mill, dike.ferry, dike.tulip].map(
-    id => night_in_march(dike.organizer, id, day).booked
-  )
 }
 
 test "a booking takes the party's beds at each inn, on its own night only" with scenarios {

@@ -4,7 +4,7 @@ import test_tabs { css }
 import server/scenarios
 import ./arrivals { Fortnight }
 import ./changes { confirming, KeptInn, plan_change, set_up_summer, vissers, wish }
-import ./keepers { june, set_clock }
+import ./helpers/dates { june, set_clock }
 import ./main { play }
 import ./tours { PartyDetails }
 

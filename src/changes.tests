@@ -6,9 +6,9 @@ import ./account { signed_in }
 import ./arrivals
 import ./beds { offer_beds }
 import ./booking { best_chain, book_best, booking_of }
+import ./helpers/dates { june, set_clock }
 import ./inns { add_inn, change_inn, find_inn }
 import ./itinerary { Night }
-import ./keepers { june, set_clock }
 import ./main { play }
 import ./people { invited }
 import ./planning { plan_for }

@@ -8,7 +8,8 @@ import server/scenarios
 import server/store
 import ./account { signed_in }
 import ./changes { confirming, plan_change, wish }
-import ./keepers { inns_of, june }
+import ./helpers/dates { june }
+import ./keepers { inns_of }
 import ./luggage { visser_at_brug, visser_at_molen, ways_of }
 import ./main { play_with }
 import ./people { id_of }

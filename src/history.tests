@@ -2,8 +2,8 @@
 import test_tabs { css }
 import server/scenarios
 import ./changes { confirming, named, plan_change, set_up_summer, wish }
+import ./helpers/dates { set_clock }
 import ./inns { change_inn }
-import ./keepers { set_clock }
 import ./main { play }
 
 test "a tour's page lists its changes, newest first" with scenarios, test_tabs {

@@ -2,12 +2,12 @@
 import calls { Edit, Seen }
 import tasks
 import test_tabs { css }
-import time { Date }
 import server/scenarios { TestClient }
 import ./account { signed_in }
 import ./arrivals { Arrival, Evening }
 import ./beds { offer_beds }
 import ./booking { best_chain }
+import ./helpers/dates { june, set_clock }
 import ./inns { add_inn, change_inn, find_inn, InnDetails }
 import ./itinerary { InnAddress, Request }
 import ./main { play }
@@ -17,8 +17,6 @@ import ./roles { Role }
 import ./route { set_length }
 import ./tours { PartyDetails }
 import ./tour
-
-pub fn june(day: Int) -> Date { Date.of(2027, 6, day) else panic("not in June") }
 
 // It's June 1, on a route of 150 km. Aad keeps Molen at 50 km and Bep keeps Brug at 100 km, each
 // with 6 beds. The agent has booked 4 people from June 3, whose last day of riding is June 5.
@@ -246,11 +244,6 @@ test "someone who is named on an inn just as they're disabled ends up with none"
 }
 
 // ## Past guests
-
-pub fn set_clock(moment: Str) {
-  wanted = time.parse(moment) else panic("not a time")
-  scenarios.move_clock(Duration.from_ms(wanted.ms() - scenarios.checkpoint().at))
-}
 
 test "from the day after a tour's last, no innkeeper is sent its phone or note"
     with scenarios, test_tabs {

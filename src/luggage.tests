@@ -8,9 +8,9 @@ import ./arrivals { Fortnight, Place }
 import ./beds { offer_beds }
 import ./booking { book_best }
 import ./changes { confirming, KeptInn, plan_change, wish }
+import ./helpers/dates { june, set_clock }
 import ./inns { change_inn, find_inn, InnDetails }
 import ./itinerary { Request }
-import ./keepers { june, set_clock }
 import ./main { play }
 import ./people { invited }
 import ./route { dike_route, RouteDetails, set_length }

@@ -4,8 +4,8 @@ import server/scenarios { wait }
 import ./beds { offer_beds }
 import ./booking { book_best }
 import ./changes { confirming, plan_change, set_up_summer, Summer, wish }
+import ./helpers/dates { june }
 import ./itinerary { Request }
-import ./keepers { june }
 import ./main { play }
 import ./people { invited }
 import ./sample { couple, set_up_sample }

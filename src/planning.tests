@@ -1,32 +1,14 @@
 import test_tabs { BrowserTab, css }
 import server/scenarios { TestClient, becomes_true, wait }
 import ./account { signed_in }
-import ./beds { march, offer_beds }
+import ./beds { offer_beds }
 import ./booking { book_best }
+import ./helpers/dates { march }
+import ./helpers/dike { set_up_dike, usual_request }
 import ./inns { add_inn }
 import ./main { play }
 import ./people { invited }
 import ./route { set_length }
-
-// A route of 200 km, whose inns each offer 6 beds throughout March. For two nights the best chain
-// is Mill and Ferry, with days of 70, 65.5 and 64.5 km. Without Ferry it's Mill and Tulip.
-pub data Dike { organizer: TestClient, swan: Text, mill: Text, ferry: Text, tulip: Text }
-
-pub fn set_up_dike() -> Dike {
-  organizer = signed_in("admin")
-  set_length(organizer, 200)
-
-  // These are out of order, so that an inn's id says nothing about where it is.
-  (tulip, swan) = (add_inn(organizer, "Tulip", 150), add_inn(organizer, "Swan", 40))
-  (ferry, mill) = (add_inn(organizer, "Ferry", 135.5), add_inn(organizer, "Mill", 70))
-  for id in [tulip, swan, ferry, mill] { offer_beds(organizer, id, march(1), march(31), 6) }
-  Dike { organizer, swan, mill, ferry, tulip }
-}
-
-// Four people, for two nights from March 10.
-pub fn usual_request() -> Request {
-  Request { party_size: 4, start: march(10), nights: 2, daily_limit: 90 }
-}
 
 pub fn plan_for(agent: TestClient, request: Request) -> Plan {
   Request { party_size, start, nights, daily_limit } = request

@@ -1,7 +1,8 @@
 import test_tabs { css }
 import server/scenarios { TestClient }
 import ./account { signed_in }
-import ./beds { march, offer_beds }
+import ./beds { offer_beds }
+import ./helpers/dates { march }
 import ./inns
 import ./main { play }
 import ./people { invited }

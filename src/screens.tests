@@ -1,11 +1,12 @@
 // What can be read on the screens, which only a real browser's layout shows.
 import test_tabs { BrowserTab, css }
 import server/scenarios
-import ./beds { march, offer_beds }
+import ./beds { offer_beds }
 import ./booking { book_best }
+import ./helpers/dates { march }
+import ./helpers/dike { Dike, set_up_dike, usual_request }
 import ./inns { change_inn }
 import ./main { play }
-import ./planning { Dike, set_up_dike, usual_request }
 
 // The days are 70, 65.5 and 64.5 km.
 fn open_plan(dike: Dike, width: Int, limit: Int = 75) -> BrowserTab {

@@ -1,15 +1,13 @@
 // "Set many nights", which suggests dates and saves without asking.
 import random
 import test_tabs { BrowserTab }
-import time { Date }
 import server/scenarios
 import ./beds { offer_beds }
 import ./changes { set_up_summer, Summer }
+import ./helpers/dates { july }
 import ./main { play }
 
 const labels = ["First night", "Last night", "Beds each night"]
-
-fn july(day: Int) -> Date { Date.of(2027, 7, day) else panic("not in July") }
 
 // Molen's keeper is at June's calendar, and offers 6 beds throughout June and July.
 fn open_june(at: Summer) -> BrowserTab {

@@ -9,8 +9,9 @@ import server/scenarios { TestClient, wait }
 import ../share/distance { Km }
 import ./account { signed_in }
 import ./arrivals
-import ./beds { march, offer_beds }
+import ./beds { offer_beds }
 import ./changes { confirming, plan_change }
+import ./helpers/dates { march }
 import ./inns { add_inn, change_inn }
 import ./itinerary { InnAddress, Itinerary, Night, Request }
 import ./main { play }

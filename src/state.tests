@@ -1,6 +1,6 @@
 // These tests break each rule in `State.rules` on purpose. The mutations never do, so nothing else
 // would notice if a rule were weakened or removed.
-import ./beds { march }
+import ./helpers/dates { march }
 
 fn route_of(length: Milestone) -> Route {
   Route { name: "Dike Route", start: "Amsterdam", finish: "Harlingen", length }

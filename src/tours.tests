@@ -1,10 +1,10 @@
 import server/scenarios { TestClient, wait }
-import ./beds { march }
-import ./booking { book_best, booked_on }
+import ./booking { book_best }
+import ./helpers/dates { march }
+import ./helpers/dike { booked_on, Dike, set_up_dike, usual_request }
 import ./inns { change_inn }
 import ./main { play }
 import ./people { invited }
-import ./planning { Dike, set_up_dike, usual_request }
 
 fn statuses(agent: TestClient, period: Period) -> List<Status> {
   agent.send(Server.tours.list(period)).map(listed => listed.status)

@@ -1,13 +1,15 @@
 // Booking and looking after tours, as agents do it on the page.
 import test_tabs { BrowserTab, css }
 import server/scenarios { TestClient, becomes_true, wait }
-import ./beds { march, offer_beds }
+import ./beds { offer_beds }
+import ./helpers/dates { march }
+import ./helpers/dike { booked_on, set_up_dike, usual_request }
 import ./inns { change_inn }
 import ./itinerary { Request }
 import ./main { play, table_rows }
 import ./people { invited }
-import ./planning { search, set_up_dike, usual_request }
-import ./booking { book_best, booked_on }
+import ./planning { search }
+import ./booking { book_best }
 
 fn start_booking(agent: TestClient, party: Str) -> BrowserTab {
   tab = agent.open_tab("/plan")

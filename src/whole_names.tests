@@ -3,10 +3,10 @@ import test_tabs { BrowserTab, css, in_row }
 import server/scenarios
 import ./booking { book_best }
 import ./changes { confirming, plan_change }
+import ./helpers/dike { set_up_dike }
 import ./inns { change_inn }
 import ./main { play }
 import ./people { invited }
-import ./planning { set_up_dike }
 import ./sample { couple, set_up_sample }
 import ./tours
 
