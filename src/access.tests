@@ -5,7 +5,7 @@ import server/two_worlds
 import ./account { joined, signed_in }
 import ./beds { offer_beds }
 import ./booking { best_chain, book_best, booking_of }
-import ./changes { confirming, plan_change }
+import ./changes { change_tour, confirming, plan_change }
 import ./helpers/dates { march }
 import ./helpers/dike { keeper_of, set_up_dike, usual_request }
 import ./inns { add_inn, find_inn, InnDetails }
@@ -237,10 +237,7 @@ fn set_up_users(name: Str) -> Customer {
   organizer.send(Server.inns.remove(calls.Seen.of(closing)))
   request = Request { party_size: 2, start: march(5), nights: 1, daily_limit: 200 }
   tour_id = book_best(agent, "{name}'s party", request)
-  agent.send(confirming(tour_id, plan_change(agent, tour_id, Request {
-    ..request,
-    start: march(6),
-  })))
+  change_tour(agent, tour_id, Request { ..request, start: march(6) })
 
   Customer {
     people: [copy agent, copy keeper],

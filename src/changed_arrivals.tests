@@ -3,8 +3,8 @@ import calls { Edit }
 import test_tabs { css }
 import server/scenarios
 import ./arrivals { Fortnight }
-import ./changes { confirming, KeptInn, plan_change, set_up_summer, vissers, wish }
 import ./helpers/dates { june, set_clock }
+import ./helpers/summer { KeptInn, set_up_summer, vissers, wish }
 import ./main { play }
 import ./tours { PartyDetails }
 
@@ -119,8 +119,7 @@ test "nothing that a party does later alters what the keeper of a night that it 
 test "a party that the organizer changes is still listed as its agent's" with scenarios {
   play(() => {
     at = set_up_summer()
-    moving = plan_change(at.organizer, at.visser, wish(people: 3, start: 4))
-    at.organizer.send(confirming(at.visser, moving))
+    at.change(wish(people: 3, start: 4), by: at.organizer)
     expect fortnight_at(at.molen).evenings.map(evening => evening.arrivals[0].agent)
       == ["ann", "ann"]
   })

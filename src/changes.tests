@@ -7,75 +7,19 @@ import ./arrivals
 import ./beds { offer_beds }
 import ./booking { best_chain, book_best, booking_of }
 import ./helpers/dates { june, set_clock }
-import ./inns { add_inn, change_inn, find_inn }
+import ./helpers/summer { set_up_summer, vissers, wish }
+import ./inns { add_inn, change_inn }
 import ./itinerary { Night }
 import ./main { play }
 import ./people { invited }
 import ./planning { plan_for }
 import ./route { set_length }
-import ./tours { BookedTour, PartyDetails }
-
-pub data KeptInn { id: Text, keeper: TestClient }
-
-// It's June 1, on a route of 160 km. Molen at 40 km and Brug at 100 offer 6 beds on every night of
-// June, and Veer at 50 and Haven at 105 offer none. Ann has booked Visser at Molen and Brug.
-pub data Summer {
-  organizer: TestClient,
-  ann: TestClient,
-  molen: KeptInn,
-  veer: KeptInn,
-  brug: KeptInn,
-  haven: KeptInn,
-  visser: Text,
-}
-
-pub const vissers = PartyDetails { name: "Visser", phone: "06 1234", note: "One wheelchair" }
-
-// With no arguments, these are the values that Visser was booked with.
-pub fn wish(
-  people: PartySize = 4,
-  start: Int = 3,
-  nights: NightCount = 2,
-  limit: DailyLimit = 65,
-) -> Request {
-  Request { party_size: people, start: june(start), nights, daily_limit: limit }
-}
-
-pub fn set_up_summer() -> Summer {
-  scenarios.move_clock(24h * 92)
-  (organizer, (ann, _)) = (signed_in("admin"), invited("ann", :agent))
-  set_length(organizer, 160)
-  (molen, veer) = (kept_inn(organizer, "Molen", 40), kept_inn(organizer, "Veer", 50))
-  (brug, haven) = (kept_inn(organizer, "Brug", 100), kept_inn(organizer, "Haven", 105))
-  molen.open()
-  brug.open()
-  visser = ann.send(Server.booking.book(Seen.of(best_chain(ann, wish())), vissers))
-  Summer { organizer, ann, molen, veer, brug, haven, visser }
-}
-
-fn kept_inn(organizer: TestClient, name: Str, km: distance.Milestone) -> KeptInn {
-  (keeper, keeper_id) = invited(name.lower_ascii(), :innkeeper)
-  KeptInn { id: add_inn(organizer, name, km, keeper_id: keeper_id), keeper }
-}
-
-pub fn KeptInn.open(self) { offer_beds(@keeper, @id, june(1), june(30), 6) }
-
-// Each inn and day of June that has beds booked, as in "Molen 3: 4".
-pub fn Summer.booked(self) -> List<Text> {
-  [@molen, @veer, @brug, @haven].flat_map(inn => {
-    month = inn.keeper.send(Server.beds.month(inn.id, june(1).year_month()))
-    month.nights
-      .filter(night => night.booked > 0)
-      .map(night => "{month.inn_name} {night.date.day}: {night.booked}")
-  })
-}
+import ./tours
 
 pub fn plan_change(agent: TestClient, id: Str, request: Request) -> ChangePlan {
   Request { party_size, start, nights, daily_limit } = request
   agent.send(Server.changes.plan(id, party_size, start, nights, daily_limit))
 }
-
-fn Summer.plan(self, request: Request) -> ChangePlan { plan_change(@ann, @visser, request) }
 
 // The call that confirms the chain that was shown, even if that's over the limit.
 pub fn confirming(id: Str, shown: ChangePlan) -> ExportCall<()> {
@@ -86,17 +30,8 @@ pub fn confirming(id: Str, shown: ChangePlan) -> ExportCall<()> {
   }
 }
 
-// Plans a change of Visser now, and returns the call that would confirm it.
-pub fn Summer.proposal(self, request: Request) -> ExportCall<()> {
-  confirming(@visser, @plan(request))
-}
-
-pub fn Summer.change(self, request: Request) { @ann.send(@proposal(request)) }
-
-pub fn Summer.tour(self) -> BookedTour { @ann.send(Server.tours.one(@visser)) }
-
-pub fn Summer.remove(self, inn: KeptInn) {
-  @organizer.send(Server.inns.remove(Seen.of(find_inn(@organizer, inn.id))))
+pub fn change_tour(agent: TestClient, id: Str, request: Request) {
+  agent.send(confirming(id, plan_change(agent, id, request)))
 }
 
 // Returns "Molen 40, Brug 60, finish 60".
@@ -253,7 +188,7 @@ test "only a tour's agent and the organizer can plan or confirm its change" with
       expect at.molen.keeper.send(confirming(id, shown)) fails e and e.kind is :forbidden
     }
 
-    at.organizer.send(confirming(at.visser, plan_change(at.organizer, at.visser, wish(people: 3))))
+    at.change(wish(people: 3), by: at.organizer)
     expect at.tour().agent == "ann" and at.booked() == ["Molen 3: 3", "Brug 4: 3"]
   })
 }

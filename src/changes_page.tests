@@ -1,7 +1,7 @@
 // Changing a tour, as agents do it on the page.
 import test_tabs { BrowserTab, css }
 import server/scenarios { becomes_true, wait }
-import ./changes { set_up_summer, Summer, wish }
+import ./helpers/summer { set_up_summer, Summer, wish }
 import ./itinerary { Request }
 import ./main { play }
 import ./planning { search }
@@ -108,7 +108,7 @@ test "a confirmation that arrives after another change is refused, and says so"
     tab.set_network(:late_request(2s))
     tab.click("Confirm the change")
     at.change(wish(people: 5))
-    expect becomes_true(10s, () => tab.has_text(css("body"), "This tour has been changed since"))
+    expect tab.has_text(css("body"), "This tour has been changed since")
     expect at.tour().history.size == 1 and at.booked() == ["Molen 3: 5", "Brug 4: 5"]
   })
 }

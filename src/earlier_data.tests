@@ -7,8 +7,9 @@ import server/saved_state { Tx }
 import server/scenarios
 import server/store
 import ./account { signed_in }
-import ./changes { confirming, plan_change, wish }
+import ./changes { change_tour, plan_change }
 import ./helpers/dates { june }
+import ./helpers/summer { wish }
 import ./keepers { inns_of }
 import ./luggage { visser_at_brug, visser_at_molen, ways_of }
 import ./main { play_with }
@@ -108,8 +109,8 @@ fn add_rows(edit db: Unruled, edit tx: Tx, password: PasswordHash) {
   db.parties.put("visser", Private(ann, Party { name: "Visser", phone: "06 1234", note: "Vegan" }))
 }
 
-// These are the inns and the tour that src/luggage.tests starts with.
-fn add_coast(edit db: Unruled, edit tx: Tx, password: PasswordHash) {
+// These are Molen, Brug and Visser as `set_up_summer` has them.
+fn add_summer(edit db: Unruled, edit tx: Tx, password: PasswordHash) {
   route = Route { name: "Dike Route", start: "Amsterdam", finish: "Harlingen", length: 160 }
   db.route = route
   molen = Inn { name: "Molen", town: "Edam", km: 40, phone: "0299 111" }
@@ -139,7 +140,7 @@ fn save_rows(program: Str) {
   with saved_state.Store = unruled.open(state.store_options) {
     password = members.hash_password("a-password", unruled)
     unruled.change(rules.no_caller(), (db, tx) => match program {
-      "coast" => add_coast(edit db, edit tx, password)
+      "summer" => add_summer(edit db, edit tx, password)
       else => add_rows(edit db, edit tx, password)
     })
   }
@@ -189,7 +190,7 @@ test "tours that were saved before they could be changed have no history, and ca
     expect sizes_at_molen(organizer) == [(4, none, false), (2, none, true)]
 
     expect plan_change(ann, "smit", wish(people: 2)) fails e and e.kind is :forbidden
-    ann.send(confirming("visser", plan_change(ann, "visser", wish(people: 6))))
+    change_tour(ann, "visser", wish(people: 6))
     expect sizes_at_molen(organizer) == [(6, some(4), false), (2, none, true)]
     expect ann.send(Server.tours.one("visser")).history.size == 1
   })
@@ -197,7 +198,7 @@ test "tours that were saved before they could be changed have no history, and ca
 
 test "a tour that was saved before Arrivals had From and Next has them" with scenarios {
   play_with(earlier_release, () => {
-    expect scenarios.run_command("DATA=earlier", program: "coast").exit_code == 0
+    expect scenarios.run_command("DATA=earlier", program: "summer").exit_code == 0
     scenarios.start(["DATA=earlier"])
     expect ways_of(signed_in("molen")) == [visser_at_molen]
     expect ways_of(signed_in("brug")) == [visser_at_brug]

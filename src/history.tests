@@ -1,8 +1,9 @@
 // The changes that a tour's page lists.
 import test_tabs { css }
 import server/scenarios
-import ./changes { confirming, named, plan_change, set_up_summer, wish }
+import ./changes { named }
 import ./helpers/dates { set_clock }
+import ./helpers/summer { set_up_summer, wish }
 import ./inns { change_inn }
 import ./main { play }
 
@@ -15,9 +16,7 @@ test "a tour's page lists its changes, newest first" with scenarios, test_tabs {
     set_clock("2027-06-01T14:05:00+02:00")
     at.change(wish(start: 4))
     set_clock("2027-06-02T00:30:00+02:00")
-    at.organizer.send(
-      confirming(at.visser, plan_change(at.organizer, at.visser, wish(people: 5, limit: 70)))
-    )
+    at.change(wish(people: 5, limit: 70), by: at.organizer)
     tab.reload()
     expect tab.texts(css(".history h3"))
       == ["Jun 2, 2027, 12:30 AM, by Organizer", "Jun 1, 2027, 2:05 PM, by ann"]

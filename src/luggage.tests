@@ -1,53 +1,17 @@
 // Where Arrivals says that a party comes from, and where its luggage goes next.
-import calls { Edit, Seen }
+import calls { Edit }
 import test_tabs { BrowserTab, css }
-import server/scenarios { TestClient, becomes_true }
-import ../share/distance { Milestone }
-import ./account { signed_in }
+import server/scenarios { TestClient }
 import ./arrivals { Fortnight, Place }
 import ./beds { offer_beds }
 import ./booking { book_best }
-import ./changes { confirming, KeptInn, plan_change, wish }
+import ./changes { confirming }
 import ./helpers/dates { june, set_clock }
-import ./inns { change_inn, find_inn, InnDetails }
-import ./itinerary { Request }
+import ./helpers/summer { set_up_summer, Summer, wish }
+import ./inns { change_inn }
 import ./main { play }
-import ./people { invited }
-import ./route { dike_route, RouteDetails, set_length }
+import ./route { dike_route, RouteDetails }
 import ./tours
-
-// It's June 1, on a route of 160 km. Molen at 40 km offers 8 beds on every night of June, Brug at
-// 100 offers 6, and Haven at 105 none. Ann has booked Visser at Molen on June 3 and Brug on June 4.
-data Coast {
-  organizer: TestClient,
-  ann: TestClient,
-  molen: KeptInn,
-  brug: KeptInn,
-  haven: KeptInn,
-  visser: Text,
-}
-
-fn set_up_coast() -> Coast {
-  scenarios.move_clock(24h * 92)
-  (organizer, (ann, _)) = (signed_in("admin"), invited("ann", :agent))
-  set_length(organizer, 160)
-  molen = kept_inn(organizer, "Molen", "Edam", 40, "0299 111")
-  brug = kept_inn(organizer, "Brug", "Makkum", 100, "0515 222")
-  haven = kept_inn(organizer, "Haven", "Pingjum", 105, "")
-  offer_beds(molen.keeper, molen.id, june(1), june(30), 8)
-  offer_beds(brug.keeper, brug.id, june(1), june(30), 6)
-  Coast { organizer, ann, molen, brug, haven, visser: book_best(ann, "Visser", wish()) }
-}
-
-fn kept_inn(organizer: TestClient, name: Str, town: Str, km: Milestone, phone: Str) -> KeptInn {
-  (keeper, keeper_id) = invited(name.lower_ascii(), :innkeeper)
-  details = InnDetails { name, town, km, phone, keeper_id }
-  KeptInn { id: organizer.send(Server.inns.add(details)), keeper }
-}
-
-fn Coast.change(self, request: Request) {
-  @ann.send(confirming(@visser, plan_change(@ann, @visser, request)))
-}
 
 fn sent_to(host: TestClient) -> Fortnight { host.send(Server.arrivals.fortnight(june(1), none)) }
 
@@ -69,12 +33,18 @@ fn in_short(place: Place?) -> Text {
 pub const visser_at_molen = "3 Visser: start Amsterdam > Brug/Makkum/0515 222"
 pub const visser_at_brug = "4 Visser: Molen/Edam/0299 111 > finish Harlingen"
 
+// Brug is too small for them, so they'd go from Molen to Haven.
+fn make_room_for_seven(at: Summer) {
+  offer_beds(at.molen.keeper, at.molen.id, june(3), june(3), 8)
+  offer_beds(at.haven.keeper, at.haven.id, june(4), june(4), 8)
+}
+
 // ## What's sent
 
 test "a keeper and the organizer have a party's places of the nights before and after"
     with scenarios {
   play(() => {
-    at = set_up_coast()
+    at = set_up_summer()
     expect ways_of(at.molen.keeper) == [visser_at_molen]
     expect ways_of(at.brug.keeper) == [visser_at_brug]
     expect ways_of(at.organizer) == [visser_at_molen, visser_at_brug]
@@ -84,7 +54,7 @@ test "a keeper and the organizer have a party's places of the nights before and 
 test "each party has its own places, and the inn before learns nothing of the others"
     with scenarios {
   play(() => {
-    at = set_up_coast()
+    at = set_up_summer()
     sent = sent_to(at.molen.keeper)
     _ = book_best(at.ann, "Smit", wish(people: 2, start: 4, nights: 1, limit: 100))
     expect ways_of(at.brug.keeper) == [visser_at_brug, "4 Smit: start Amsterdam > finish Harlingen"]
@@ -100,9 +70,9 @@ test "each party has its own places, and the inn before learns nothing of the ot
 test "the places follow a change once it's confirmed, and a night that it gave up has none"
     with scenarios {
   play(() => {
-    at = set_up_coast()
-    offer_beds(at.haven.keeper, at.haven.id, june(4), june(4), 8)
-    shown = plan_change(at.ann, at.visser, wish(people: 7))
+    at = set_up_summer()
+    make_room_for_seven(at)
+    shown = at.plan(wish(people: 7))
     expect shown.plan.outcome is :fits(chain)
       and chain.days.map(day => day.distance) == [40, 65, 55]
     expect ways_of(at.molen.keeper) == [visser_at_molen]
@@ -116,7 +86,7 @@ test "the places follow a change once it's confirmed, and a night that it gave u
 
 test "a night that's taken back has its places again, and a canceled one has none" with scenarios {
   play(() => {
-    at = set_up_coast()
+    at = set_up_summer()
     at.change(wish(start: 4))
     expect ways_of(at.molen.keeper)
       == ["3 Visser: nothing > nothing", "4 Visser: start Amsterdam > Brug/Makkum/0515 222"]
@@ -132,7 +102,7 @@ test "a night that's taken back has its places again, and a canceled one has non
 test "an inn has its current name and phone, and the route's ends the names that the tour has"
     with scenarios {
   play(() => {
-    at = set_up_coast()
+    at = set_up_summer()
     change_inn(at.organizer, at.brug.id, inn => {
       inn.name = "De Oude Brug"
       inn.phone = "0515 999"
@@ -152,7 +122,7 @@ test "an inn has its current name and phone, and the route's ends the names that
 test "an inn that has moved keeps the town that it had, and a removed one its name too"
     with scenarios {
   play(() => {
-    at = set_up_coast()
+    at = set_up_summer()
     set_clock("2027-06-06T09:00:00+02:00")
     change_inn(at.organizer, at.molen.id, inn => {
       inn.town = "Hoorn"
@@ -160,7 +130,7 @@ test "an inn that has moved keeps the town that it had, and a removed one its na
     })
 
     expect ways_of(at.brug.keeper) == [visser_at_brug]
-    at.organizer.send(Server.inns.remove(Seen.of(find_inn(at.organizer, at.brug.id))))
+    at.remove(at.brug)
     expect ways_of(at.molen.keeper) == ["3 Visser: start Amsterdam > Brug/Makkum/"]
   })
 }
@@ -171,7 +141,7 @@ fn lines_in(tab: BrowserTab) -> List<Text> { tab.texts(css(".place-line")) }
 
 test "Arrivals has two lines for each party, and marks the finish" with scenarios, test_tabs {
   play(() => {
-    at = set_up_coast()
+    at = set_up_summer()
     at_molen: List<Text> = ["From: Amsterdam", "Next: Brug, Makkum, 0515 222"]
     at_brug: List<Text> = ["From: Molen, Edam, 0299 111", "Next: Harlingen (the finish)"]
     expect lines_in(at.molen.keeper.open_tab("/arrivals")) == at_molen
@@ -186,14 +156,14 @@ test "Arrivals has two lines for each party, and marks the finish" with scenario
 test "an open page follows a change, and leaves no gap for an inn that has no phone"
     with scenarios, test_tabs {
   play(() => {
-    at = set_up_coast()
+    at = set_up_summer()
     (molen, brug) = (at.molen.keeper.open_tab("/arrivals"), at.brug.keeper.open_tab("/arrivals"))
-    offer_beds(at.haven.keeper, at.haven.id, june(4), june(4), 8)
+    make_room_for_seven(at)
     at.change(wish(people: 7))
-    expect becomes_true(15s, () => molen.is_visible("7 people, was 4"))
+    expect molen.is_visible("7 people, was 4")
     expect lines_in(molen) == ["From: Amsterdam", "Next: Haven, Pingjum"]
 
-    expect becomes_true(15s, () => brug.is_visible("Canceled"))
+    expect brug.is_visible("Canceled")
     expect lines_in(brug).is_empty() and not brug.received_text().contains("Haven")
 
     change_inn(at.organizer, at.haven.id, inn => inn.phone = "  ")
@@ -206,7 +176,7 @@ test "the longest name, town and phone fit a screen that's 320 pixels wide"
     with scenarios, test_tabs {
   set_time_limit(3m)
   play(() => {
-    at = set_up_coast()
+    at = set_up_summer()
     (name, town, phone) = ("W".repeat(100), "M".repeat(100), "0".repeat(40))
     change_inn(at.organizer, at.brug.id, inn => {
       inn.name = name

@@ -1,10 +1,10 @@
 // The form above a plan, on Plan and on "Change the tour".
 import test_tabs { BrowserTab, css }
-import server/scenarios { wait }
+import server/scenarios
 import ./beds { offer_beds }
 import ./booking { book_best }
-import ./changes { confirming, plan_change, set_up_summer, Summer, wish }
 import ./helpers/dates { june }
+import ./helpers/summer { set_up_summer, Summer, wish }
 import ./itinerary { Request }
 import ./main { play }
 import ./people { invited }
@@ -100,12 +100,6 @@ test "Back replaces a date that's still being typed" with scenarios, test_tabs {
 
 fn open_change(at: Summer) -> BrowserTab { at.ann.open_tab("/tours/{at.visser}/change") }
 
-// This also waits for open pages to hear of it.
-pub fn change_as_organizer(at: Summer, request: Request) {
-  at.organizer.send(confirming(at.visser, plan_change(at.organizer, at.visser, request)))
-  wait(3s)
-}
-
 fn entries(tab: BrowserTab) -> List<Text> {
   ["People", "Start date", "Nights", "Daily limit in km"].map(label => tab.value(label))
 }
@@ -124,7 +118,7 @@ test "a change of size doesn't undo the organizer's move" with scenarios, test_t
     at = set_up_summer()
     tab = open_change(at)
     find(tab, "People", "5")
-    change_as_organizer(at, wish(start: 20))
+    at.change(wish(start: 20), by: at.organizer)
     expect entries(tab) == ["5", "2027-06-20", "2", "65"]
     expect tab.is_visible("5 people · 2 nights from Sun, Jun 20, 2027")
     expect_second_press_saves(at, tab, wish(people: 5, start: 20))
@@ -143,7 +137,7 @@ test "after a reload, a planned start stays and the size follows the tour"
     at = set_up_summer()
     tab = open_change(at)
     find(tab, "Start date", "2027-06-10")
-    change_as_organizer(at, wish(people: 3, start: 20))
+    at.change(wish(people: 3, start: 20), by: at.organizer)
     tab.reload()
     expect entries(tab) == ["3", "2027-06-10", "2", "65"]
     expect tab.is_visible("3 people · 2 nights from Thu, Jun 10, 2027")
@@ -155,7 +149,7 @@ test "the form follows a move that's made before the chain is found" with scenar
     at = set_up_summer()
     tab = open_change(at)
     tab.type("People", "5")
-    change_as_organizer(at, wish(start: 20))
+    at.change(wish(start: 20), by: at.organizer)
     expect entries(tab) == ["5", "2027-06-20", "2", "65"] and is_dimmed(tab)
     tab.click("Find the chain")
     tab.click("Confirm the change")
@@ -169,7 +163,7 @@ test "taking a suggestion alters just its own value" with scenarios, test_tabs {
     tab = open_change(at)
     find(tab, "Nights", "1")
     tab.click("Allow 100 km a day")
-    change_as_organizer(at, wish(start: 20))
+    at.change(wish(start: 20), by: at.organizer)
     expect tab.texts(css(".bar")) == ["100", "60"]
     expect_second_press_saves(at, tab, wish(start: 20, nights: 1, limit: 100))
     expect at.booked() == ["Brug 20: 4"]
@@ -184,13 +178,13 @@ test "a value that's typed as the tour has it follows the tour" with scenarios, 
     tab.type("People", "5")
     tab.type("Daily limit in km", "65.0")
     tab.type("Start date", "2027-06-03")
-    change_as_organizer(at, wish(start: 20, limit: 70))
+    at.change(wish(start: 20, limit: 70), by: at.organizer)
     expect entries(tab) == ["5", "2027-06-20", "2", "70"]
     tab.press("enter")
     expect entries(tab) == ["5", "2027-06-20", "2", "70"] and not is_dimmed(tab)
 
     tab.focus("Start date")
-    change_as_organizer(at, wish(start: 21, limit: 70))
+    at.change(wish(start: 21, limit: 70), by: at.organizer)
     expect entries(tab) == ["5", "2027-06-21", "2", "70"]
     expect_second_press_saves(at, tab, wish(people: 5, start: 21, limit: 70))
   })
@@ -201,10 +195,10 @@ test "an altered value stays, even if the tour has it too for a while" with scen
     at = set_up_summer()
     tab = open_change(at)
     tab.type("People", "5")
-    change_as_organizer(at, wish(people: 5))
+    at.change(wish(people: 5), by: at.organizer)
     find(tab, "Nights", "1")
     tab.click("Allow 100 km a day")
-    change_as_organizer(at, wish(people: 3))
+    at.change(wish(people: 3), by: at.organizer)
     expect entries(tab) == ["5", "2027-06-03", "1", "100"]
   })
 }
@@ -215,7 +209,7 @@ test "Back to a plan has the tour's new values for what wasn't altered" with sce
     tab = open_change(at)
     find(tab, "People", "5")
     find(tab, "Start date", "2027-06-10")
-    change_as_organizer(at, wish(start: 20))
+    at.change(wish(start: 20), by: at.organizer)
     tab.back()
     expect entries(tab) == ["5", "2027-06-20", "2", "65"] and not is_dimmed(tab)
     expect tab.is_visible("5 people · 2 nights from Sun, Jun 20, 2027")
@@ -228,9 +222,9 @@ test "a press is stopped even if the plan had no beds in between" with scenarios
     offer_beds(at.organizer, at.molen.id, june(10), june(10), 4)
     tab = open_change(at)
     find(tab, "People", "5")
-    change_as_organizer(at, wish(start: 10))
+    at.change(wish(start: 10), by: at.organizer)
     expect not tab.is_visible("Confirm the change")
-    change_as_organizer(at, wish(start: 20))
+    at.change(wish(start: 20), by: at.organizer)
     expect_second_press_saves(at, tab, wish(people: 5, start: 20))
   })
 }

@@ -3,10 +3,9 @@
 import random
 import test_tabs { BrowserTab, css }
 import server/scenarios
-import ./changes { set_up_summer, Summer, wish }
+import ./helpers/summer { set_up_summer, Summer, wish }
 import ./itinerary { Request }
 import ./main { play }
-import ./plan_form { change_as_organizer }
 import ./tour { DailyLimit }
 import ./tours
 
@@ -138,7 +137,7 @@ fn Model.take_step(edit self, edit rng: random.Rng) {
     :change_elsewhere => {
       values = List.filled_by(4, index => options[index][rng.below(3)])
       if @tour is some(booked) and values != booked and fits(values) {
-        change_as_organizer(@at, request_of(values))
+        @at.change(request_of(values), by: @at.organizer)
         @tour = values
         @has_changed_under_plan = true
       }

@@ -3,8 +3,8 @@ import random
 import test_tabs { BrowserTab }
 import server/scenarios
 import ./beds { offer_beds }
-import ./changes { set_up_summer, Summer }
 import ./helpers/dates { july }
+import ./helpers/summer { set_up_summer, Summer }
 import ./main { play }
 
 const labels = ["First night", "Last night", "Beds each night"]

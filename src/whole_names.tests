@@ -2,7 +2,7 @@
 import test_tabs { BrowserTab, css, in_row }
 import server/scenarios
 import ./booking { book_best }
-import ./changes { confirming, plan_change }
+import ./changes { change_tour }
 import ./helpers/dike { set_up_dike }
 import ./inns { change_inn }
 import ./main { play }
@@ -62,7 +62,7 @@ test "every screen has an inn's whole name, town and phone" with scenarios, test
   play(() => {
     (organizer, (keeper, keeper_id)) = (set_up_sample(), invited("kees", :innkeeper))
     id = book_best(organizer, "Visser", couple(7))
-    organizer.send(confirming(id, plan_change(organizer, id, couple(6))))
+    change_tour(organizer, id, couple(6))
     inn_id = organizer.send(Server.tours.one(id)).itinerary.days[0].inn_id else panic("no inn")
     change_inn(organizer, inn_id, inn => {
       (inn.name, inn.town, inn.phone, inn.keeper_id) = (name, town, phone, keeper_id)
