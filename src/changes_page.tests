@@ -1,10 +1,10 @@
 // Changing a tour, as agents do it on the page.
 import test_tabs { BrowserTab, css }
 import server/scenarios { becomes_true, wait }
+import ./helpers/planner { entries, is_dimmed, search }
 import ./helpers/summer { set_up_summer, Summer, wish }
 import ./itinerary { Request }
 import ./main { play }
-import ./planning { search }
 import ./tours
 
 fn show_change(at: Summer, request: Request) -> BrowserTab {
@@ -23,12 +23,11 @@ test "an agent adds two riders, and is back at the same tour" with scenarios, te
     at = set_up_summer()
     tab = at.ann.open_tab("/tours/{at.visser}")
     tab.click("Change the tour")
-    expect ["People", "Start date", "Nights", "Daily limit in km"].map(label => tab.value(label))
-      == ["4", "2027-06-03", "2", "65"]
+    expect entries(tab) == ["4", "2027-06-03", "2", "65"]
     expect tab.is_visible("There's nothing to change") and not tab.is_visible("Confirm the change")
 
     tab.type("People", "6")
-    expect tab.attribute(css(".outcome"), "inert") is not none
+    expect is_dimmed(tab)
     tab.click("Find the chain")
     expect tab.is_visible("The longest day stays at 60 km.")
     expect compared(tab) == [["Thu, Jun 3 Molen", "Fri, Jun 4 Brug"], ["None"], ["None"]]

@@ -4,19 +4,13 @@ import server/scenarios
 import ./beds { offer_beds }
 import ./booking { book_best }
 import ./helpers/dates { june }
+import ./helpers/planner { entries, find, is_dimmed }
 import ./helpers/summer { set_up_summer, Summer, wish }
 import ./itinerary { Request }
 import ./main { play }
 import ./people { invited }
 import ./sample { couple, set_up_sample }
 import ./tours
-
-fn is_dimmed(tab: BrowserTab) -> Bool { tab.attribute(css(".outcome"), "inert") is not none }
-
-fn find(tab: BrowserTab, label: Str, text: Str) {
-  tab.type(label, text)
-  tab.click("Find the chain")
-}
 
 // ## Back and Forward
 
@@ -99,10 +93,6 @@ test "Back replaces a date that's still being typed" with scenarios, test_tabs {
 // ## When someone else changes the tour
 
 fn open_change(at: Summer) -> BrowserTab { at.ann.open_tab("/tours/{at.visser}/change") }
-
-fn entries(tab: BrowserTab) -> List<Text> {
-  ["People", "Start date", "Nights", "Daily limit in km"].map(label => tab.value(label))
-}
 
 // The first press saves nothing, and the second saves this request.
 fn expect_second_press_saves(at: Summer, tab: BrowserTab, request: Request) {

@@ -3,15 +3,14 @@
 import random
 import test_tabs { BrowserTab, css }
 import server/scenarios
+import ./helpers/planner { is_dimmed, labels }
 import ./helpers/summer { set_up_summer, Summer, wish }
 import ./itinerary { Request }
 import ./main { play }
 import ./tour { DailyLimit }
 import ./tours
 
-// The model keeps the four values as lists in this order. The start is a day of June.
-const labels = ["People", "Start date", "Nights", "Daily limit in km"]
-
+// The model keeps the four values as lists, in the order of `labels`. The start is a day of June.
 // Each of these has a chain to show, though one night takes a limit of 100 km.
 const options = [[3, 4, 5], [10, 15, 20], [1, 2, 3], [65, 80, 100]]
 
@@ -156,7 +155,7 @@ fn Model.compare(self) {
     expect @tab.value(labels[index]) == field_text(index, value)
   }
 
-  expect (@tab.attribute(css(".outcome"), "inert") is not none) == @is_edited
+  expect is_dimmed(@tab) == @is_edited
 
   [people, start, nights, limit] = @planned() else panic("not four values")
   expect @tab.has_text(css(".outcome"), "Shaded inns have room for {people} people.")

@@ -5,6 +5,7 @@ import ./beds { offer_beds }
 import ./booking { book_best }
 import ./helpers/dates { march }
 import ./helpers/dike { set_up_dike, usual_request }
+import ./helpers/planner { is_dimmed, search }
 import ./inns { add_inn }
 import ./main { play }
 import ./people { invited }
@@ -13,14 +14,6 @@ import ./route { set_length }
 pub fn plan_for(agent: TestClient, request: Request) -> Plan {
   Request { party_size, start, nights, daily_limit } = request
   agent.send(Server.planning.plan(party_size, start, nights, daily_limit))
-}
-
-pub fn search(tab: BrowserTab, request: Request) {
-  tab.type("People", "{request.party_size}")
-  tab.type("Start date", "{request.start}")
-  tab.type("Nights", "{request.nights}")
-  tab.type("Daily limit in km", "{request.daily_limit}")
-  tab.click("Find the chain")
 }
 
 fn open_planner() -> BrowserTab { invited("ann", :agent).0.open_tab("/plan") }
@@ -174,9 +167,9 @@ test "a plan can't be booked while the form above it says something else"
     search(tab, usual_request())
     for size in ["6", "6"] {
       tab.type("People", size)
-      expect tab.attribute(css(".outcome"), "inert") is not none
+      expect is_dimmed(tab)
       tab.click("Find the chain")
-      expect tab.attribute(css(".outcome"), "inert") is none
+      expect not is_dimmed(tab)
       expect tab.is_visible("6 people · 2 nights from Wed, Mar 10, 2027")
     }
   })

@@ -4,11 +4,11 @@ import server/scenarios { TestClient, becomes_true, wait }
 import ./beds { offer_beds }
 import ./helpers/dates { march }
 import ./helpers/dike { booked_on, set_up_dike, usual_request }
+import ./helpers/planner { search }
 import ./inns { change_inn }
 import ./itinerary { Request }
 import ./main { play, table_rows }
 import ./people { invited }
-import ./planning { search }
 import ./booking { book_best }
 
 fn start_booking(agent: TestClient, party: Str) -> BrowserTab {
