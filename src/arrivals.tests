@@ -3,14 +3,24 @@ import test_tabs { css }
 import server/scenarios { TestClient, becomes_true }
 import ./beds { night_in_march, offer_beds }
 import ./booking { best_chain, book_best }
-import ./helpers/dates { march }
+import ./helpers/dates { june, march, set_clock }
 import ./helpers/dike { keeper_of, set_up_dike, usual_request }
+import ./helpers/summer { set_up_summer, vissers }
 import ./inns { change_inn, find_inn }
 import ./itinerary { Request }
 import ./main { play }
 import ./people { invited }
 import ./roles { Role }
 import ./tours { PartyDetails }
+
+pub fn inns_of(keeper: TestClient) -> List<Text> {
+  keeper.send(Server.arrivals.fortnight(none, none)).inns.map(inn => inn.name)
+}
+
+// The two weeks from June 1.
+pub fn evenings_of(host: TestClient, inn_id: Text? = none) -> List<Evening> {
+  host.send(Server.arrivals.fortnight(june(1), inn_id)).evenings
+}
 
 fn parties_seen(keeper: TestClient, inn_id: Text? = none) -> List<Text> {
   coming = keeper.send(Server.arrivals.fortnight(none, inn_id))
@@ -116,6 +126,45 @@ test "a keeper who loses the inn that they had chosen isn't told that their othe
 
     tab.click("Go to the first page")
     expect tab.is_visible("Mill · Mar 1 to Mar 14, 2027") and tab.is_visible("Visser")
+  })
+}
+
+test "from the day after a tour's last, no innkeeper is sent its phone or note"
+    with scenarios, test_tabs {
+  play(() => {
+    at = set_up_summer()
+    arrival = Arrival {
+      tour_id: at.visser,
+      inn_id: at.molen.id,
+      inn: "Molen",
+      party: "Visser",
+      party_size: 4,
+      ride: 40,
+      from: :start("Amsterdam"),
+      next: :inn(InnAddress { name: "Brug", town: "Makkum", phone: "0515 222" }),
+      agent: "ann",
+      phone: vissers.phone,
+      note: vissers.note,
+      is_canceled: false,
+    }
+
+    in_full = Evening { date: june(3), guests: 4, arrivals: [arrival] }
+    withheld = Evening { ..in_full, arrivals: [Arrival { ..arrival, phone: "", note: "" }] }
+
+    set_clock("2027-06-05T23:59:00+02:00")
+    expect evenings_of(at.molen.keeper) == [in_full]
+    set_clock("2027-06-06T00:00:00+02:00")
+    expect evenings_of(at.molen.keeper) == [withheld]
+    change_inn(at.organizer, at.molen.id, inn => inn.keeper_id = at.brug.keeper_id)
+    expect evenings_of(at.brug.keeper, inn_id: at.molen.id) == [withheld]
+    expect evenings_of(at.organizer, inn_id: at.molen.id) == [in_full]
+    expect at.ann.send(Server.tours.one(at.visser)).party == vissers
+
+    tab = at.brug.keeper.open_tab("/arrivals?from=2027-06-03&inn={at.molen.id}")
+    expect tab.is_visible("Visser") and tab.is_visible("4 people") and tab.is_visible("4 guests")
+    expect tab.texts(css(".facts li")) == ["Riding 40 km", "Booked by ann"]
+    expect not tab.received_text().contains(vissers.phone)
+    expect not tab.received_text().contains(vissers.note)
   })
 }
 

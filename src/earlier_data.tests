@@ -10,7 +10,6 @@ import ./account { signed_in }
 import ./changes { change_tour, plan_change }
 import ./helpers/dates { june }
 import ./helpers/summer { wish }
-import ./keepers { inns_of }
 import ./luggage { visser_at_brug, visser_at_molen, ways_of }
 import ./main { play_with }
 import ./people { id_of }
@@ -20,7 +19,7 @@ import ./tour { DailyLimit, NightCount, PartySize, Stop }
 import ./inns
 import ./tours
 import ./beds
-import ./arrivals
+import ./arrivals { inns_of }
 
 // A tour as it was saved before one could be changed.
 data Tour {

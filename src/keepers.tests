@@ -2,21 +2,19 @@
 import calls { Edit, Seen }
 import tasks
 import test_tabs { css }
-import server/scenarios { TestClient }
+import server/scenarios
 import ./account { signed_in }
-import ./arrivals { Arrival, Evening }
+import ./arrivals { evenings_of, inns_of }
 import ./beds { offer_beds }
 import ./booking { best_chain }
-import ./helpers/dates { june, set_clock }
+import ./helpers/dates { june }
 import ./helpers/summer { set_up_summer, Summer, vissers, wish }
 import ./inns { add_inn, change_inn, find_inn, InnDetails }
-import ./itinerary { InnAddress }
 import ./main { play }
 import ./people { id_of, invited }
 import ./planning { plan_for }
 import ./roles { Role }
 import ./route { set_length }
-import ./tours
 
 // Each inn's keeper, in the route's order.
 fn Summer.keepers(self) -> List<Text> {
@@ -32,14 +30,6 @@ fn Summer.give_role(self, id: Str, role: Role) {
 
 fn Summer.name_keeper(self, inn_id: Str, id: Str) {
   change_inn(@organizer, inn_id, inn => inn.keeper_id = id)
-}
-
-pub fn inns_of(keeper: TestClient) -> List<Text> {
-  keeper.send(Server.arrivals.fortnight(none, none)).inns.map(inn => inn.name)
-}
-
-fn evenings_of(host: TestClient, inn_id: Text? = none) -> List<Evening> {
-  host.send(Server.arrivals.fortnight(june(1), inn_id)).evenings
 }
 
 fn saved_beds_and_tours() -> List<scenarios.StoredRow> {
@@ -212,46 +202,5 @@ test "someone who is named on an inn just as they're disabled ends up with none"
       expect replies[0].contains("That innkeeper is disabled.") == listed.is_empty()
       expect replies[1].contains("Molen") != listed.is_empty()
     })
-  })
-}
-
-// ## Past guests
-
-test "from the day after a tour's last, no innkeeper is sent its phone or note"
-    with scenarios, test_tabs {
-  play(() => {
-    at = set_up_summer()
-    arrival = Arrival {
-      tour_id: at.visser,
-      inn_id: at.molen.id,
-      inn: "Molen",
-      party: "Visser",
-      party_size: 4,
-      ride: 40,
-      from: :start("Amsterdam"),
-      next: :inn(InnAddress { name: "Brug", town: "Makkum", phone: "0515 222" }),
-      agent: "ann",
-      phone: vissers.phone,
-      note: vissers.note,
-      is_canceled: false,
-    }
-
-    in_full = Evening { date: june(3), guests: 4, arrivals: [arrival] }
-    withheld = Evening { ..in_full, arrivals: [Arrival { ..arrival, phone: "", note: "" }] }
-
-    set_clock("2027-06-05T23:59:00+02:00")
-    expect evenings_of(at.molen.keeper) == [in_full]
-    set_clock("2027-06-06T00:00:00+02:00")
-    expect evenings_of(at.molen.keeper) == [withheld]
-    at.name_keeper(at.molen.id, at.brug.keeper_id)
-    expect evenings_of(at.brug.keeper, inn_id: at.molen.id) == [withheld]
-    expect evenings_of(at.organizer, inn_id: at.molen.id) == [in_full]
-    expect at.ann.send(Server.tours.one(at.visser)).party == vissers
-
-    tab = at.brug.keeper.open_tab("/arrivals?from=2027-06-03&inn={at.molen.id}")
-    expect tab.is_visible("Visser") and tab.is_visible("4 people") and tab.is_visible("4 guests")
-    expect tab.texts(css(".facts li")) == ["Riding 40 km", "Booked by ann"]
-    expect not tab.received_text().contains(vissers.phone)
-    expect not tab.received_text().contains(vissers.note)
   })
 }

@@ -171,27 +171,3 @@ test "an open page follows a change, and leaves no gap for an inn that has no ph
     expect lines_in(molen) == ["From: Amsterdam", "Next: Haven, Pingjum"]
   })
 }
-
-test "the longest name, town and phone fit a screen that's 320 pixels wide"
-    with scenarios, test_tabs {
-  set_time_limit(3m)
-  play(() => {
-    at = set_up_summer()
-    (name, town, phone) = ("W".repeat(100), "M".repeat(100), "0".repeat(40))
-    change_inn(at.organizer, at.brug.id, inn => {
-      inn.name = name
-      inn.town = town
-      inn.phone = phone
-    })
-
-    for host in [at.molen.keeper, at.brug.keeper, at.organizer] {
-      tab = host.open_tab("/arrivals")
-      tab.resize(320, 800)
-      for part in ["html", "main", ".evening", ".place-line"] {
-        expect not tab.overflows_horizontally(css(part))
-      }
-    }
-
-    expect lines_in(at.molen.keeper.open_tab("/arrivals"))[1] == "Next: {name}, {town}, {phone}"
-  })
-}

@@ -15,20 +15,6 @@ fn open_plan(dike: Dike, width: Int, limit: Int = 75) -> BrowserTab {
   tab
 }
 
-test "the chart shows each town's whole name, on any screen" with scenarios, test_tabs {
-  set_time_limit(3m)
-  play(() => {
-    dike = set_up_dike()
-    change_inn(dike.organizer, dike.mill, inn => inn.town = "Gasselternijveenschemond")
-    change_inn(dike.organizer, dike.ferry, inn => inn.town = "Nieuwerkerk aan den IJssel")
-    for width in [320, 390, 660, 1200] {
-      tab = open_plan(dike, width)
-      expect not tab.overflows_horizontally(css(".chart .place"))
-      expect not tab.overflows_horizontally(css(".chart li"))
-    }
-  })
-}
-
 test "the limit's line never runs through a day's figure" with scenarios, test_tabs {
   set_time_limit(3m)
   width = each(390, 1200)

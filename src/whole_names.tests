@@ -4,6 +4,7 @@ import server/scenarios
 import ./booking { book_best }
 import ./changes { change_tour }
 import ./helpers/dike { set_up_dike }
+import ./helpers/summer { set_up_summer }
 import ./inns { change_inn }
 import ./main { play }
 import ./people { invited }
@@ -109,6 +110,46 @@ test "every screen has an inn's whole name, town and phone" with scenarios, test
     expect_whole(tab, [name])
     tab.click("Remove this inn")
     expect_whole(tab, [name])
+  })
+}
+
+test "the chart shows each town's whole name, on any screen" with scenarios, test_tabs {
+  set_time_limit(3m)
+  play(() => {
+    dike = set_up_dike()
+    change_inn(dike.organizer, dike.mill, inn => inn.town = "Gasselternijveenschemond")
+    change_inn(dike.organizer, dike.ferry, inn => inn.town = "Nieuwerkerk aan den IJssel")
+    for width in [320, 390, 660, 1200] {
+      tab = dike.organizer.open_tab("/plan?start=2027-03-10&nights=2&limit=75")
+      tab.resize(width, 800)
+      expect not tab.overflows_horizontally(css(".chart .place"))
+      expect not tab.overflows_horizontally(css(".chart li"))
+    }
+  })
+}
+
+test "From and Next with the longest name, town and phone fit a screen that's 320 pixels wide"
+    with scenarios, test_tabs {
+  set_time_limit(3m)
+  play(() => {
+    at = set_up_summer()
+    (name, town, phone) = ("W".repeat(100), "M".repeat(100), "0".repeat(40))
+    change_inn(at.organizer, at.brug.id, inn => {
+      inn.name = name
+      inn.town = town
+      inn.phone = phone
+    })
+
+    for host in [at.molen.keeper, at.brug.keeper, at.organizer] {
+      tab = host.open_tab("/arrivals")
+      tab.resize(320, 800)
+      for part in ["html", "main", ".evening", ".place-line"] {
+        expect not tab.overflows_horizontally(css(part))
+      }
+    }
+
+    lines = at.molen.keeper.open_tab("/arrivals").texts(css(".place-line"))
+    expect lines[1] == "Next: {name}, {town}, {phone}"
   })
 }
 
