@@ -21,18 +21,6 @@ fn print_tour(agent: TestClient, id: Str, width: Int = paper_width) -> BrowserTa
   tab
 }
 
-test "a long tour's printout has every day's bar" with scenarios, test_tabs {
-  set_time_limit(2m)
-  nights = each(10, 13)
-  play(() => {
-    organizer = set_up_sample()
-    tab = print_tour(organizer, book_best(organizer, "Visser", couple(nights)))
-    bars = tab.bounding_boxes(css(".bar"))
-    expect bars.size == nights + 1 and bars.all(bar => bar.x + bar.width <= F64(paper_width))
-    expect not tab.overflows_horizontally(css(".scroller"))
-  })
-}
-
 // Each day has its bar, distance, place and date on the paper, clear of every other, and its row.
 fn expect_whole_printout(agent: TestClient, id: Str, width: Int) {
   (days, tab) =
@@ -66,15 +54,20 @@ fn add_five_inns(organizer: TestClient) {
   }
 }
 
+fn book_and_print(organizer: TestClient, request: Request) {
+  id = book_best(organizer, "Visser", request)
+  expect_whole_printout(organizer, id, paper_width)
+  organizer.send(Server.tours.cancel(id))
+}
+
 test "a tour of any length is printed whole" with scenarios, test_tabs {
   set_time_limit(5m)
   play(() => {
     organizer = set_up_sample()
+    for nights in [10, 13] { book_and_print(organizer, couple(nights)) }
     add_five_inns(organizer)
     for nights in 1..=21 {
-      id = book_best(organizer, "Visser", Request { ..couple(nights), daily_limit: 250 })
-      expect_whole_printout(organizer, id, paper_width)
-      organizer.send(Server.tours.cancel(id))
+      book_and_print(organizer, Request { ..couple(nights), daily_limit: 250 })
     }
   })
 }

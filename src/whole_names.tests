@@ -11,26 +11,6 @@ import ./people { invited }
 import ./sample { couple, set_up_sample }
 import ./tours
 
-test "a tour's page has an inn's whole name and phone on a wide screen" with scenarios, test_tabs {
-  set_time_limit(2m)
-  play(() => {
-    organizer = set_up_sample()
-    id = book_best(organizer, "Visser", couple(6))
-    first = organizer.send(Server.tours.one(id)).itinerary.days[0]
-    expect first.inn == "De Gouden Hoorn"
-    change_inn(organizer, first.inn_id else panic("no inn"), inn => {
-      inn.name = "Hotel Café Restaurant De Gouden Hoorn"
-      inn.phone = "+31 227 123 456 / +31 6 1234 5678"
-    })
-
-    tab = organizer.open_tab("/tours/{id}")
-    for width in [1024, 1280, 1920] {
-      tab.resize(width, 800)
-      expect not tab.overflows_horizontally(css(".days td"))
-    }
-  })
-}
-
 // This leaves out a table's rows and what's around it, which overhang a little by design.
 const holders = ":is(main, dialog) :not(:has(tr), tr, option, .scroller, .chart), div:has(> table):not(.bed-grid), dialog, [popover] span"
 
@@ -69,7 +49,13 @@ test "every screen has an inn's whole name, town and phone" with scenarios, test
       (inn.name, inn.town, inn.phone, inn.keeper_id) = (name, town, phone, keeper_id)
     })
 
-    tab = organizer.open_tab("/")
+    // Nor may the room for them be taken from another of the tour's cells.
+    tab = organizer.open_tab("/tours/{id}")
+    for width in [1024, 1280, 1920] {
+      tab.resize(width, 800)
+      expect not tab.overflows_horizontally(css(".days td"))
+    }
+
     for address in [
       "/tours/{id}",
       "/tours/{id}/change?people=3",
