@@ -1,10 +1,12 @@
 // Changing a tour, as agents do it on the page.
+import calls { Edit }
 import test_tabs { BrowserTab, css }
 import server/scenarios { becomes_true, wait }
 import ./helpers/planner { entries, is_dimmed, search }
 import ./helpers/summer { set_up_summer, Summer, wish }
 import ./itinerary { Request }
 import ./main { play }
+import ./route { dike_route, RouteDetails }
 import ./tours
 
 fn show_change(at: Summer, request: Request) -> BrowserTab {
@@ -119,5 +121,36 @@ test "an open plan is withdrawn when its tour is canceled" with scenarios, test_
     at.organizer.send(Server.tours.cancel(at.visser))
     expect becomes_true(15s, () => tab.is_visible("This tour is canceled, so it can't be changed."))
     expect not tab.is_visible("Confirm the change")
+  })
+}
+
+test "one press cancels a tour that was moved while the question was open"
+    with scenarios, test_tabs {
+  play(() => {
+    at = set_up_summer()
+    tab = at.ann.open_tab("/tours/{at.visser}")
+    tab.click("Cancel the tour")
+    expect tab.is_visible("Cancel the tour for Visser?")
+    at.change(wish(start: 20), by: at.organizer)
+    tab.click("Cancel every night")
+    expect at.tour().status is :canceled and at.tour().itinerary.request == wish(start: 20)
+    expect at.booked().is_empty()
+  })
+}
+
+test "a new name for the finish is nothing to change, and comes with the next change"
+    with scenarios, test_tabs {
+  play(() => {
+    at = set_up_summer()
+    renamed = RouteDetails { ..dike_route(160), finish: "Franeker" }
+    _ = at.organizer.send(Server.route.describe(Edit.of(some(dike_route(160)), some(renamed))))
+    tab = at.ann.open_tab("/tours/{at.visser}/change")
+    expect tab.is_visible("There's nothing to change") and not tab.is_visible("Confirm the change")
+    expect at.change(wish()) fails e and e.kind is :invalid
+    expect at.tour().itinerary.days.last()?.to == "Harlingen"
+
+    search(tab, wish(people: 5))
+    tab.click("Confirm the change")
+    expect at.tour().itinerary.days.last()?.to == "Franeker"
   })
 }

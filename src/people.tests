@@ -74,6 +74,16 @@ test "an organizer can disable another, even the first, but not themselves" with
   })
 }
 
+test "an invitation still works once the organizer who sent it is disabled" with scenarios {
+  play(() => {
+    ((eve, eve_id), since) = (invited("eve", :organizer), checkpoint())
+    _ = eve.send(Server.people.invite("cor", "cor@example.com", :agent))
+    _ = signed_in("admin").send(Server.people.set_disabled(eve_id, true))
+    anonymous().send(Server.reset.set_password(mailed_code("cor", since), "a-password"))
+    expect signed_in("cor").send(Server.account.me()).role is :agent
+  })
+}
+
 test "when two organizers demote each other at once, one of them stays" with scenarios {
   play(() => {
     ((ann, ann_id), first) = (invited("ann", :organizer), signed_in("admin"))

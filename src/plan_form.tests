@@ -1,16 +1,17 @@
 // The form above a plan, on Plan and on "Change the tour".
+import calls { Edit }
 import test_tabs { BrowserTab, css }
-import server/scenarios
+import server/scenarios { becomes_true }
 import ./beds { offer_beds }
 import ./booking { book_best }
 import ./helpers/dates { june }
 import ./helpers/planner { entries, find, is_dimmed }
-import ./helpers/summer { set_up_summer, Summer, wish }
+import ./helpers/summer { set_up_summer, Summer, vissers, wish }
 import ./itinerary { Request }
 import ./main { play }
 import ./people { invited }
 import ./sample { couple, set_up_sample }
-import ./tours
+import ./tours { PartyDetails }
 
 // ## Back and Forward
 
@@ -216,5 +217,35 @@ test "a press is stopped even if the plan had no beds in between" with scenarios
     expect not tab.is_visible("Confirm the change")
     at.change(wish(start: 20), by: at.organizer)
     expect_second_press_saves(at, tab, wish(people: 5, start: 20))
+  })
+}
+
+test "an edit to the party doesn't stop a press, and the printout leaves the change out"
+    with scenarios, test_tabs {
+  play(() => {
+    at = set_up_summer()
+    tab = open_change(at)
+    find(tab, "People", "5")
+    edited = PartyDetails { ..vissers, name: "De Visser", note: "Two vegans" }
+    _ = at.organizer.send(Server.tours.edit_party(at.visser, Edit.of(vissers, edited)))
+    expect becomes_true(15s, () => tab.is_visible("Change the tour for De Visser"))
+    tab.click("Confirm the change")
+    expect at.tour().itinerary.request == wish(people: 5)
+    expect tab.is_visible("Changes") and tab.is_visible("Cancel the tour")
+
+    tab.set_printing(true)
+    expect tab.is_visible("Molen") and tab.is_visible("Brug")
+    expect not tab.is_visible("Changes") and not tab.is_visible("Cancel the tour")
+  })
+}
+
+test "a link that has all four values alters them all, at the first press"
+    with scenarios, test_tabs {
+  play(() => {
+    at = set_up_summer()
+    at.change(wish(start: 20), by: at.organizer)
+    tab = at.ann.open_tab("/tours/{at.visser}/change?people=5&start=2027-06-03&nights=2&limit=65")
+    tab.click("Confirm the change")
+    expect at.tour().itinerary.request == wish(people: 5)
   })
 }

@@ -3,9 +3,10 @@ import server/scenarios { TestClient, becomes_true, wait }
 import ./account { signed_in }
 import ./beds { offer_beds }
 import ./booking { book_best }
-import ./helpers/dates { march }
+import ./helpers/dates { june, march }
 import ./helpers/dike { set_up_dike, usual_request }
 import ./helpers/planner { is_dimmed, search }
+import ./helpers/summer { set_up_summer, wish }
 import ./inns { add_inn }
 import ./main { play }
 import ./people { invited }
@@ -50,6 +51,24 @@ test "the planner shows the best chain's figures, bars and days" with scenarios,
   })
 }
 
+test "the chart has the limit for as long as that's within twice the longest day"
+    with scenarios, test_tabs {
+  play(() => {
+    tab = set_up_summer().ann.open_tab("/plan")
+    cases: List<(DailyLimit, Text, Bool)> = [
+      (60, "Right at the limit", true),
+      (120, "60 km under the limit", true),
+      (120.1, "60.1 km under the limit", false),
+    ]
+    for (limit, words, is_charted) in cases {
+      search(tab, wish(people: 2, start: 15, limit: limit))
+      expect tab.is_visible(words)
+      expect tab.count(css(".plot .limit")) == if is_charted { 3 } else { 0 }
+      expect tab.count(css(".key .limit")) == if is_charted { 1 } else { 0 }
+    }
+  })
+}
+
 test "an open plan follows the beds, until it no longer fits" with scenarios, test_tabs {
   play(() => {
     (dike, tab) = (set_up_dike(), open_planner())
@@ -80,6 +99,20 @@ test "the planner says why there's no chain" with scenarios, test_tabs {
     tab.type("People", "0")
     tab.click("Find the chain")
     expect tab.is_visible("A party has 1 to 60 people.")
+  })
+}
+
+test "the planner says when the inns with room are in the wrong order" with scenarios, test_tabs {
+  play(() => {
+    at = set_up_summer()
+    offer_beds(at.molen.keeper, at.molen.id, june(10), june(10), 0)
+    offer_beds(at.brug.keeper, at.brug.id, june(11), june(11), 0)
+    tab = at.ann.open_tab("/plan")
+    search(tab, wish(people: 2, start: 10))
+    expect tab.is_visible(
+      "Some inn has room on each night, but they don't come in order along the route."
+    )
+    expect tab.texts(css(".alternatives a")) == ["Start on Wed, Jun 9", "Start on Fri, Jun 11"]
   })
 }
 

@@ -9,6 +9,7 @@ import ./itinerary { Request }
 import ./main { play }
 import ./route { set_length }
 import ./sample { couple, offer_nine_beds, set_up_sample }
+import ./tour { NightCount }
 import ./tours
 
 // Upright A4 has this many pixels between Chromium's margins.
@@ -68,6 +69,33 @@ test "a tour of any length is printed whole" with scenarios, test_tabs {
     add_five_inns(organizer)
     for nights in 1..=21 {
       book_and_print(organizer, Request { ..couple(nights), daily_limit: 250 })
+    }
+  })
+}
+
+test "a printed chart shares its days evenly among rows of up to eight, all to one scale"
+    with scenarios, test_tabs {
+  set_time_limit(2m)
+  play(() => {
+    organizer = set_up_sample()
+    add_five_inns(organizer)
+    cases: List<(NightCount, List<Int>)> = [(7, [8]), (8, [5, 4]), (21, [8, 8, 6])]
+    for (nights, rows) in cases {
+      id = book_best(organizer, "Visser", Request { ..couple(nights), daily_limit: 250 })
+      tab = print_tour(organizer, id)
+      var bars_by_top = Map<Int, Int>()
+      for plot in tab.bounding_boxes(css(".plot")) {
+        bars_by_top.get_or_insert(plot.y.round().to_int() else panic("not a number"), 0) += 1
+      }
+
+      expect bars_by_top.values() == rows
+
+      days = organizer.send(Server.tours.one(id)).itinerary.days
+      bars = tab.bounding_boxes(css(".bar"))
+      scale = bars[0].height / F64(days[0].distance.units)
+      for index, bar in bars {
+        expect (bar.height - scale * F64(days[index].distance.units)).abs() < 1.0
+      }
     }
   })
 }
