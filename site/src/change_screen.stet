@@ -9,7 +9,7 @@ import ../../share/distance { in_km }
 import ../../src/changes { ChangePlan, Proposal }
 import ../../src/itinerary { Difference, Itinerary }
 import ../../src/tour { DailyLimit, NightCount, PartySize }
-import ./choices { Choices, TourToChange }
+import ./choices { Choices, TourToChange, Value }
 import ./difference { NightList, Values }
 import ./layout { Shell }
 import ./plan_screen { Planner }
@@ -24,6 +24,13 @@ view ChangeScreen(
   limit: DailyLimit? = none,
 ) at "/tours/{id}/change" in Shell {
   live shown = await Server.changes.plan(id, people, start, nights, limit)
+  live tour = TourToChange { id, booked: @shown.booked.request }
+  live altered = Value.all.filter(value => match value {
+    :party_size => people is not none
+    :start => start is not none
+    :nights => nights is not none
+    :daily_limit => limit is not none
+  })
 
   <title>"Change the tour for {@shown.party}"</title>
   <header>
@@ -35,8 +42,7 @@ view ChangeScreen(
   </header>
   <Planner
     plan={@shown.plan}
-    choices={Choices { party_size: people, start, nights, daily_limit: limit }}
-    tour={TourToChange { id, booked: @shown.booked.request }}
+    choices={Choices.of(@shown.plan.request, tour: @tour, altered: @altered)}
   >
     <Answer id={id} shown={@shown}/>
   </Planner>

@@ -5,11 +5,11 @@ import time { Date }
 import ../../share/distance { in_km }
 import ../../src/itinerary { Request }
 import ../../src/planning { Plan }
-import ./choices { Choices, TourToChange }
+import ./choices { Choices }
 import ./ride_chart { longest_day }
 import ./words
 
-pub view NoChain(plan: Plan, choices: Choices, tour: TourToChange?) {
+pub view NoChain(plan: Plan, choices: Choices) {
   (title, detail) = explain(plan) else return
 
   <div class="verdict refused" role="status">
@@ -19,7 +19,7 @@ pub view NoChain(plan: Plan, choices: Choices, tour: TourToChange?) {
       <div class="row alternatives">
         "Any one of these would work:"
         for i, other in plan.alternatives key i {
-          <a class="button" href={choices.taking(other, tour).address(tour)}>
+          <a class="button" href={choices.taking(other).address()}>
             {difference(plan.request, other)}
           </a>
         }

@@ -4,7 +4,7 @@ import time { Date }
 import ../../src/planning { Plan }
 import ../../src/tour { DailyLimit, NightCount, PartySize }
 import ./booking { Offer }
-import ./choices { Choices, TourToChange }
+import ./choices { Choices }
 import ./free_beds { FreeBeds }
 import ./itinerary_view { ItineraryView }
 import ./layout { Shell }
@@ -32,13 +32,13 @@ view PlanScreen(
 }
 
 // Once the form has been edited, the answer below it is for another request, so it can't be booked.
-// `tour` is the tour that's being changed, if one is, and `children` say what can be done next.
-pub view Planner(plan: Plan, choices: Choices, tour: TourToChange? = none, children: view()) {
+// `children` say what can be done next.
+pub view Planner(plan: Plan, choices: Choices, children: view()) {
   var is_edited = false
 
-  <RequestForm request={plan.request} choices={choices} tour={tour} is_edited={edit @is_edited}/>
-  <div class="stack roomy outcome" inert={@is_edited} key={choices.address(tour)}>
-    <NoChain plan={plan} choices={choices} tour={tour}/>
+  <RequestForm choices={choices} is_edited={edit @is_edited}/>
+  <div class="stack roomy outcome" inert={@is_edited} key={choices.address()}>
+    <NoChain plan={plan} choices={choices}/>
     children()
     if plan.outcome is :fits(best) | :too_long(best) { <ItineraryView itinerary={best}/> }
     if not plan.inns.is_empty() { <FreeBeds plan={plan}/> }
