@@ -1,7 +1,6 @@
 // Booking the chain that the planner has found.
 import calls
 import editing { Draft }
-import icons { Icon }
 import router
 import widgets/dialog
 import widgets/toasts
@@ -9,24 +8,20 @@ import ../../share/distance { in_km }
 import ../../src/booking
 import ../../src/itinerary { Itinerary }
 import ../../src/tours { PartyDetails }
+import ./chain_fits { ChainFits }
 import ./layout { DialogButtons, Field }
 import ./ride_chart { longest_day }
 import ./words
 
 // If the chain changes while it's shown, the next press is stopped, so that nobody books inns that
 // they haven't seen.
-pub view Offer(chain: Itinerary) {
+pub view BookingOffer(chain: Itinerary) {
   live decision = calls.deciding_on(chain)
   var is_booking = false
 
-  <div class="verdict" role="status">
-    <Icon name={icons.circle_check}/>
-    <hgroup>
-      <h2>"There are beds every night"</h2>
-      <p>{words.summary(chain.request)}</p>
-    </hgroup>
+  <ChainFits request={chain.request}>
     <button class="primary" on.click={@is_booking = true}>"Book this chain"</button>
-  </div>
+  </ChainFits>
   if @is_booking {
     <BookingDialog chain={chain} seen={@decision.seen} on.close={@is_booking = false}/>
   }

@@ -9,12 +9,12 @@ import ../../share/distance { in_km }
 import ../../src/changes { ChangePlan, Proposal }
 import ../../src/itinerary { Difference, Itinerary }
 import ../../src/tour { DailyLimit, NightCount, PartySize }
+import ./chain_fits { ChainFits }
 import ./choices { Choices, TourToChange, Value }
 import ./difference { NightList, Values }
 import ./layout { Shell }
 import ./plan_screen { Planner }
 import ./ride_chart { longest_day }
-import ./words
 
 view ChangeScreen(
   id: Text,
@@ -50,7 +50,7 @@ view ChangeScreen(
 
 // This lasts for as long as one plan is open.
 view Answer(id: Text, shown: ChangePlan) {
-  var first_revision = shown.revision
+  var opening_revision = shown.revision
 
   if shown.changes_nothing {
     <NothingToChange/>
@@ -58,9 +58,9 @@ view Answer(id: Text, shown: ChangePlan) {
   }
 
   if shown.plan.outcome is :fits(chain) {
-    <Offer
+    <ChangeOffer
       proposal={Proposal { tour_id: id, revision: shown.revision, chain }}
-      first_revision={@first_revision}
+      comes_with_change={shown.revision != @opening_revision}
     />
   }
   if shown.plan.outcome is :fits(chain) | :too_long(chain) and shown.nights is some(difference) {
@@ -78,32 +78,30 @@ view NothingToChange() {
   </div>
 }
 
-// If the chain or the tour changes while it's shown, the next press is stopped.
-view Offer(proposal: Proposal, first_revision: Int) {
+// A change that the person may not have noticed stops their next press, in one of two ways:
+// - If the chain or the tour changes while this offer is shown, `decision` stops it.
+// - If the plan had no chain, or nothing to change, someone else's change to the tour can be what
+//   makes this offer appear. A decision only knows of later changes, so `needs_warning` stops it.
+view ChangeOffer(proposal: Proposal, comes_with_change: Bool) {
   live decision = calls.deciding_on(proposal)
+  var needs_warning = comes_with_change
 
-  // The decision misses a change to the tour that has brought this offer.
-  var is_unexpected = proposal.revision != first_revision
+  fn warn_once() {
+    if not @needs_warning { return }
+    @needs_warning = false
+    fail calls.invalid("This tour has changed since you opened it. Look again, and then confirm.")
+  }
 
   fn confirm() {
-    if @is_unexpected {
-      @is_unexpected = false
-      fail calls.invalid("This tour has changed since you opened it. Look again, and then confirm.")
-    }
-
+    warn_once()
     await Server.changes.confirm(@decision.seen)
     toasts.show("The tour is changed.", kind: :success)
     router.push("/tours/{proposal.tour_id}")
   }
 
-  <div class="verdict" role="status">
-    <Icon name={icons.circle_check}/>
-    <hgroup>
-      <h2>"There are beds every night"</h2>
-      <p>{words.summary(proposal.chain.request)}</p>
-    </hgroup>
+  <ChainFits request={proposal.chain.request}>
     <button class="primary" on.click={await confirm()}>"Confirm the change"</button>
-  </div>
+  </ChainFits>
 }
 
 view Comparison(booked: Itinerary, chain: Itinerary, nights: Difference) {

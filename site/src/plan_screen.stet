@@ -3,7 +3,7 @@
 import time { Date }
 import ../../src/planning { Plan }
 import ../../src/tour { DailyLimit, NightCount, PartySize }
-import ./booking { Offer }
+import ./booking { BookingOffer }
 import ./choices { Choices }
 import ./free_beds { FreeBeds }
 import ./itinerary_view { ItineraryView }
@@ -27,7 +27,7 @@ view PlanScreen(
     </hgroup>
   </header>
   <Planner plan={@plan} choices={Choices.of(@plan.request)}>
-    if @plan.outcome is :fits(best) { <Offer chain={best}/> }
+    if @plan.outcome is :fits(best) { <BookingOffer chain={best}/> }
   </Planner>
 }
 
