@@ -40,20 +40,7 @@ pub view SeasonForm(inn_id: Text, first: Date) {
   var is_first_unsaved = false
   var is_last_unsaved = false
   var beds_each_night = ""
-
-  // After a reload or Back, Stet only puts back what was typed since the month was turned, which
-  // may be a number without its dates. It leaves a field alone if that has another key by then, so
-  // the number's key has the turns, and the date that the form opened with.
-  var address = router.url
-  var turns = 0
-  var first_suggested = first
-
-  task count_turns {
-    restart on router.url
-
-    if router.url != @address { @turns += 1 }
-    @address = router.url
-  }
+  live beds_field = keyed_by_month(first)
 
   // allow(unchecked-edit): it only suggests dates, and shows no saved number of beds.
   <form
@@ -92,7 +79,7 @@ pub view SeasonForm(inn_id: Text, first: Date) {
     <Field
       label="Beds each night"
       name="beds"
-      key={(@first_suggested, @turns)}
+      key={@beds_field.key}
       value={edit @beds_each_night}
       type="number"
       min="0"
@@ -101,6 +88,23 @@ pub view SeasonForm(inn_id: Text, first: Date) {
     <small class="muted">"This replaces the numbers for those nights. Enter 0 to close."</small>
     <button class="primary">"Set beds"</button>
   </form>
+}
+
+// After a reload or Back, Stet only puts back what was typed since the month was turned, which may
+// be a number without its dates. It leaves a field alone if that has another key by then, so the
+// number's key has the turns, and the date that the form opened with.
+helper keyed_by_month(first: Date) {
+  var first_suggested = first
+  var address = router.url
+  var turns = 0
+  pub live key = (@first_suggested, @turns)
+
+  task count_turns {
+    restart on router.url
+
+    if router.url != @address { @turns += 1 }
+    @address = router.url
+  }
 }
 
 // Takes each new suggestion, unless it has a date that was typed and isn't saved yet.
