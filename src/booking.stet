@@ -59,14 +59,10 @@ export mutation book(
 
   access.permit(user, :plan)
   request = seen.value.request
-  calendar.check_open(request.start, calendar.today(tx.now))
-  route = db.route else fail calls.invalid(none_left)
-  stops = planning.best_stops(db, route, request, own: none) else fail calls.invalid(none_left)
-  best = Itinerary(db, request, route, stops)
-  prove best.is_within_limit() == promises.can_ride(route, stops, request.daily_limit.units)
-  if not best.is_within_limit() { fail calls.invalid(none_left) }
-  seen.check_unchanged(best, message: plan_changed)
-  save(edit db, edit tx, request, route, stops, party.to_row())
+  best = planning.chain_to_save(db, calendar.today(tx.now), request, own: none)
+    else fail calls.invalid(none_left)
+  seen.check_unchanged(best.shown, message: plan_changed)
+  save(edit db, edit tx, request, best.route, best.stops, party.to_row())
 }
 
 pub fn save(

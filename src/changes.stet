@@ -128,14 +128,10 @@ export mutation confirm(user: User, edit db: State, edit tx: Tx, seen: Seen<Prop
   (id, request, today) = (seen.value.tour_id, seen.value.chain.request, calendar.today(tx.now))
   booked = tour_to_change(db, user, today, id)
   if booked.revision != seen.value.revision { fail calls.invalid(tour_changed) }
-  calendar.check_open(request.start, today)
-  route = db.route else fail calls.invalid(none_left)
-  stops = planning.best_stops(db, route, request, own: booked) else fail calls.invalid(none_left)
-  best = Itinerary(db, request, route, stops)
-  if not best.is_within_limit() { fail calls.invalid(none_left) }
-  seen.check_unchanged(Proposal { ..seen.value, chain: best }, message: plan_changed)
-  if is_same(booked, best) { fail calls.invalid(nothing_to_change) }
-  save(edit db, tx, id, booked, booked.changed(request, route, stops))
+  best = planning.chain_to_save(db, today, request, own: booked) else fail calls.invalid(none_left)
+  seen.check_unchanged(Proposal { ..seen.value, chain: best.shown }, message: plan_changed)
+  if is_same(booked, best.shown) { fail calls.invalid(nothing_to_change) }
+  save(edit db, tx, id, booked, booked.changed(request, best.route, best.stops))
 }
 
 // The new beds are taken and the old ones freed by the one row, since guests are counted from it.

@@ -115,8 +115,34 @@ fn outcome_of(db: State, route: Route, request: Request, own: Tour?) -> Outcome 
   if best.is_within_limit() { :fits(best) } else { :too_long(best) }
 }
 
+// A chain as it's saved, and as an agent is shown it.
+pub data Chain { route: Route, stops: List<Stop>, shown: Itinerary }
+
+// Returns the chain to book, or to change `own` to, if there's one within the party's limit. Fails
+// if a tour can't start on that date.
+pub fn chain_to_save(db: State, today: Date, request: Request, own: Tour?) -> Chain? {
+  claim succeeds == calendar.is_open(request.start, today)
+  claim if succeeds and result is some(chain) {
+    db.route == chain.route
+      and promises.is_best_chain(db, chain.route, request, chain.stops, own)
+      and promises.can_ride(chain.route, chain.stops, request.daily_limit.units)
+      and promises.shows(chain.shown, chain.route, request, chain.stops)
+  }
+
+  claim if succeeds and result is none and db.route is some(described) {
+    not promises.has_chain(db, described, request, request.daily_limit.units, own)
+  }
+
+  calendar.check_open(request.start, today)
+  route = try db.route
+  stops = try best_stops(db, route, request, own)
+  shown = Itinerary(db, request, route, stops)
+  prove shown.is_within_limit() == promises.can_ride(route, stops, request.daily_limit.units)
+  if shown.is_within_limit() { Chain { route, stops, shown } } else { none }
+}
+
 // Returns the chain with the shortest longest day, which may be over the party's limit.
-pub fn best_stops(db: State, route: Route, request: Request, own: Tour?) -> List<Stop>? {
+fn best_stops(db: State, route: Route, request: Request, own: Tour?) -> List<Stop>? {
   claim if result is some(stops) { promises.is_best_chain(db, route, request, stops, own) }
   claim if result is none {
     every limit: Int { not promises.has_chain(db, route, request, limit, own) }

@@ -8,7 +8,7 @@ import ./access
 import ./beds
 import ./booking
 import ./calendar
-import ./itinerary { Itinerary, Request }
+import ./itinerary { Request }
 import ./planning
 import ./promises
 import ./state { BedCount, Inn, Party, Route, State }
@@ -126,12 +126,12 @@ export mutation load(user: User, edit db: State, edit tx: Tx) {
 fn book(edit db: State, edit tx: Tx, number: Int, wanted: SampleTour) {
   proved require db.route == sample_route
 
-  start = calendar.days_after(calendar.today(tx.now), wanted.days_ahead)
+  today = calendar.today(tx.now)
+  start = calendar.days_after(today, wanted.days_ahead)
   request = Request { party_size: wanted.size, start, nights: wanted.nights, daily_limit: 90 }
-  stops = planning.best_stops(db, sample_route, request, own: none) else return
-  if not Itinerary(db, request, sample_route, stops).is_within_limit() { return }
+  best = planning.chain_to_save(db, today, request, own: none) else return
   party = Party { name: wanted.party, phone: "06 5550 01{number.zero_pad(2)}", note: wanted.note }
-  _ = booking.save(edit db, edit tx, request, sample_route, stops, party)
+  _ = booking.save(edit db, edit tx, request, best.route, best.stops, party)
 }
 
 // Each inn is closed or half full now and then, so that the best chain differs from day to day.
