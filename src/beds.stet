@@ -12,12 +12,18 @@ pub type Weekday = Int where 1 <= it <= 7
 pub type Weekdays = List<Weekday> where it.size <= 7, "A week has seven days."
 
 // `is_open` says whether the night's beds can still be changed.
-pub data Night { key date: Date, offered: BedCount, booked: Int, is_open: Bool }
+pub data NightBeds { key date: Date, offered: BedCount, booked: Int, is_open: Bool }
 
-pub data InnMonth { inn_name: Text, town: Text, month: YearMonth, today: Date, nights: List<Night> }
+pub data InnMonth {
+  inn_name: Text,
+  town: Text,
+  month: YearMonth,
+  today: Date,
+  nights: List<NightBeds>,
+}
 
-fn night_at(db: State, inn_id: Str, date: Date, today: Date) -> Night {
-  Night {
+fn night_at(db: State, inn_id: Str, date: Date, today: Date) -> NightBeds {
+  NightBeds {
     date,
     offered: db.beds_offered(inn_id, date),
     booked: db.beds_booked(inn_id, date),
@@ -35,7 +41,7 @@ export query month(user: User, db: State, now: Now, inn_id: Text, wanted: YearMo
   InnMonth { inn_name: inn.name, town: inn.town, month: shown, today, nights }
 }
 
-pub data InnNights { key id: Text, name: Text, town: Text, km: Km, nights: List<Night> }
+pub data InnNights { key id: Text, name: Text, town: Text, km: Km, nights: List<NightBeds> }
 
 pub data Occupancy { first: Date, last: Date, inns: List<InnNights> }
 

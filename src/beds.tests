@@ -15,7 +15,7 @@ pub fn offer_beds(host: TestClient, inn_id: Str, first: Date, last: Date, beds: 
   _ = host.send(Server.beds.set_season(inn_id, season))
 }
 
-pub fn night_in_march(host: TestClient, inn_id: Str, day: Int) -> Night {
+pub fn night_in_march(host: TestClient, inn_id: Str, day: Int) -> NightBeds {
   copy host.send(Server.beds.month(inn_id, march(1).year_month())).nights[day - 1]
 }
 

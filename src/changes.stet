@@ -202,7 +202,7 @@ fn tour_to_change(db: State, user: User, today: Date, id: Str) -> Tour {
     fail calls.forbidden("This tour is canceled, so it can't be changed.")
   }
 
-  if not booked.is_open(today) {
+  if not booked.can_be_changed(today) {
     fail calls.forbidden(
       "This tour started on {calendar.in_words(booked.start)}, so it can't be changed."
     )

@@ -54,8 +54,8 @@ pub fn Tour.date_of(self, night: Int) -> Date { calendar.days_after(@start, nigh
 
 pub fn Tour.last_day(self) -> Date { @date_of(@nights) }
 
-// Whether it can still be changed or canceled.
-pub fn Tour.is_open(self, today: Date) -> Bool { not @is_canceled and today <= @start }
+// It can be canceled for just as long.
+pub fn Tour.can_be_changed(self, today: Date) -> Bool { not @is_canceled and today <= @start }
 
 pub fn Tour.request(self) -> Request {
   Request { party_size: @party_size, start: @start, nights: @nights, daily_limit: @daily_limit }

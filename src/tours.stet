@@ -58,8 +58,7 @@ pub data BookedTour {
   party: PartyDetails,
   agent: Text,
   status: Status,
-  may_change: Bool,
-  may_cancel: Bool,
+  may_change: Bool,  // or cancel
   itinerary: Itinerary,
   history: List<PastChange>,
 }
@@ -71,8 +70,7 @@ export query one(user: User, db: State, now: Now, id: Text) -> BookedTour {
     party: PartyDetails(access.party_of(db, user, id)),
     agent: account.name_of(db, booked.agent_id),
     status: status_of(booked, today),
-    may_change: booked.is_open(today),
-    may_cancel: booked.is_open(today),
+    may_change: booked.can_be_changed(today),
     itinerary: Itinerary.of(db, booked),
     history: access.history_of(db, user, id).map(change => PastChange(db, change)),
   }
@@ -135,7 +133,7 @@ export mutation cancel(user: User, edit db: State, edit tx: Tx, id: Text) {
 
   booked = access.own_tour(db, user, id)
   if booked.is_canceled { return }
-  if not booked.is_open(calendar.today(tx.now)) {
+  if not booked.can_be_changed(calendar.today(tx.now)) {
     fail calls.invalid(
       "This tour started on {calendar.in_words(booked.start)}, so it can't be canceled."
     )

@@ -24,7 +24,7 @@ test "a tour can be canceled up to its start date, and is past after its last da
     ann.send(Server.tours.cancel(first))
 
     wait(24h)
-    expect not ann.send(Server.tours.one(second)).may_cancel
+    expect not ann.send(Server.tours.one(second)).may_change
     expect ann.send(Server.tours.cancel(second)) fails e
       and e.message == "This tour started on 2 March 2027, so it can't be canceled."
     wait(24h)

@@ -5,11 +5,11 @@ import router
 import time { Date }
 import widgets/dialog
 import widgets/toasts
-import ../../src/beds { Night }
+import ../../src/beds { NightBeds }
 import ./layout { DialogButtons, Field }
 import ./words
 
-pub view NightDialog(inn_id: Text, night: Night, on.close) {
+pub view NightDialog(inn_id: Text, night: NightBeds, on.close) {
   var draft = Draft.of(night.offered)
   live title = locale.date(night.date, :full)
 

@@ -2,7 +2,7 @@
 import icons { Icon }
 import locale
 import time { Date, YearMonth }
-import ../../src/beds { Night }
+import ../../src/beds { NightBeds }
 import ./bed_forms { NightDialog, SeasonForm }
 import ./layout { Shell }
 import ./words
@@ -53,7 +53,7 @@ view InnBeds(id: Text, month: YearMonth? = none) at "/beds/{id}" in Shell {
   }
 }
 
-view NightTile(night: Night, today: Date, on.open) {
+view NightTile(night: NightBeds, today: Date, on.open) {
   live summary = if night.offered == 0 { "No beds" } else { words.beds(night.offered) }
 
   <button

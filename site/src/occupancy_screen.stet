@@ -2,7 +2,7 @@
 import locale
 import router
 import time { Date }
-import ../../src/beds { InnNights, Night }
+import ../../src/beds { InnNights, NightBeds }
 import ./bed_grid { BedGrid, GridInn, GridNight }
 import ./hosting { FortnightPicker, NoInns }
 import ./layout { Shell }
@@ -56,7 +56,7 @@ fn grid_inn(inn: InnNights) -> GridInn {
   }
 }
 
-fn grid_night(night: Night) -> GridNight {
+fn grid_night(night: NightBeds) -> GridNight {
   if night.offered == 0 { return GridNight { text: "–", shade: :plain } }
   text = "{night.booked}/{night.offered}"
   if night.booked == night.offered { return GridNight { text, shade: :solid } }

@@ -43,8 +43,6 @@ view TourScreen(id: Text) at "/tours/{id}" in Shell {
         <a class="button" href="/tours/{id}/change">
           <Icon name={icons.calendar_sync}/>"Change the tour"
         </a>
-      }
-      if @booked.may_cancel {
         <button class="ghost danger" on.click={await cancel()}>"Cancel the tour"</button>
       }
     </div>
