@@ -4,6 +4,10 @@ import server/backend { Now, User }
 import ../share/distance { Km }
 import ./access
 import ./account
+import ./arrival_promises {
+  adds_up, has_all_guests, has_guests_on, has_only_own_guests, is_all_theirs, is_complete, is_due,
+  lists, may_see, sends_luggage_right, withholds_phones,
+}
 import ./calendar
 import ./itinerary { InnAddress }
 import ./promises
@@ -50,70 +54,12 @@ pub data Fortnight {
 
 // Gives two weeks at one inn, or at all of the user's, from today if there's no date.
 export query fortnight(user: User, db: State, now: Now, from: Date?, inn_id: Text?) -> Fortnight {
-  // Only the user's own guests are sent, each on the date that they come, or were going to.
-  claim if succeeds {
-    every sent in result.evenings {
-      every arrival in sent.arrivals { may_see(db, user, calendar.today(now), arrival, sent.date) }
-    }
-  }
+  claim if succeeds { is_all_theirs(db, user, now, inn_id, result) }
+  claim if succeeds { is_complete(db, user, from, inn_id, result) }
 
-  // No innkeeper is sent the phone or note of a tour that's finished or canceled, and nobody is
-  // sent them for a night that was given up.
-  claim if succeeds {
-    every sent in result.evenings {
-      every arrival in sent.arrivals {
-        (arrival.phone == "" and arrival.note == "")
-          or (db.tours.contents().get(arrival.tour_id) is some(tour)
-            and promises.visits(tour, arrival.inn_id, sent.date)
-            and promises.may_contact(user, tour, calendar.today(now)))
-      }
-    }
-  }
-
-  // Luggage never goes to the wrong place.
-  claim if succeeds {
-    every sent in result.evenings {
-      every arrival in sent.arrivals {
-        if arrival.next is some(:inn(address)) {
-          db.tours.contents().get(arrival.tour_id) is some(tour)
-            and not tour.is_canceled
-            and promises.visits(tour, arrival.inn_id, sent.date)
-            and tour.stops.get(time.days_between(tour.start, sent.date) + 1) is some(stop)
-            and promises.names_inn(db, stop, address.name, address.town, address.phone)
-        }
-      }
-    }
-  }
-
-  claim if succeeds and result.next is some(date) {
-    any id: Text {
-      db.tours.row(id) is some(tour) and promises.is_guest(db, user, tour, date)
-    }
-  }
-
-  // An empty answer reads as "nobody is coming", so there's none for an inn that isn't theirs.
-  claim if succeeds and inn_id is some(chosen) { promises.is_host(db, user, chosen) }
-
-  // The dates are the two weeks that were asked for, and none of their guests is left out, even
-  // one who has given the night up.
-  claim if succeeds {
-    result.first == (from else result.today) and time.days_between(result.first, result.last) == 13
-  }
-
-  claim if succeeds {
-    every id: Text {
-      if promises.is_host(db, user, id) and (inn_id is none or inn_id == id) {
-        every date in result.first.through(result.last) {
-          has_all_guests(db, result.evenings, id, date)
-        }
-      }
-    }
-  }
-
-  // An evening's total is the people who are listed for it and haven't canceled.
-  claim if succeeds {
-    every sent in result.evenings { adds_up(sent) }
-  }
+  // The rules about phones and luggage restate parts of the first claim, since they matter most.
+  claim if succeeds { withholds_phones(db, user, now, result.evenings) }
+  claim if succeeds { sends_luggage_right(db, result.evenings) }
 
   hosted = access.hosted_inns(db, user)
   if inn_id is some(chosen) { _ = access.hosted_inn(db, user, chosen) }
@@ -131,92 +77,9 @@ export query fortnight(user: User, db: State, now: Now, from: Date?, inn_id: Tex
 }
 
 fn next_guests_at(db: State, user: User, inns: [(Text, Inn)], after: Date) -> Date? {
-  claim if succeeds and result is some(date) {
-    any id: Text {
-      db.tours.row(id) is some(tour) and promises.is_guest(db, user, tour, date)
-    }
-  }
+  claim if succeeds and result is some(date) { has_guests_on(db, user, date) }
 
   inns.filter_map(((id, _)) => access.next_guests(db, user, id, after)).min()
-}
-
-// Whether the party stops at one of the user's inns on this date or has given that night up, and
-// the details are its own, apart from a phone and note that are withheld.
-spec fn may_see(db: State, user: User, today: Date, arrival: Arrival, date: Date) -> Bool {
-  promises.is_host(db, user, arrival.inn_id)
-    and (is_booked(db, user, today, arrival, date) or is_given_up(db, arrival, date))
-    and access.guest(db, user, today, arrival.tour_id, arrival.inn_id, date) returns party
-    and arrival.party == party.name
-    and arrival.phone == party.phone
-    and arrival.note == party.note
-}
-
-spec fn is_booked(db: State, user: User, today: Date, arrival: Arrival, date: Date) -> Bool {
-  db.tours.contents().get(arrival.tour_id) is some(tour)
-    and promises.visits(tour, arrival.inn_id, date)
-    and arrival.party_size == tour.party_size
-    and arrival.is_canceled == tour.is_canceled
-    and has_its_places(db, tour, arrival, time.days_between(tour.start, date))
-    and (promises.may_contact(user, tour, today) or (arrival.phone == "" and arrival.note == ""))
-}
-
-spec fn has_its_places(db: State, tour: Tour, arrival: Arrival, night: Int) -> Bool {
-  if tour.is_canceled { return arrival.from is none and arrival.next is none }
-  comes_from = if night == 0 {
-    arrival.from == Place.start(tour.route.start)
-  } else {
-    is_inn_of(db, tour, night - 1, arrival.from)
-  }
-
-  goes_next = if night == tour.stops.size - 1 {
-    arrival.next == Place.finish(tour.route.finish)
-  } else {
-    is_inn_of(db, tour, night + 1, arrival.next)
-  }
-
-  comes_from and goes_next
-}
-
-spec fn is_inn_of(db: State, tour: Tour, night: Int, place: Place?) -> Bool {
-  tour.stops.get(night) is some(stop)
-    and place is some(:inn(address))
-    and promises.names_inn(db, stop, address.name, address.town, address.phone)
-}
-
-// This doesn't look at the tour, so nothing that the tour has become can show.
-spec fn is_given_up(db: State, arrival: Arrival, date: Date) -> Bool {
-  db.given_up.row((arrival.inn_id, date, arrival.tour_id)) is some(night)
-    and arrival.party_size == night.party_size
-    and arrival.ride == night.ride
-    and arrival.size_before is none
-    and arrival.from is none
-    and arrival.next is none
-    and arrival.is_canceled
-    and arrival.phone == ""
-    and arrival.note == ""
-}
-
-// Whether the tour has this night, even if it's canceled, or has given it up.
-spec fn is_due(db: State, tour_id: Text, inn_id: Text, date: Date) -> Bool {
-  (db.tours.row(tour_id) is some(tour) and promises.visits(tour, inn_id, date))
-    or promises.gave_up(db, tour_id, inn_id, date)
-}
-
-spec fn adds_up(sent: Evening) -> Bool {
-  sent.guests
-    == sent.arrivals.filter(arrival => not arrival.is_canceled).sum(arrival => arrival.party_size)
-}
-
-spec fn lists(arrivals: [Arrival], tour_id: Str, inn_id: Str) -> Bool {
-  any arrival in arrivals { arrival.tour_id == tour_id and arrival.inn_id == inn_id }
-}
-
-spec fn has_all_guests(db: State, evenings: [Evening], inn_id: Text, date: Date) -> Bool {
-  every id: Text {
-    if is_due(db, id, inn_id, date) {
-      any sent in evenings { sent.date == date and lists(sent.arrivals, id, inn_id) }
-    }
-  }
 }
 
 fn evenings_at(
@@ -226,12 +89,7 @@ fn evenings_at(
   inns: [(Text, Inn)],
   dates: [Date],
 ) -> List<Evening> {
-  claim if succeeds {
-    every sent in result {
-      every arrival in sent.arrivals { may_see(db, user, today, arrival, sent.date) }
-    }
-  }
-
+  claim if succeeds { has_only_own_guests(db, user, today, result) }
   claim if succeeds {
     every entry in inns {
       every date in dates { has_all_guests(db, result, entry.0, date) }
@@ -289,21 +147,26 @@ fn arrivals_at(
   booked = access.visits(db, user, inn_id, date).map(((tour_id, tour)) => {
     party = access.guest(db, user, today, tour_id, inn_id, date)
     night = time.days_between(tour.start, date)
-    Arrival {
+    var arrival = Arrival {
       tour_id,
       inn_id,
       inn: inn.name,
       party: party.name,
       party_size: tour.party_size,
-      size_before: if tour.is_canceled { none } else { tour.size_before(date) },
       ride: tour.days()[night],
-      from: if tour.is_canceled { none } else { place_on(db, tour, night - 1) },
-      next: if tour.is_canceled { none } else { place_on(db, tour, night + 1) },
       agent: account.name_of(db, tour.agent_id),
       phone: party.phone,
       note: party.note,
       is_canceled: tour.is_canceled,
     }
+
+    if not tour.is_canceled {
+      arrival.size_before = tour.size_before(date)
+      arrival.from = place_on(db, tour, night - 1)
+      arrival.next = place_on(db, tour, night + 1)
+    }
+
+    arrival
   })
 
   prove every id: Text {
