@@ -49,9 +49,16 @@ pub spec fn keeps_all_beds(before: State, after: State) -> Bool {
   every inn_id: Text { keeps_beds(before, after, inn_id) }
 }
 
+// A removed inn's offers go with it.
+pub spec fn overbooks_no_inn(before: State, after: State) -> Bool {
+  every inn_id: Text {
+    after.inns.row(inn_id) is none or keeps_beds(before, after, inn_id)
+  }
+}
+
 // ## Where the inns are
 
-// An inn's type puts it after the start.
+// An inn at the finish or beyond it would never be offered. Its type puts it after the start.
 pub spec fn are_inns_on_route(db: State) -> Bool {
   every id: Text {
     if db.inns.row(id) is some(inn) { db.route is some(route) and inn.km < route.length }
@@ -69,6 +76,15 @@ pub spec fn keeps_places(before: State, after: State, tour: Tour) -> Bool {
     and every stop in tour.stops {
       if before.inns.row(stop.inn_id) is some(inn) { after.inns.row(stop.inn_id)?.km == inn.km }
     }
+}
+
+// So that no party rides to an inn that has gone, or further than it was told.
+pub spec fn keeps_unfinished_places(before: State, after: State, today: Date) -> Bool {
+  every id: Text {
+    if before.tours.row(id) is some(tour) and is_unfinished(tour, today) {
+      keeps_places(before, after, tour)
+    }
+  }
 }
 
 // ## Who keeps an inn
@@ -216,7 +232,36 @@ pub spec fn is_best_tour(db: State, tour: Tour, own: Tour?) -> Bool {
     and can_ride(tour.route, tour.stops, tour.daily_limit.units)
 }
 
+// Whether each new tour has the best chain of the beds that were free. Only the sample books tours
+// in the change that describes the route, and `booking.save` asks the same of each of those.
+pub spec fn books_best_chains(before: State, after: State) -> Bool {
+  before.route is none or every id: Text {
+    if before.tours.row(id) is none and after.tours.row(id) is some(tour) {
+      is_best_tour(before, tour, own: none)
+    }
+  }
+}
+
 // ## Changing a tour
+
+// Whether each changed tour has the best chain of the free beds and its own.
+pub spec fn changes_to_best_chains(before: State, after: State) -> Bool {
+  every id: Text {
+    if before.tours.row(id) is some(booked)
+        and after.tours.row(id) is some(tour)
+        and tour != booked
+        and not tour.is_canceled {
+      is_best_tour(before, tour, own: booked)
+    }
+  }
+}
+
+// So that no party vanishes from Arrivals, and nothing that it does later shows there.
+pub spec fn records_given_up(before: State, after: State) -> Bool {
+  every night: (Text, Date, Text) {
+    after.given_up.row(night) == given_up_after(before, after, night)
+  }
+}
 
 // What's saved for an inn, a date and a tour once a mutation is over. A change that gives the night
 // up lists it as it was, one that has the night takes it off, and nothing else touches it.

@@ -101,6 +101,10 @@ export mutation load(user: User, edit db: State, edit tx: Tx) {
       key.1 >= today or db.offers.row(key) == (old db).offers.row(key)
     }
 
+    invariant every other: Text {
+      (old db).inns.row(other) is none or db.inns.row(other) == (old db).inns.row(other)
+    }
+
     id = tx.new_id()
     phone = "0555 0100{number.zero_pad(2)}"
     db.inns.insert(id, Inn { name: inn.name, town: inn.town, km: inn.km, phone })
