@@ -1,7 +1,9 @@
 # Notes
 
 ## Open questions about the spec
-There are none.
+- Should the plan's form have its fields in one row again? It has been a narrow column since it moved to a
+  file of its own and its styles stopped applying. Tidying was to leave every screen as it was, so those
+  styles were removed. Reverting the commit "Keep the plan's form looking as it did" brings the row back.
 
 ## Rules that always hold
 Who may see and do what:

@@ -41,7 +41,7 @@ pub view RequestForm(choices: Choices, edit is_edited: Bool) {
   }
 
   <form
-    class="card request"
+    class="card"
     key={@visit}
     autocomplete="off"
     data-never-store=""
