@@ -105,6 +105,9 @@ export mutation set_season(
     }
   }
 
+  // The proof of the store's rule about past nights rests on this.
+  claim if succeeds { calendar.today(tx.now) <= season.first }
+
   _ = access.hosted_inn(db, user, inn_id)
   today = calendar.today(tx.now)
   calendar.check_open(season.first, today, field: "first")
